@@ -1,0 +1,28 @@
+const sea = Chart { columns: 20, rows: 20 }
+const noon = Fix { at: 720, square: Square { column: 10, row: 10 } }
+
+fn widths(area: Area) -> List<Int> {
+  var found = List<Int>()
+  for row in 1..=sea.rows {
+    if area.span(sea, row) is some(span) { found.push(span.last - span.first + 1) }
+  }
+
+  found
+}
+
+test "a boat that has just reported may already be in a neighboring square" {
+  expect widths(reachable(noon, 4, 721)) == [3, 3, 3]
+}
+
+test "an hour at three knots marks a rounded area" {
+  expect widths(reachable(noon, 3, 780)) == [3, 7, 7, 9, 9, 9, 7, 7, 3]
+}
+
+test "a fix from the future still marks an area" {
+  expect reachable(noon, 3, 660) == reachable(noon, 3, 780)
+}
+
+test "the longest silence at the top speed marks the whole chart" {
+  area = reachable(Fix { ..noon, at: 0 }, 200, 14_399_999)
+  expect widths(area) == List.filled(20, 20)
+}
