@@ -1,0 +1,58 @@
+// The limited memory in which a boat carries other boats' news.
+import ./report { News, Report, renews, resolves }
+
+pub type Memory { pub readonly capacity: Size, pub readonly held: List<News> }
+  claim @held.size <= @capacity
+
+pub fn Memory.new(capacity: Size) -> Memory { Memory { capacity, held: [] } }
+
+// Whether this report, or one that stands in for it, is already held.
+pub fn Memory.knows(self, report: Report) -> Bool {
+  @held.any(news => news.report == report or news.report.supersedes(report))
+}
+
+pub spec fn is_full_of_distress(memory: Memory) -> Bool {
+  memory.held.size == memory.capacity
+    and every news in memory.held { news.report.kind is :distress(_) }
+}
+
+// Keeps the news in place of whatever it supersedes. If that's one too many, the least urgent is
+// dropped, which may be the news that has just come.
+pub fn Memory.keep(edit self, news: News) {
+  // Routine news never displaces a distress note, unless it resolves that very note.
+  claim every note in old @held {
+    if note.report.kind is :distress(_) and news.report.kind is not :distress(_) {
+      @held.has(note) or resolves(news.report, note.report)
+    }
+  }
+
+  // A distress note is never turned away for the sake of routine news.
+  claim if news.report.kind is :distress(_) {
+    is_full_of_distress(self) or any kept in @held {
+      renews(kept.report, news.report) or resolves(kept.report, news.report)
+    }
+  }
+
+  // News that still matters is dropped only from a full memory, and only if it's the least urgent.
+  claim every earlier in old @held {
+    @held.has(earlier) or news.report.supersedes(earlier.report) or is_outranked(earlier, self)
+  }
+
+  claim (old self).knows(news.report) or @held.has(news) or is_outranked(news, self)
+
+  // Nothing is made up or altered.
+  claim every kept in @held { kept == news or (old @held).has(kept) }
+  claim @capacity == old @capacity
+
+  if @knows(news.report) { return }
+  @held.retain(earlier => not news.report.supersedes(earlier.report))
+  @held.push(news)
+  if @held.size > @capacity and @held.find_min_by(kept => kept.report.urgency()) is some(least) {
+    _ = @held.remove(least)
+  }
+}
+
+pub spec fn is_outranked(news: News, memory: Memory) -> Bool {
+  memory.held.size == memory.capacity
+    and every kept in memory.held { kept.report.urgency() >= news.report.urgency() }
+}

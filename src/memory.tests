@@ -1,0 +1,52 @@
+import ./samples { sample }
+
+fn held_after(capacity: Size, heard: [News]) -> List<News> {
+  var memory = Memory(capacity)
+  for news in heard { memory.keep(news) }
+  memory.held
+}
+
+const leak = sample(1, 10, :distress("leak"))
+
+test "a fresh position replaces an older one, whichever comes first" {
+  older = sample(1, 10, :check_in)
+  newer = sample(1, 20, :check_in)
+  expect held_after(3, [older, newer, older, newer]) == [newer]
+}
+
+test "no routine news displaces a distress note, however old the note is" {
+  routine = each(
+    sample(1, 9000, :check_in),
+    sample(1, 9000, :check_in, due: 9500),
+    sample(1, 9000, :landing(report.BeachId(0)), trip: 2),
+    sample(1, 5, :all_clear),
+    sample(2, 9000, :all_clear),
+  )
+  expect held_after(1, [leak, routine]) == [leak]
+  expect held_after(1, [routine, leak]) == [leak]
+}
+
+test "an all-clear or a landing resolves the note, and keeps a late copy of it out" {
+  resolution = sample(1, 20, each(:all_clear, :landing(report.BeachId(0))))
+  expect held_after(2, [leak, resolution, leak]) == [resolution]
+}
+
+test "a memory that's full of distress keeps the newest" {
+  fire = sample(2, 20, :distress("fire"))
+  expect held_after(1, [leak, fire, leak]) == [fire]
+}
+
+test "a landing outranks a revised plan, and that outranks a position" {
+  landing = sample(1, 10, :landing(report.BeachId(0)))
+  revised = sample(2, 20, :check_in, due: 700)
+  position = sample(3, 30, :check_in)
+  expect held_after(2, [landing, revised, position]) == [landing, revised]
+  expect held_after(1, [landing, revised, position]) == [landing]
+}
+
+test "yesterday's landing gives way to today's position" {
+  position = sample(2, 1500, :check_in)
+  expect held_after(1, [sample(1, 600, :landing(report.BeachId(0))), position]) == [position]
+}
+
+test "a radio with no memory carries nothing" { expect held_after(0, [leak]).is_empty() }

@@ -1,0 +1,62 @@
+// What crews tell each other, and when one report makes another unnecessary.
+import ./area { Fix }
+import ./chart { Knots }
+import ./clock { Minute }
+
+pub type BoatId = distinct Int
+pub type BeachId = distinct Int
+
+// A boat numbers its own trips from 1.
+pub data Trip { boat: BoatId, number: Int }
+
+pub data Plan { beach: BeachId, due: Minute, is_revised: Bool = false }
+
+pub type Kind = check_in | distress(Text) | all_clear | landing(BeachId)
+
+// Any report may be the only one to get ashore, so each has all that a search needs. `serial`
+// counts a boat's reports, which orders even those that are written in the same minute.
+pub data Report { trip: Trip, serial: Int, fix: Fix, speed: Knots, plan: Plan, kind: Kind }
+
+// One copy of a report, with the other boats that it has passed through, in order.
+pub data News { report: Report, carriers: List<BoatId> = [] }
+
+pub fn Report.is_distress(self) -> Bool { @kind is :distress(_) }
+
+// Whether a later report of one kind stands in for an earlier one from the same trip.
+table stands_in_for(later: Kind, earlier: Kind) -> Bool {
+  _                          | :landing(_)                => false
+  :landing(_)                | _                          => true
+  :check_in                  | :check_in                  => true
+  :distress(_) or :all_clear | :distress(_) or :all_clear => true
+  _                          | _                          => false
+}
+
+pub fn Report.supersedes(self, other: Report) -> Bool {
+  @trip == other.trip and @serial > other.serial and stands_in_for(@kind, other.kind)
+}
+
+// Only the crew that sent a distress note can call it off, and only on that trip.
+pub spec fn resolves(report: Report, distress: Report) -> Bool {
+  report.kind is :all_clear | :landing(_)
+    and report.trip == distress.trip
+    and report.serial > distress.serial
+}
+
+// The same distress note, or a later one from that trip.
+pub spec fn renews(report: Report, distress: Report) -> Bool {
+  report.kind is :distress(_) and report.trip == distress.trip and report.serial >= distress.serial
+}
+
+// Routine news that can prevent a needless search counts as this many hours fresher than it is. If
+// it always came first, last week's landings would crowd out today's positions.
+table head_start_hours(kind: Kind, has_revised_plan: Bool) -> Int {
+  :distress(_)              | _     => 0
+  :landing(_) or :all_clear | _     => 6
+  :check_in                 | true  => 3
+  :check_in                 | false => 0
+}
+
+// Distress outranks all routine news, and otherwise fresher news is more urgent.
+pub fn Report.urgency(self) -> (Bool, Int) {
+  (@is_distress(), @fix.at + head_start_hours(@kind, @plan.is_revised) * clock.minutes_per_hour)
+}
