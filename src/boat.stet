@@ -1,0 +1,106 @@
+// The rules that a participating boat follows: what it writes, what it keeps and what it passes on.
+import ./area { Fix }
+import ./chart { Knots }
+import ./clock { Minute }
+import ./memory { Memory }
+import ./report { BeachId, BoatId, Kind, News, Plan, Report, Trip, resolves }
+
+// What a crew enters in its radio.
+pub type Action =
+  | leave(beach: BeachId, due: Minute)
+  | revise(beach: BeachId, due: Minute)
+  | distress(Text)
+  | all_clear
+  | land(BeachId)
+
+// A boat's own reports are its logbook, and take no room from the news that it carries for others.
+pub type Boat {
+  pub readonly id: BoatId,
+  pub readonly carried: Memory,
+  speed: Knots,
+  serial: Int = 0,
+  voyage: Voyage? = none,
+  landings: List<Report> = [],
+  landings_told: Map<BeachId, Size> = Map(),
+}
+
+// The trip that's under way, with those of its reports that haven't been superseded.
+type Voyage { plan: Plan, troubles: List<Text> = [], reports: List<Report> = [] }
+
+pub fn Boat.new(id: BoatId, speed: Knots, capacity: Size) -> Boat {
+  Boat { id, speed, carried: Memory(capacity) }
+}
+
+pub fn Boat.is_at_sea(self) -> Bool { @voyage is not none }
+
+pub fn Boat.act(edit self, action: Action, fix: Fix) {
+  require @is_at_sea() == (action is not :leave(_, _))
+
+  if action is :leave(beach, due) { @voyage = Voyage { plan: Plan { beach, due } } }
+  edit voyage = @voyage else panic("the boat is at sea")
+  match action {
+    :leave(_, _) => @write(:check_in, fix)
+    :revise(beach, due) => {
+      voyage.plan = Plan { beach, due, is_revised: true }
+      @write(:check_in, fix)
+    }
+    :distress(trouble) => {
+      // The new note supersedes the last, so it repeats whatever is still wrong.
+      voyage.troubles.push_unique(trouble)
+      @write(:distress(voyage.troubles.join("; ")), fix)
+    }
+    :all_clear => {
+      voyage.troubles.clear()
+      @write(:all_clear, fix)
+    }
+    :land(beach) => @write(:landing(beach), fix)
+  }
+}
+
+// A boat at sea notes its position whenever there's someone to tell.
+pub fn Boat.check_in(edit self, fix: Fix) {
+  if @is_at_sea() { @write(:check_in, fix) }
+}
+
+fn Boat.write(edit self, take kind: Kind, fix: Fix) {
+  edit voyage = @voyage else panic("only a boat at sea writes reports")
+  @serial += 1
+  trip = Trip { boat: @id, number: @landings.size + 1 }
+  written = Report { trip, serial: @serial, fix, speed: @speed, plan: voyage.plan, kind }
+  if written.kind is :landing(_) {
+    @voyage = none
+    @landings.push(written)
+  } else {
+    voyage.reports.retain(earlier => not written.supersedes(earlier))
+    voyage.reports.push(written)
+  }
+}
+
+// What a passing boat is told: this boat's last landing, its present trip, and all that it carries.
+pub fn Boat.broadcast(self) -> List<News> {
+  var own = copy @landings.last_items(1)
+  if @voyage is some(voyage) { own.extend(voyage.reports) }
+  own.map(report => News { report }) + @carried.held
+}
+
+// A station is also told of every landing since the boat last called it, so a landing report that
+// was lost on the way leaves its trip open only until then.
+pub fn Boat.call_station(edit self, station: BeachId) -> List<News> {
+  told = replace(edit @landings_told.get_or_insert(station, 0), @landings.size)
+  @landings[told..].map(report => News { report }) + @broadcast()
+}
+
+pub fn Boat.hear(edit self, news: News) {
+  // Routine news never displaces a distress note, unless it resolves that very note.
+  claim every note in old @carried.held {
+    if note.report.kind is :distress(_) and news.report.kind is not :distress(_) {
+      @carried.held.has(note) or resolves(news.report, note.report)
+    }
+  }
+
+  if news.report.trip.boat == @id or @carried.knows(news.report) { return }
+
+  // If the news has come back around, the loop is left out, so that the list can't keep growing.
+  earlier_carriers = news.carriers[..news.carriers.find(@id) else news.carriers.size]
+  @carried.keep(News { report: news.report, carriers: earlier_carriers + [@id] })
+}

@@ -1,0 +1,68 @@
+import ./samples { fix }
+
+const home = BeachId(0)
+
+fn sailing(id: Int, capacity: Size = 4) -> Boat {
+  var boat = Boat(BoatId(id), 4, capacity)
+  boat.act(:leave(home, 600), fix(0))
+  boat
+}
+
+fn tell(speaker: Boat, edit listener: Boat) {
+  for news in speaker.broadcast() { listener.hear(news) }
+}
+
+fn kinds(boat: Boat) -> List<Kind> { boat.broadcast().map(news => news.report.kind) }
+
+test "a check-in carries the revised plan" {
+  var boat = sailing(1)
+  boat.act(:revise(BeachId(1), 700), fix(10))
+  boat.check_in(fix(20))
+  expect boat.broadcast().map(news => (news.report.fix.at, news.report.plan))
+    == [(20, Plan { beach: BeachId(1), due: 700, is_revised: true })]
+}
+
+test "a distress note outlasts check-ins, and lists every trouble since the last all-clear" {
+  var boat = sailing(1, capacity: 0)
+  boat.act(:distress("leak"), fix(10))
+  boat.act(:distress("fire"), fix(10))
+  boat.check_in(fix(20))
+  expect kinds(boat) == [:distress("leak; fire"), :check_in]
+
+  boat.act(:all_clear, fix(30))
+  expect kinds(boat) == [:check_in, :all_clear]
+  boat.act(:distress("no fuel"), fix(30))
+  expect kinds(boat) == [:check_in, :distress("no fuel")]
+}
+
+test "a boat ashore sends its landing report and no positions" {
+  var boat = sailing(1)
+  boat.act(:land(home), fix(10))
+  boat.check_in(fix(20))
+  expect kinds(boat) == [:landing(home)]
+}
+
+test "each station is told of the landings that it may have missed" {
+  var boat = sailing(1)
+  boat.act(:land(home), fix(10))
+  boat.act(:leave(home, 900), fix(20))
+  boat.act(:land(home), fix(30))
+  expect boat.call_station(home).any(news => news.report.trip.number == 1)
+  expect boat.call_station(home).all(news => news.report.trip.number == 2)
+  expect boat.call_station(BeachId(1)).any(news => news.report.trip.number == 1)
+}
+
+test "news names its carriers in order, and a boat doesn't carry its own" {
+  var first = sailing(1), second = sailing(2), third = sailing(3)
+  tell(first, edit second)
+  tell(second, edit third)
+  tell(third, edit first)
+  expect third.carried.held.map(news => news.carriers) == [[third.id], [second.id, third.id]]
+  expect first.carried.held.map(news => news.report.trip.boat) == [third.id, second.id]
+}
+
+test "news that comes back around doesn't name a carrier twice" {
+  var boat = sailing(2)
+  boat.hear(News { ..samples.sample(1, 0, :check_in), carriers: [BoatId(4), boat.id, BoatId(3)] })
+  expect boat.carried.held[0].carriers == [BoatId(4), boat.id]
+}
