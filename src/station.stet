@@ -1,0 +1,154 @@
+// The rules that a landing station follows: what it keeps, who is overdue and where to look.
+import ./area { Area }
+import ./clock { Minute }
+import ./report { BeachId, BoatId, Plan, Report, Trip, renews, resolves }
+
+// A report, and how it came ashore. Stations pass these to each other unchanged.
+pub data Delivery { report: Report, carriers: List<BoatId>, station: BeachId, at: Minute }
+
+// What's known of one trip. `alarm` is the latest report that isn't a check-in, so it says whether
+// the crew is in distress, and no check-in can overwrite it.
+pub data TripFile { latest: Delivery, alarm: Delivery? = none, is_closed: Bool = false }
+
+// Closed files are kept, so that a check-in that arrives late can't reopen its trip.
+pub type Station { pub readonly files: Map<Trip, TripFile> }
+  claim every trip, file in @files { file.latest.report.trip == trip }
+  claim every trip, file in @files {
+    if file.alarm is some(alarm) {
+      alarm.report.trip == trip and alarm.report.kind is not :check_in
+    }
+  }
+
+// One entry in the overdue list. `last_news` may be from a later trip of the same boat.
+pub data Alert { trip: Trip, plan: Plan, distress: Delivery?, last_news: Delivery, area: Area }
+
+pub fn Station.new() -> Station {
+  claim result.files.is_empty()
+
+  Station { files: Map() }
+}
+
+// A later report is better, and so is the first copy of it to get ashore. Ties go by station, so
+// that all the stations credit the same carriers. If a faulty radio gives two reports one number,
+// the distress note is believed.
+fn Delivery.improves_on(self, other: Delivery) -> Bool {
+  if @report.serial != other.report.serial { return @report.serial > other.report.serial }
+  if @report.is_distress() != other.report.is_distress() { return @report.is_distress() }
+  (@at, Int(@station)) < (other.at, Int(other.station))
+}
+
+pub fn TripFile.distress(self) -> Delivery? {
+  claim result
+    == if @alarm is some(alarm) and alarm.report.kind is :distress(_) { @alarm } else { none }
+
+  alarm = try @alarm
+  if alarm.report.is_distress() { alarm } else { none }
+}
+
+// Returns whether the file changed.
+fn TripFile.add(edit self, delivery: Delivery) -> Bool {
+  kind = delivery.report.kind
+  is_latest = delivery.improves_on(@latest)
+  is_alarm = kind is not :check_in and (@alarm.map(alarm => delivery.improves_on(alarm)) else true)
+  closes = kind is :landing(_) and not @is_closed
+  if is_latest { @latest = delivery }
+  if is_alarm { @alarm = delivery }
+  if closes { @is_closed = true }
+  is_latest or is_alarm or closes
+}
+
+pub spec fn has_closed(station: Station, trip: Trip) -> Bool {
+  station.files.get(trip) is some(file) and file.is_closed
+}
+
+// The station's alarm for that trip is this distress note, a later one, or what resolved it.
+pub spec fn accounts_for(station: Station, distress: Report) -> Bool {
+  station.files.get(distress.trip) is some(file)
+    and file.alarm is some(alarm)
+    and (renews(alarm.report, distress) or resolves(alarm.report, distress))
+}
+
+// Files a report from a boat or another station. Returns whether it told this station anything, in
+// which case the other stations should be told too.
+pub fn Station.receive(edit self, delivery: Delivery) -> Bool {
+  spec heard = delivery.report
+
+  // A landing report closes its own trip. Nothing else closes a trip, and nothing reopens one.
+  claim every trip: Trip {
+    has_closed(self, trip)
+      == (has_closed(old self, trip) or (heard.kind is :landing(_) and heard.trip == trip))
+  }
+
+  // A distress note is always taken in, and stands until it's resolved.
+  claim if heard.kind is :distress(_) { accounts_for(self, heard) }
+  claim every note: Report {
+    if accounts_for(old self, note) { accounts_for(self, note) }
+  }
+
+  // The latest report of a trip is the one that's kept, whatever order they came in.
+  claim @files.get(heard.trip) is some(file) and file.latest.report.serial >= heard.serial
+  claim every trip, before in old @files {
+    @files.get(trip) is some(file)
+      and file.latest.report.serial >= before.latest.report.serial
+      and (file.latest == before.latest or file.latest == delivery)
+  }
+
+  trip = delivery.report.trip
+  is_new_trip = not @files.has(trip)
+  has_changed = @files.get_or_insert(trip, TripFile { latest: delivery }).add(delivery)
+  is_new_trip or has_changed
+}
+
+// The latest that's been heard of a file's boat, on that trip or any other.
+fn Station.last_news(self, file: TripFile) -> Delivery {
+  claim result.report.trip.boat == file.latest.report.trip.boat
+
+  var last = file.latest
+  for trip, other in @files {
+    if trip.boat == last.report.trip.boat and other.latest.improves_on(last) { last = other.latest }
+  }
+
+  last
+}
+
+fn Station.alert(self, file: TripFile, now: Minute) -> Alert? {
+  Report { trip, plan, .. } = file.latest.report
+  distress = file.distress()
+  is_overdue = not file.is_closed and now > plan.due
+  if distress is none and not is_overdue { return none }
+  last_news = @last_news(file)
+  marked = area.reachable(last_news.report.fix, last_news.report.speed, now)
+  Alert { trip, plan, distress, last_news, area: marked }
+}
+
+pub spec fn needs_search(file: TripFile, now: Int) -> Bool {
+  (file.alarm is some(alarm) and alarm.report.kind is :distress(_))
+    or (not file.is_closed and now > file.latest.report.plan.due)
+}
+
+// The overdue list: crews in distress first, and then those who were due the longest ago.
+pub fn Station.alerts(self, now: Minute) -> List<Alert> {
+  // Everyone who is late or in distress is listed, and nobody else is.
+  claim every trip, file in @files {
+    if needs_search(file, now) {
+      any alert in result { alert.trip == trip }
+    }
+  }
+
+  claim every alert in result {
+    @files.get(alert.trip) is some(file) and needs_search(file, now)
+  }
+
+  // Each area is worked out from that boat's own position and stated speed.
+  claim every alert in result {
+    last = alert.last_news.report
+    last.trip.boat == alert.trip.boat and alert.area == area.reachable(last.fix, last.speed, now)
+  }
+
+  var alerts = @files.filter_map((_, file) => @alert(file, now))
+  alerts.sort_by(alert => {
+    (alert.distress is none, alert.plan.due, Int(alert.trip.boat), alert.trip.number)
+  })
+
+  alerts
+}

@@ -1,0 +1,92 @@
+import random
+import ./report { Kind, News }
+import ./samples { sample }
+
+const landing: Kind = :landing(BeachId(1))
+
+fn delivered(news: News, station: Int = 0, at: Minute = 2000) -> Delivery {
+  Delivery { report: news.report, carriers: news.carriers, station: BeachId(station), at }
+}
+
+fn having_received(deliveries: [Delivery]) -> Station {
+  var station = Station()
+  for delivery in deliveries { _ = station.receive(delivery) }
+  station
+}
+
+fn having_heard(heard: [News]) -> Station { having_received(heard.map(news => delivered(news))) }
+
+test "a boat is overdue from the minute after its latest plan says" {
+  station = having_heard([sample(1, 20, :check_in, due: 700), sample(1, 10, :check_in)])
+  expect station.alerts(700).is_empty()
+  expect station.alerts(701).map(alert => alert.area.reach) == [4 * 681]
+}
+
+test "a landing at any beach closes its trip, and a late check-in doesn't reopen it" {
+  expect having_heard([sample(1, 20, landing), sample(1, 10, :check_in)]).alerts(900).is_empty()
+}
+
+test "yesterday's landing doesn't close today's trip, and nor does another boat's" {
+  station = having_heard([
+    sample(1, 30, :check_in, trip: 2),
+    sample(1, 20, landing),
+    sample(2, 40, landing, trip: 2),
+  ])
+  expect station.alerts(900).map(alert => alert.trip) == [Trip { boat: BoatId(1), number: 2 }]
+}
+
+test "a later trip doesn't close an earlier one, but is the last news of the boat" {
+  station = having_heard([sample(1, 10, :check_in), sample(1, 800, landing, trip: 2)])
+  expect station.alerts(900).map(alert => (alert.trip.number, alert.last_news.report.fix.at))
+    == [(1, 800)]
+}
+
+test "distress is listed at once and first, whatever check-ins follow" {
+  station = having_heard([
+    sample(1, 10, :check_in, due: 50),
+    sample(2, 30, :check_in),
+    sample(2, 20, :distress("leak")),
+    sample(3, 10, :check_in, due: 40),
+  ])
+  expect station.alerts(60).map(alert => Int(alert.trip.boat)) == [2, 3, 1]
+}
+
+test "an all-clear ends the distress, but not the trip" {
+  station = having_heard([sample(1, 30, :all_clear), sample(1, 20, :distress("leak"))])
+  expect station.alerts(600).is_empty()
+  expect station.alerts(601).map(alert => alert.distress is none) == [true]
+}
+
+test "distress wins if a faulty radio gives two reports one number" {
+  heard = [sample(1, 20, :distress("leak")), sample(1, 20, each(:all_clear, landing))]
+  expect having_heard(heard).alerts(30).size == 1
+  expect having_heard(heard.reversed()).alerts(30).size == 1
+}
+
+test "only what's news is passed on, and the first copy ashore gets the credit" {
+  news = sample(1, 10, each(:check_in, :distress("leak"), :all_clear, landing))
+  var station = Station()
+  expect station.receive(delivered(news, at: 50))
+  expect not station.receive(delivered(news, at: 50))
+  expect not station.receive(delivered(news, station: 1, at: 60))
+  expect station.receive(delivered(news, station: 2, at: 40))
+}
+
+type Few = Int where 0 <= it <= 2
+
+test "stations agree, however late, repeated or out of order the news came" (
+  written: List<(Few, Few, Kind)>,
+  seed: u32,
+) {
+  var rng = random.new(seed), deliveries = List<Delivery>()
+  for serial, (boat, trip, kind) in written {
+    for _ in 0..rng.below(3) {
+      deliveries.push(delivered(sample(boat, serial, kind, trip), rng.below(3), rng.below(3)))
+    }
+  }
+
+  var jumbled = deliveries + deliveries
+  rng.shuffle(edit jumbled)
+  expect having_received(jumbled).files == having_received(deliveries).files
+  expect having_received(jumbled).alerts(900) == having_received(deliveries).alerts(900)
+}
