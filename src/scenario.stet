@@ -1,0 +1,33 @@
+// An invented story to simulate: the coast, what each boat really does, and which contacts fail.
+import ./boat { Action }
+import ./chart { Chart, Coordinate, Knots, Square }
+import ./clock { Minute }
+import ./report { BeachId, BoatId }
+import ./track { Track }
+
+pub data Beach { name: Text, square: Square, has_station: Bool }
+pub data Entry { at: Minute, action: Action }
+
+// `memory` is none if the crew has opted out, and so neither sends nor carries anything.
+pub data Crew { name: Text, speed: Knots, memory: Size?, track: Track, entries: List<Entry> = [] }
+
+pub type Node = boat(BoatId) | station(BeachId)
+
+// From `from` until just before `until`, `node` can't reach `other`, or anyone if that's none.
+pub data Outage { from: Minute, until: Minute, node: Node, other: Node? }
+
+// How many miles a boat's radio reaches, to another boat and to a station's mast.
+pub data Ranges { boats: Coordinate, shore: Coordinate }
+
+// An id is a position in `beaches` or `crews`.
+pub data Scenario {
+  sea: Chart,
+  ranges: Ranges = Ranges { boats: 2, shore: 4 },
+  beaches: List<Beach> = [],
+  crews: List<Crew> = [],
+  outages: List<Outage> = [],
+  bulletins: List<Minute> = [],
+}
+
+pub fn Scenario.beach(self, id: BeachId) -> read Beach { @beaches[Int(id)] }
+pub fn Scenario.crew(self, id: BoatId) -> edit Crew { @crews[Int(id)] }
