@@ -57,7 +57,7 @@ pub fn Boat.act(edit self, action: Action, fix: Fix) {
   }
 }
 
-// A boat at sea notes its position whenever there's someone to tell.
+// A boat at sea keeps a fresh position ready for whoever passes.
 pub fn Boat.check_in(edit self, fix: Fix) {
   if @is_at_sea() { @write(:check_in, fix) }
 }

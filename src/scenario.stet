@@ -31,3 +31,13 @@ pub data Scenario {
 
 pub fn Scenario.beach(self, id: BeachId) -> read Beach { @beaches[Int(id)] }
 pub fn Scenario.crew(self, id: BoatId) -> edit Crew { @crews[Int(id)] }
+
+// A crew's entries are in order of time.
+pub fn Crew.entries_through(self, now: Minute) -> [Entry] {
+  @entries[..@entries.partition_point(entry => entry.at <= now)]
+}
+
+pub fn Crew.entries_at(self, now: Minute) -> [Entry] {
+  so_far = @entries_through(now)
+  so_far[so_far.partition_point(entry => entry.at < now)..]
+}

@@ -1,0 +1,142 @@
+// The simulated network. It decides who can hear whom each minute, and leaves what they say and
+// keep to the boats and the stations.
+import ./area { Fix }
+import ./boat { Boat }
+import ./chart { Coordinate, Point }
+import ./clock { Minute }
+import ./report { BeachId, BoatId }
+import ./scenario { Node, Scenario }
+import ./station { Delivery, Station }
+import ./track
+
+// `boats` has only those whose crews take part.
+pub type Network {
+  story: Scenario,
+  pub readonly boats: List<Boat>,
+  pub readonly stations: Map<BeachId, Station>,
+  links: List<ShoreLink>,
+  next_minute: Int = 0,
+}
+
+// What one station has yet to tell another. It waits for as long as the link is down.
+type ShoreLink { from: BeachId, to: BeachId, waiting: List<Delivery> = [] }
+
+// Who is in touch during one minute. A boat is given by its position in the network's `boats`.
+type Contacts { passings: List<(Size, Size)> = [], calls: List<(Size, BeachId)> = [] }
+
+// The outages that are in force during one minute.
+type Blackout { lost: Set<(Node, Node?)> }
+
+fn Blackout.new(story: Scenario, now: Minute) -> Blackout {
+  in_force = story.outages.filter(outage => outage.from <= now < outage.until)
+  Blackout { lost: Set.of(in_force.map(outage => (outage.node, outage.other))) }
+}
+
+fn Blackout.separates(self, a: Node, b: Node) -> Bool {
+  @lost.has((a, none)) or @lost.has((b, none)) or @lost.has((a, b)) or @lost.has((b, a))
+}
+
+fn are_within(miles: Coordinate, a: Point, b: Point) -> Bool {
+  (east, south) = (a.east - b.east, a.south - b.south)
+  range = miles * chart.arcseconds_per_square
+  east * east + south * south <= range * range
+}
+
+pub fn Network.new(story: Scenario) -> Network {
+  var boats = List<Boat>(), stations = Map<BeachId, Station>(), links = List<ShoreLink>()
+  for id, crew in story.crews {
+    if crew.memory is some(capacity) { boats.push(Boat(BoatId(id), crew.speed, capacity)) }
+  }
+
+  for id, beach in story.beaches {
+    if beach.has_station { stations[BeachId(id)] = Station() }
+  }
+
+  for from, _ in stations {
+    for to, _ in stations {
+      if from != to { links.push(ShoreLink { from, to }) }
+    }
+  }
+
+  Network { story, boats, stations, links }
+}
+
+// Runs every minute that hasn't been run yet, up to and including `end`.
+pub fn Network.run_through(edit self, end: Minute) {
+  while @next_minute <= end {
+    @run_minute(@next_minute)
+    @next_minute += 1
+  }
+}
+
+// Stations are called before boats swap news, so that a report makes one radio hop each minute,
+// whatever order the boats were declared in.
+fn Network.run_minute(edit self, now: Minute) {
+  points = @boats.map(boat => @story.crew(boat.id).track.point_at(now))
+  blackout = Blackout(@story, now)
+  contacts = @find_contacts(points, blackout)
+  for index, edit boat in @boats {
+    fix = Fix { at: now, square: points[index].square() }
+    for entry in @story.crew(boat.id).entries_at(now) { boat.act(entry.action, fix) }
+    boat.check_in(fix)
+  }
+
+  for (index, station) in contacts.calls { @call_station(index, station, now) }
+  @swap_news(contacts.passings)
+  @share_ashore(blackout)
+}
+
+fn Network.find_contacts(self, points: [Point], blackout: Blackout) -> Contacts {
+  var contacts = Contacts {}
+  for index, boat in @boats {
+    for other in 0..index {
+      is_near = are_within(@story.ranges.boats, points[index], points[other])
+      if is_near and not blackout.separates(:boat(boat.id), :boat(@boats[other].id)) {
+        contacts.passings.push((index, other))
+      }
+    }
+
+    for station, _ in @stations {
+      mast = track.middle(@story.beach(station).square)
+      is_near = are_within(@story.ranges.shore, points[index], mast)
+      if is_near and not blackout.separates(:boat(boat.id), :station(station)) {
+        contacts.calls.push((index, station))
+      }
+    }
+  }
+
+  contacts
+}
+
+fn Network.call_station(edit self, index: Size, station: BeachId, now: Minute) {
+  for news in @boats[index].call_station(station) {
+    @deliver(station, Delivery { report: news.report, carriers: news.carriers, station, at: now })
+  }
+}
+
+fn Network.swap_news(edit self, passings: [(Size, Size)]) {
+  broadcasts = @boats.map(boat => boat.broadcast())
+  for (a, b) in passings {
+    for news in broadcasts[a] { @boats[b].hear(news) }
+    for news in broadcasts[b] { @boats[a].hear(news) }
+  }
+}
+
+fn Network.deliver(edit self, station: BeachId, delivery: Delivery) {
+  if not @stations[station].receive(delivery) { return }
+  for edit link in @links {
+    if link.from == station { link.waiting.push(delivery) }
+  }
+}
+
+// News goes around a broken link by way of the other stations. This ends because a station passes
+// on only what was new to it.
+fn Network.share_ashore(edit self, blackout: Blackout) {
+  while @links.find_where(link => link.is_ready(blackout)) is some(index) {
+    for delivery in replace(edit @links[index].waiting, []) { @deliver(@links[index].to, delivery) }
+  }
+}
+
+fn ShoreLink.is_ready(self, blackout: Blackout) -> Bool {
+  not @waiting.is_empty() and not blackout.separates(:station(@from), :station(@to))
+}

@@ -1,0 +1,80 @@
+import ./parser
+import ./station { Alert }
+
+const west = BeachId(0)
+const east = BeachId(1)
+const amal = BoatId(0)
+const bela = BoatId(1)
+
+// Amal goes out and stays there. Bela is with her from 09:00 to 10:00, and then lands at East.
+const meeting = """
+  chart 30 12
+  range boats 1 shore 2
+  station West 1,1
+  station East 21,1
+  station Cape 30,1
+  beach Spit 11,1
+  boat Amal from West speed 5 memory 2
+  boat Bela from East speed 5 memory 2
+  05:00 Amal leaves for West by 14:00
+  08:00 Amal at 11,9
+  06:00 Bela leaves for East by 14:00
+  09:00 Bela at 11,9
+  10:00 Bela at 11,9
+  13:00 Bela lands East
+  15:00 bulletin
+
+  """
+
+fn alerts_at(text: Str, station: BeachId, time: Str) -> List<Alert> {
+  now = clock.parse(time) else panic("a test gives a time")
+  var network = Network(parser.parse(text))
+  network.run_through(now)
+  network.stations[station].alerts(now)
+}
+
+test "a passing boat carries the last news ashore, and the stations share it" {
+  [alert] = alerts_at(meeting, each(west, east), "15:00") else panic("one boat is overdue")
+  expect alert.trip.boat == amal and "{alert.area.center}" == "11,9"
+  expect alert.last_news.carriers == [bela] and alert.last_news.station == east
+}
+
+test "without that contact, the last news is from when the boat left the station's range" {
+  text = each(
+    meeting + "08:00 lost Amal Bela until 11:00",
+    meeting + "08:00 lost Bela until 11:00",
+    meeting.replace("East speed 5 memory 2", "East speed 5 memory 0"),
+    meeting.replace("East speed 5 memory 2", "East speed 5 opts out"),
+  )
+  [alert] = alerts_at(text, east, "15:00") else panic("one boat is overdue")
+  expect alert.last_news.carriers.is_empty() and alert.last_news.station == west
+  expect clock.format(alert.last_news.report.fix.at) == "05:28"
+}
+
+test "a station that was cut off catches up as soon as its links are back" {
+  text = meeting + "12:00 lost West until 16:00"
+  expect alerts_at(text, west, "15:59").map(alert => alert.trip.boat) == [amal, bela]
+  expect alerts_at(text, west, "16:00") == alerts_at(text, east, "16:00")
+}
+
+test "news goes around a broken shore link" {
+  text = meeting + "00:00 lost West East until 23:00"
+  expect alerts_at(text, west, "15:00") == alerts_at(meeting, west, "15:00")
+}
+
+test "a landing at a beach with no station counts only once someone carries it to one" {
+  text = meeting + """
+    11:00 Amal at 11,9
+    13:00 Amal lands Spit
+    15:00 Bela leaves for West by 20:00
+    19:00 Bela lands West
+    """
+  expect alerts_at(text, east, "18:00").map(alert => alert.trip.boat) == [amal]
+  expect alerts_at(text, east, "19:00").is_empty()
+}
+
+test "with room for one report, a carrier brings the distress note and not a later position" {
+  text = meeting.replace("memory 2", "memory 1") + "08:30 Amal distress leak"
+  [alert] = alerts_at(text, west, "13:00") else panic("one boat is in distress")
+  expect alert.distress == alert.last_news and alert.last_news.carriers == [bela]
+}
