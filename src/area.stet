@@ -47,6 +47,19 @@ pub fn Area.span(self, sea: Chart, row: Coordinate) -> Span? {
   }
 }
 
+// The span of each of a chart's rows, from north to south.
+pub fn Area.spans(self, sea: Chart) -> List<Span?> {
+  require sea.has(@center)
+
+  List.filled_by(sea.rows, index => @span(sea, index + 1))
+}
+
+// Whether the boat could have left the chart by sea, which is by any edge but the northern one.
+pub fn Area.runs_off(self, sea: Chart) -> Bool {
+  to_edge = min(min(@center.column - 1, sea.columns - @center.column), sea.rows - @center.row)
+  to_edge * arcseconds_per_square <= @reach
+}
+
 pub spec fn includes(span: Span?, column: Int) -> Bool {
   span is some(marked) and marked.first <= column <= marked.last
 }

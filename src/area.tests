@@ -26,3 +26,8 @@ test "the longest silence at the top speed marks the whole chart" {
   area = reachable(Fix { ..noon, at: 0 }, 200, 14_399_999)
   expect widths(area) == List.filled(20, 20)
 }
+
+test "an area runs off the chart once it could have a square beyond the edge" {
+  expect not reachable(noon, 9, 779).runs_off(sea)
+  expect reachable(noon, 9, 780).runs_off(sea)
+}

@@ -25,3 +25,7 @@ pub fn format(time: Minute) -> Text {
   time_of_day = "{hour.zero_pad(2)}:{(time % minutes_per_hour).zero_pad(2)}"
   if day == 0 { time_of_day } else { "{time_of_day}+{day}" }
 }
+
+pub fn format_duration(minutes: Size) -> Text {
+  "{minutes / minutes_per_hour}h{(minutes % minutes_per_hour).zero_pad(2)}m"
+}

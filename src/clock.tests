@@ -2,6 +2,7 @@ expect parse("05:30") == 330
 expect parse("00:01+2") == 2881
 expect format(1439) == "23:59"
 expect format(1440) == "00:00+1"
+expect format_duration(1505) == "25h05m"
 
 test "a time reads back as it was written" (time: Minute) { expect parse(format(time)) == time }
 

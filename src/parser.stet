@@ -12,25 +12,30 @@ pub data Invalid { line_number: Int, reason: Text }
 // What's wrong with the line that's being read.
 type Mistake { reason: Text }
 
-pub fn parse(text: Str) -> Scenario {
+pub fn parse(input: [u8]) -> Scenario {
   var story: Scenario? = none
-  lines = text.trim_prefix("\u{feff}").lines()
+  lines = (input.strip_prefix("\u{feff}") else input).trim_end().split('\n').list()
   for index, line in lines {
-    words = line.words().list()
-    if words.is_empty() or words[0].starts_with("#") { continue }
-    read_line(edit story, words) catch mistake {
+    read_line(edit story, line) catch mistake {
       fail Invalid { line_number: index + 1, reason: mistake.reason }
     }
   }
 
-  if story is some(whole) and not whole.bulletins.is_empty() { return whole }
+  if story is some(whole) and is_complete(whole) { return whole }
   fail Invalid {
-    line_number: max(lines.size, 1),
-    reason: "the scenario ends without a line such as '18:00 bulletin'",
+    line_number: lines.size,
+    reason: "a scenario needs a chart, a station and a line such as '18:00 bulletin'",
   }
 }
 
-fn read_line(edit story: Scenario?, words: [Str]) {
+fn is_complete(story: Scenario) -> Bool {
+  story.beaches.any(beach => beach.has_station) and not story.bulletins.is_empty()
+}
+
+fn read_line(edit story: Scenario?, line: [u8]) {
+  text = line.utf8() else fail Mistake { reason: "the line isn't UTF-8" }
+  words = text.words().list()
+  if words.is_empty() or words[0].starts_with("#") { return }
   if words.any(word => word.chars.any(char => char.is_unsafe_to_print())) {
     fail Mistake { reason: "the line has a control character" }
   }

@@ -60,7 +60,7 @@ const mistakes: List<(Text, Text)> = [
   ("beach Cove", "expected 'beach NAME COLUMN,ROW'"),
   ("boat Cora from Spit speed 201 memory 1", "expected from 1 to 200 knots, not 201"),
   ("boat Cora from Spit speed 4 memory -1", "expected 'memory REPORTS' or 'opts out'"),
-  ("beach Cove 3,1", "the scenario ends without a line such as '18:00 bulletin'"),
+  ("beach Cove 3,1", "a scenario needs a chart, a station and a line such as '18:00 bulletin'"),
 ]
 
 test "a mistake is refused with its line and its reason" {
@@ -81,3 +81,5 @@ test "damaged input is read or refused, without a panic" (position: u16, damage:
   rest = whole_day[min(at + Int(cut), whole_day.size)..]
   _ = parse("{whole_day[..at]}{damage}{rest}") catch invalid { expect invalid.line_number >= 1 }
 }
+
+expect parse("chart 5 5\nbeach Spit 1,1\n18:00 bulletin") fails Invalid { line_number: 3, .. }

@@ -1,0 +1,119 @@
+// Words what the stations know at one time: the overdue list, the areas and who carried the news.
+import ./area { Area, Span }
+import ./chart { Chart }
+import ./clock { Minute }
+import ./report { BeachId }
+import ./scenario { Scenario }
+import ./station { Alert, Delivery, Station }
+
+pub data Bulletin { story: read Scenario, now: Minute }
+
+// Stations whose lists are the same share one, so any that have been cut off stand out.
+pub fn Bulletin.write(self, stations: Map<BeachId, Station>) -> Text {
+  var names_by_list = Map<List<Alert>, List<Text>>()
+  for id, station in stations {
+    names_by_list.get_or_insert(station.alerts(@now), []).push(@story.beach(id).name)
+  }
+
+  var text = ""
+  for alerts, names in names_by_list {
+    text += "== {clock.format(@now)} at {names.join(", ")}: {summary(alerts)} ==\n\n"
+    for alert in alerts { text += @entry(alert) + "\n" }
+  }
+
+  text
+}
+
+fn summary(alerts: [Alert]) -> Text {
+  if alerts.is_empty() { return "no boat is known to be overdue" }
+  in_distress = alerts.count(alert => alert.distress is not none)
+  "{in_distress} in distress, {alerts.size - in_distress} overdue"
+}
+
+fn Bulletin.entry(self, alert: Alert) -> Text {
+  last = alert.last_news.report
+  var text = @headline(alert)
+  if alert.distress is some(distress) and distress != alert.last_news {
+    text += @news("Distress", distress)
+  }
+
+  text += @news("Last news", alert.last_news)
+  if last.trip != alert.trip {
+    text += field(
+      "Remark",
+      "that was on trip {last.trip.number}, but trip {alert.trip.number} has no landing report",
+    )
+  }
+
+  text += field("Search", @advice(alert))
+  text += field("Area", @extent(alert))
+  for line in list_rows(alert.area, @story.sea) { text += field("", line) }
+  text
+}
+
+fn field(label: Str, value: Str) -> Text { "  {label.pad_end(9)}  {value}\n" }
+
+fn Bulletin.headline(self, alert: Alert) -> Text {
+  Alert { trip, plan, .. } = alert
+  var text: Text = if alert.distress is none { "OVERDUE" } else { "DISTRESS" }
+  text += " {@story.crew(trip.boat).name}, trip {trip.number}, "
+  text += "due at {@story.beach(plan.beach).name} by {clock.format(plan.due)}"
+  if plan.is_revised { text += " (revised)" }
+  if @now > plan.due { text += ", {clock.format_duration(@now - plan.due)} late" }
+  text + "\n"
+}
+
+fn Bulletin.news(self, label: Str, delivery: Delivery) -> Text {
+  fix = delivery.report.fix
+  what: Text = match delivery.report.kind {
+    :check_in => "checked in"
+    :distress(note) => "\"{note}\""
+    :all_clear => "gave the all-clear"
+    :landing(beach) => "landed at {@story.beach(beach).name}"
+  }
+
+  carriers = delivery.carriers.map(id => @story.crew(id).name).join(", then ")
+  how: Text = if carriers.is_empty() { "heard directly" } else { "carried by {carriers}" }
+  field(label, "{what} at {clock.format(fix.at)} in square {fix.square}") + field(
+    "",
+    "{how}; reached {@story.beach(delivery.station).name} at {clock.format(delivery.at)}",
+  )
+}
+
+// A boat that isn't known to be in trouble was probably making for the beach in its plan.
+fn Bulletin.advice(self, alert: Alert) -> Text {
+  last = alert.last_news.report
+  if last.kind is :landing(beach) { return "begin by asking at {@story.beach(beach).name}" }
+  if alert.distress is not none { return "begin in square {last.fix.square} and work outward" }
+  bound_for = @story.beach(last.plan.beach)
+  "begin in square {last.fix.square} and work toward {bound_for.name} ({bound_for.square})"
+}
+
+fn Bulletin.extent(self, alert: Alert) -> Text {
+  last = alert.last_news.report
+  squares =
+    alert.area.spans(@story.sea).sum(row => row.map(span => span.last - span.first + 1) else 0)
+  silence = clock.format_duration(@now - last.fix.at)
+  var text =
+    "{squares.with_noun("square")}, after {silence} at up to {last.speed.with_noun("knot")}"
+  if alert.area.runs_off(@story.sea) { text += ", and more beyond the chart" }
+  text
+}
+
+// One line for each run of rows that have the same columns marked.
+fn list_rows(marked: Area, sea: Chart) -> List<Text> {
+  var lines = List<Text>(), row = 1
+  for run in marked.spans(sea).chunks_by(span => span) {
+    if run[0] is some(Span { first, last }) {
+      lines.push("{numbered("row", row, row + run.size - 1)}: {numbered("column", first, last)}")
+    }
+
+    row += run.size
+  }
+
+  lines
+}
+
+fn numbered(noun: Str, first: Int, last: Int) -> Text {
+  if first == last { "{noun} {first}" } else { "{noun}s {first}-{last}" }
+}
