@@ -2,11 +2,12 @@
 import ./area { Area, Span }
 import ./chart { Chart }
 import ./clock { Minute }
+import ./drawing
 import ./report { BeachId }
 import ./scenario { Scenario }
 import ./station { Alert, Delivery, Station }
 
-pub data Bulletin { story: read Scenario, now: Minute }
+pub data Bulletin { story: read Scenario, now: Minute, lists_rows: Bool = false }
 
 // Stations whose lists are the same share one, so any that have been cut off stand out.
 pub fn Bulletin.write(self, stations: Map<BeachId, Station>) -> Text {
@@ -47,6 +48,10 @@ fn Bulletin.entry(self, alert: Alert) -> Text {
 
   text += field("Search", @advice(alert))
   text += field("Area", @extent(alert))
+  if not @lists_rows {
+    return text + drawing.draw(alert.area, @story.sea, @story.beaches)
+  }
+
   for line in list_rows(alert.area, @story.sea) { text += field("", line) }
   text
 }

@@ -12,6 +12,7 @@ type Command =
 
 data Run {
   file: cli.File?,  // the scenario, or else standard input
+  rows: Bool,       // list each area row by row, in place of its map
 }
 
 Command is cli.Cli
@@ -23,7 +24,9 @@ fn run(options: Run) {
   var network = Network(story)
   for now in story.bulletins.sorted() {
     network.run_through(now)
-    io.with_stdout(add => add(Bulletin { story, now }.write(network.stations)))
+    io.with_stdout(
+      add => add(Bulletin { story, now, lists_rows: options.rows }.write(network.stations))
+    )
   }
 }
 

@@ -10,8 +10,14 @@ fn with_tool(scene: fn()) {
 
 test "the sample scenario prints its bulletins" with scenarios {
   with_tool(() => {
-    expect run_command("run one-day.txt")
+    expect run_command("run one-day.txt --rows")
       == CommandResult { stdout: one_day_bulletins.utf8_lossy() }
+  })
+}
+
+test "areas are drawn unless rows are asked for" with scenarios {
+  with_tool(() => {
+    expect run_command("run one-day.txt").stdout.count("#X#") == 4
   })
 }
 
