@@ -1,18 +1,26 @@
-// The command, which runs a scenario through the simulated network and prints its bulletins.
+// The command, which invents scenarios and runs them through the simulated network.
 import cli
 import io
 import system
 import ./bulletin { Bulletin }
+import ./invent
 import ./network { Network }
 import ./parser
 
 // Simulates fishing boats that carry each other's news ashore, and says who is overdue.
 type Command =
-  | run(Run)  // simulate a scenario, and print its bulletins
+  | run(Run)        // simulate a scenario, and print its bulletins
+  | invent(Invent)  // print a new scenario
 
 data Run {
   file: cli.File?,  // the scenario, or else standard input
   rows: Bool,       // list each area row by row, in place of its map
+}
+
+data Invent {
+  seed: Int = 1,          // the same seed gives the same scenario
+  boats: Size = 12,       // how many boats go out each day
+  days: invent.Days = 1,  // how many days they fish
 }
 
 Command is cli.Cli
@@ -24,17 +32,18 @@ fn run(options: Run) {
   var network = Network(story)
   for now in story.bulletins.sorted() {
     network.run_through(now)
-    io.with_stdout(
-      add => add(Bulletin { story, now, lists_rows: options.rows }.write(network.stations))
-    )
+    print(Bulletin { story, now, lists_rows: options.rows }.write(network.stations))
   }
 }
+
+fn print(text: Str) { io.with_stdout(add => add(text)) }
 
 fn main() -> u8 {
   command = cli.read<Command>("lastnews") catch e { return cli.report(e) }
   {
     match command {
       :run(options) => run(options)
+      :invent(Invent { seed, boats, days }) => print(invent.scenario_text(seed, boats, days))
     }
   } catch e {
     return match e {

@@ -30,3 +30,11 @@ test "a mistake in the scenario exits with 1, and a missing file with 2" with sc
       == CommandResult { exit_code: 2, stderr: "lastnews: \"x\": no such file or folder\n" }
   })
 }
+
+test "what invent prints can be piped to run" with scenarios {
+  with_tool(() => {
+    outcome = run_command("run", input: run_command("invent --seed 3 --boats 4").stdout)
+    expect outcome.exit_code == 0 and outcome.stdout.contains("== 16:00 at Kalpa")
+    expect run_command("invent --days 0").exit_code == 2
+  })
+}
