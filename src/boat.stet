@@ -4,6 +4,7 @@ import ./chart { Knots }
 import ./clock { Minute }
 import ./memory { Memory }
 import ./report { BeachId, BoatId, Kind, News, Plan, Report, Trip, resolves }
+import ./roll { Roll }
 
 // What a crew enters in its radio.
 pub type Action =
@@ -89,6 +90,8 @@ pub fn Boat.call_station(edit self, station: BeachId) -> List<News> {
   told = replace(edit @landings_told.get_or_insert(station, 0), @landings.size)
   @landings[told..].map(report => News { report }) + @broadcast()
 }
+
+pub fn Boat.hear_roll(edit self, landed: Roll) { @carried.forget_landed(landed) }
 
 pub fn Boat.hear(edit self, news: News) {
   // Routine news never displaces a distress note, unless it resolves that very note.

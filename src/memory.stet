@@ -1,14 +1,21 @@
 // The limited memory in which a boat carries other boats' news.
-import ./report { News, Report, renews, resolves }
+import ./report { News, Report, Trip, renews, resolves }
+import ./roll { Roll }
 
-pub type Memory { pub readonly capacity: Size, pub readonly held: List<News> }
+pub type Memory {
+  pub readonly capacity: Size,
+  pub readonly held: List<News>,
+  pub readonly landed: Roll = Roll {},
+}
   claim @held.size <= @capacity
 
 pub fn Memory.new(capacity: Size) -> Memory { Memory { capacity, held: [] } }
 
-// Whether this report, or one that stands in for it, is already held.
+// Whether this report, or one that stands in for it, is already held. A landing report is
+// still worth carrying once it's on the roll, since some station may be cut off from the rest.
 pub fn Memory.knows(self, report: Report) -> Bool {
   @held.any(news => news.report == report or news.report.supersedes(report))
+    or (report.kind is not :landing(_) and @landed.has(report.trip))
 }
 
 pub spec fn is_full_of_distress(memory: Memory) -> Bool {
@@ -28,7 +35,7 @@ pub fn Memory.keep(edit self, news: News) {
 
   // A distress note is never turned away for the sake of routine news.
   claim if news.report.kind is :distress(_) {
-    is_full_of_distress(self) or any kept in @held {
+    is_full_of_distress(self) or @landed.has(news.report.trip) or any kept in @held {
       renews(kept.report, news.report) or resolves(kept.report, news.report)
     }
   }
@@ -42,7 +49,7 @@ pub fn Memory.keep(edit self, news: News) {
 
   // Nothing is made up or altered.
   claim every kept in @held { kept == news or (old @held).has(kept) }
-  claim @capacity == old @capacity
+  claim @capacity == old @capacity and identical(@landed, old @landed)
 
   if @knows(news.report) { return }
   @held.retain(earlier => not news.report.supersedes(earlier.report))
@@ -50,6 +57,17 @@ pub fn Memory.keep(edit self, news: News) {
   if @held.size > @capacity and @held.find_min_by(kept => kept.report.urgency()) is some(least) {
     _ = @held.remove(least)
   }
+}
+
+// Takes in a station's roll, and drops the positions and distress notes of the trips on it.
+pub fn Memory.forget_landed(edit self, landed: Roll) {
+  claim every news in old @held { @held.has(news) or landed.has(news.report.trip) }
+  claim every trip: Trip {
+    @landed.has(trip) == ((old @landed).has(trip) or landed.has(trip))
+  }
+
+  @landed.merge(landed)
+  @held.retain(news => news.report.kind is :landing(_) or not landed.has(news.report.trip))
 }
 
 pub spec fn is_outranked(news: News, memory: Memory) -> Bool {

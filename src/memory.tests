@@ -50,3 +50,14 @@ test "yesterday's landing gives way to today's position" {
 }
 
 test "a radio with no memory carries nothing" { expect held_after(0, [leak]).is_empty() }
+
+test "a roll clears a landed trip's distress note for good, but not the next trip's" {
+  fire = sample(1, 900, :distress("fire"), trip: 2)
+  var memory = Memory(2)
+  memory.keep(leak)
+  memory.keep(fire)
+  memory.forget_landed(Roll { trips_landed: Map.of_pairs([(leak.report.trip.boat, 1)]) })
+  memory.forget_landed(Roll {})
+  memory.keep(leak)
+  expect memory.held == [fire]
+}

@@ -112,6 +112,8 @@ fn Network.call_station(edit self, index: Size, station: BeachId, now: Minute) {
   for news in @boats[index].call_station(station) {
     @deliver(station, Delivery { report: news.report, carriers: news.carriers, station, at: now })
   }
+
+  @boats[index].hear_roll(@stations[station].landed)
 }
 
 fn Network.swap_news(edit self, passings: [(Size, Size)]) {

@@ -1,3 +1,4 @@
+import ./invent
 import ./parser
 import ./station { Alert }
 
@@ -77,4 +78,13 @@ test "with room for one report, a carrier brings the distress note and not a lat
   text = meeting.replace("memory 2", "memory 1") + "08:30 Amal distress leak"
   [alert] = alerts_at(text, west, "13:00") else panic("one boat is in distress")
   expect alert.distress == alert.last_news and alert.last_news.carriers == [bela]
+}
+
+test "resolved distress notes don't pile up over a week" {
+  var network = Network(parser.parse(invent.scenario_text(1, 12, 7)))
+  network.run_through(6 * clock.minutes_per_day)
+  for boat in network.boats {
+    notes = boat.carried.held.filter(news => news.report.is_distress())
+    expect notes.all(news => news.report.fix.at >= 4 * clock.minutes_per_day)
+  }
 }

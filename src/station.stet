@@ -2,6 +2,7 @@
 import ./area { Area }
 import ./clock { Minute }
 import ./report { BeachId, BoatId, Plan, Report, Trip, renews, resolves }
+import ./roll { Roll }
 
 // A report, and how it came ashore. Stations pass these to each other unchanged.
 pub data Delivery { report: Report, carriers: List<BoatId>, station: BeachId, at: Minute }
@@ -11,7 +12,11 @@ pub data Delivery { report: Report, carriers: List<BoatId>, station: BeachId, at
 pub data TripFile { latest: Delivery, alarm: Delivery? = none, is_closed: Bool = false }
 
 // Closed files are kept, so that a check-in that arrives late can't reopen its trip.
-pub type Station { pub readonly files: Map<Trip, TripFile> }
+pub type Station { pub readonly files: Map<Trip, TripFile>, pub readonly landed: Roll = Roll {} }
+  // A trip is on the roll only if its own landing report has closed it.
+  claim every trip: Trip {
+    if @landed.has(trip) { @files.get(trip) is some(file) and file.is_closed }
+  }
   claim every trip, file in @files { file.latest.report.trip == trip }
   claim every trip, file in @files {
     if file.alarm is some(alarm) {
@@ -96,7 +101,16 @@ pub fn Station.receive(edit self, delivery: Delivery) -> Bool {
   trip = delivery.report.trip
   is_new_trip = not @files.has(trip)
   has_changed = @files.get_or_insert(trip, TripFile { latest: delivery }).add(delivery)
+  if delivery.report.kind is :landing(_) { @extend_roll(trip.boat) }
   is_new_trip or has_changed
+}
+
+fn Station.extend_roll(edit self, boat: BoatId) {
+  loop {
+    next = Trip { boat, number: @landed.count(boat) + 1 }
+    if @files.get(next)?.is_closed != true { return }
+    @landed.trips_landed[boat] = next.number
+  }
 }
 
 // The latest that's been heard of a file's boat, on that trip or any other.

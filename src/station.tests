@@ -72,6 +72,13 @@ test "only what's news is passed on, and the first copy ashore gets the credit" 
   expect station.receive(delivered(news, station: 2, at: 40))
 }
 
+test "the roll stops at a trip whose landing report is missing" {
+  var station = having_heard([sample(1, 10, landing), sample(1, 30, landing, trip: 3)])
+  expect station.landed.count(BoatId(1)) == 1
+  _ = station.receive(delivered(sample(1, 20, landing, trip: 2)))
+  expect station.landed.count(BoatId(1)) == 3
+}
+
 type Few = Int where 0 <= it <= 2
 
 test "stations agree, however late, repeated or out of order the news came" (
