@@ -6,8 +6,14 @@ import ./drawing
 import ./report { BeachId }
 import ./scenario { Scenario }
 import ./station { Alert, Delivery, Station }
+import ./truth
 
-pub data Bulletin { story: read Scenario, now: Minute, lists_rows: Bool = false }
+pub data Bulletin {
+  story: read Scenario,
+  now: Minute,
+  lists_rows: Bool = false,
+  shows_truth: Bool = false,
+}
 
 // Stations whose lists are the same share one, so any that have been cut off stand out.
 pub fn Bulletin.write(self, stations: Map<BeachId, Station>) -> Text {
@@ -20,6 +26,10 @@ pub fn Bulletin.write(self, stations: Map<BeachId, Station>) -> Text {
   for alerts, names in names_by_list {
     text += "== {clock.format(@now)} at {names.join(", ")}: {summary(alerts)} ==\n\n"
     for alert in alerts { text += @entry(alert) + "\n" }
+    if @shows_truth {
+      missed = truth.missed_by(alerts, @story, @now)
+      if not missed.is_empty() { text += missed + "\n" }
+    }
   }
 
   text
@@ -48,6 +58,7 @@ fn Bulletin.entry(self, alert: Alert) -> Text {
 
   text += field("Search", @advice(alert))
   text += field("Area", @extent(alert))
+  if @shows_truth { text += field("Truth", truth.about(alert, @story, @now)) }
   if not @lists_rows {
     return text + drawing.draw(alert.area, @story.sea, @story.beaches)
   }

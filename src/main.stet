@@ -15,6 +15,7 @@ type Command =
 data Run {
   file: cli.File?,  // the scenario, or else standard input
   rows: Bool,       // list each area row by row, in place of its map
+  truth: Bool,      // also say where the boats really are
 }
 
 data Invent {
@@ -32,7 +33,8 @@ fn run(options: Run) {
   var network = Network(story)
   for now in story.bulletins.sorted() {
     network.run_through(now)
-    print(Bulletin { story, now, lists_rows: options.rows }.write(network.stations))
+    edition = Bulletin { story, now, lists_rows: options.rows, shows_truth: options.truth }
+    print(edition.write(network.stations))
   }
 }
 

@@ -38,3 +38,24 @@ test "what invent prints can be piped to run" with scenarios {
     expect run_command("invent --days 0").exit_code == 2
   })
 }
+
+test "the truth shows a boat that broke its stated speed, and one that opted out" with scenarios {
+  input = """
+    chart 60 20
+    station Kalpa 1,1
+    boat Amal from Kalpa speed 2 memory 1
+    boat Bela from Kalpa speed 9 opts out
+    05:00 Amal leaves for Kalpa by 07:00
+    08:00 Amal at 50,1
+    05:00 Bela leaves for Kalpa by 17:00
+    07:00 Bela at 1,15
+    07:30 Bela distress leak
+    08:00 bulletin
+    """
+  with_tool(() => {
+    printed = run_command("run --truth", input: input).stdout
+    expect printed.contains("  Truth      late in square 50,1, OUTSIDE the area\n")
+    expect printed.ends_with("\nUNLISTED Bela is in distress in square 1,15\n\n")
+    expect run_command("run one-day.txt --truth").stdout.contains("ashore in square 18,1, inside")
+  })
+}
