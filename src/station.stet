@@ -98,6 +98,13 @@ pub fn Station.receive(edit self, delivery: Delivery) -> Bool {
       and (file.latest == before.latest or file.latest == delivery)
   }
 
+  // Nothing is made up, so a crew is only listed or cleared by what was really received.
+  claim every trip, file in @files {
+    before = (old @files).get(trip)
+    (file.latest == delivery or file.latest == before?.latest)
+      and (file.alarm == delivery or file.alarm == before?.alarm)
+  }
+
   trip = delivery.report.trip
   is_new_trip = not @files.has(trip)
   has_changed = @files.get_or_insert(trip, TripFile { latest: delivery }).add(delivery)
@@ -116,6 +123,7 @@ fn Station.extend_roll(edit self, boat: BoatId) {
 // The latest that's been heard of a file's boat, on that trip or any other.
 fn Station.last_news(self, file: TripFile) -> Delivery {
   claim result.report.trip.boat == file.latest.report.trip.boat
+  claim result == file.latest or @files.get(result.report.trip)?.latest == result
 
   var last = file.latest
   for trip, other in @files {
@@ -153,7 +161,11 @@ pub fn Station.alerts(self, now: Minute) -> List<Alert> {
     @files.get(alert.trip) is some(file) and needs_search(file, now)
   }
 
-  // Each area is worked out from that boat's own position and stated speed.
+  // Each area is worked out from a position and a speed that the boat itself reported.
+  claim every alert in result {
+    @files.get(alert.last_news.report.trip)?.latest == alert.last_news
+  }
+
   claim every alert in result {
     last = alert.last_news.report
     last.trip.boat == alert.trip.boat and alert.area == area.reachable(last.fix, last.speed, now)
