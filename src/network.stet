@@ -5,7 +5,7 @@ import ./boat { Boat }
 import ./chart { Coordinate, Point }
 import ./clock { Minute }
 import ./report { BeachId, BoatId }
-import ./scenario { Node, Scenario }
+import ./scenario { Node, Outage, Scenario }
 import ./station { Delivery, Station }
 import ./track
 
@@ -15,6 +15,7 @@ pub type Network {
   pub readonly boats: List<Boat>,
   pub readonly stations: Map<BeachId, Station>,
   links: List<ShoreLink>,
+  blackout: Blackout,
   next_minute: Int = 0,
 }
 
@@ -24,16 +25,25 @@ type ShoreLink { from: BeachId, to: BeachId, waiting: List<Delivery> = [] }
 // Who is in touch during one minute. A boat is given by its position in the network's `boats`.
 type Contacts { passings: List<(Size, Size)> = [], calls: List<(Size, BeachId)> = [] }
 
-// The outages that are in force during one minute.
-type Blackout { lost: Set<(Node, Node?)> }
+// The outages that are in force. `upcoming` has the rest, with the next to begin at its end.
+type Blackout { upcoming: List<Outage>, lost_until: Map<(Node, Node?), Minute> = Map() }
 
-fn Blackout.new(story: Scenario, now: Minute) -> Blackout {
-  in_force = story.outages.filter(outage => outage.from <= now < outage.until)
-  Blackout { lost: Set.of(in_force.map(outage => (outage.node, outage.other))) }
+fn Blackout.new(outages: [Outage]) -> Blackout {
+  Blackout { upcoming: outages.sorted_by(outage => -outage.from) }
+}
+
+fn Blackout.advance_to(edit self, now: Minute) {
+  @lost_until.retain((_, until) => now < until)
+  while @upcoming.last() is some(outage) and outage.from <= now {
+    edit until = @lost_until.get_or_insert((outage.node, outage.other), outage.until)
+    until = max(until, outage.until)
+    _ = @upcoming.pop()
+  }
 }
 
 fn Blackout.separates(self, a: Node, b: Node) -> Bool {
-  @lost.has((a, none)) or @lost.has((b, none)) or @lost.has((a, b)) or @lost.has((b, a))
+  lost = @lost_until
+  lost.has((a, none)) or lost.has((b, none)) or lost.has((a, b)) or lost.has((b, a))
 }
 
 fn are_within(miles: Coordinate, a: Point, b: Point) -> Bool {
@@ -58,7 +68,7 @@ pub fn Network.new(story: Scenario) -> Network {
     }
   }
 
-  Network { story, boats, stations, links }
+  Network { story, boats, stations, links, blackout: Blackout(story.outages) }
 }
 
 // Runs every minute that hasn't been run yet, up to and including `end`.
@@ -73,8 +83,8 @@ pub fn Network.run_through(edit self, end: Minute) {
 // whatever order the boats were declared in.
 fn Network.run_minute(edit self, now: Minute) {
   points = @boats.map(boat => @story.crew(boat.id).track.point_at(now))
-  blackout = Blackout(@story, now)
-  contacts = @find_contacts(points, blackout)
+  @blackout.advance_to(now)
+  contacts = @find_contacts(points)
   for index, edit boat in @boats {
     fix = Fix { at: now, square: points[index].square() }
     for entry in @story.crew(boat.id).entries_at(now) { boat.act(entry.action, fix) }
@@ -83,15 +93,15 @@ fn Network.run_minute(edit self, now: Minute) {
 
   for (index, station) in contacts.calls { @call_station(index, station, now) }
   @swap_news(contacts.passings)
-  @share_ashore(blackout)
+  @share_ashore()
 }
 
-fn Network.find_contacts(self, points: [Point], blackout: Blackout) -> Contacts {
+fn Network.find_contacts(self, points: [Point]) -> Contacts {
   var contacts = Contacts {}
   for index, boat in @boats {
     for other in 0..index {
       is_near = are_within(@story.ranges.boats, points[index], points[other])
-      if is_near and not blackout.separates(:boat(boat.id), :boat(@boats[other].id)) {
+      if is_near and not @blackout.separates(:boat(boat.id), :boat(@boats[other].id)) {
         contacts.passings.push((index, other))
       }
     }
@@ -99,7 +109,7 @@ fn Network.find_contacts(self, points: [Point], blackout: Blackout) -> Contacts 
     for station, _ in @stations {
       mast = track.middle(@story.beach(station).square)
       is_near = are_within(@story.ranges.shore, points[index], mast)
-      if is_near and not blackout.separates(:boat(boat.id), :station(station)) {
+      if is_near and not @blackout.separates(:boat(boat.id), :station(station)) {
         contacts.calls.push((index, station))
       }
     }
@@ -133,8 +143,8 @@ fn Network.deliver(edit self, station: BeachId, delivery: Delivery) {
 
 // News goes around a broken link by way of the other stations. This ends because a station passes
 // on only what was new to it.
-fn Network.share_ashore(edit self, blackout: Blackout) {
-  while @links.find_where(link => link.is_ready(blackout)) is some(index) {
+fn Network.share_ashore(edit self) {
+  while @links.find_where(link => link.is_ready(@blackout)) is some(index) {
     for delivery in replace(edit @links[index].waiting, []) { @deliver(@links[index].to, delivery) }
   }
 }

@@ -58,6 +58,11 @@ test "a station that was cut off catches up as soon as its links are back" {
   expect alerts_at(text, west, "16:00") == alerts_at(text, east, "16:00")
 }
 
+test "a short outage inside a long one doesn't end it" {
+  text = meeting + "12:00 lost West until 16:00\n13:00 lost West until 13:30"
+  expect alerts_at(text, west, "15:59").map(alert => alert.trip.boat) == [amal, bela]
+}
+
 test "news goes around a broken shore link" {
   text = meeting + "00:00 lost West East until 23:00"
   expect alerts_at(text, west, "15:00") == alerts_at(meeting, west, "15:00")
