@@ -3,7 +3,8 @@
 ## Open questions about the spec
 - **What resolves a distress note?** Here, only a later all-clear or landing report from the same trip. A later check-in doesn't, and nor does the passing of time.
 - **What if a memory is full of distress notes, and another arrives?** The newest are kept, since the older ones have had more chances to get ashore.
-- **What if a boat is heard on a new trip, but its last landing report never arrived?** The spec lets nothing else close the old trip, so it stays on the overdue list, with a remark.
+- **What if a boat is heard on a new trip, but its last landing report never arrived?** The spec lets nothing else close the old trip, so it stays on the overdue list, with a remark. Its area is drawn from the boat's latest report on any trip.
+- **Does a boat's own news count against its limited memory?** No, so a full memory can't silence its own crew. Nor does the roll of landed trips, which is one number for each boat in the fleet.
 
 ## Rules that must always hold
 1. My trip is closed only by my landing report from that same trip.
@@ -13,3 +14,19 @@
 5. My radio never carries more than its memory holds, and what it drops is the least urgent.
 6. Stations that have shared their news agree, however late, repeated or out of order it came.
 7. The boats named as carrying my last news really did carry it, in that order.
+
+## Other rules
+- A boat is overdue from the minute after its latest known plan, with no grace. Distress is listed at once. A trip that no station has heard of isn't listed.
+- The list has distress first, and then the boats that were due the longest ago. Stations with the same list share one.
+- After distress, fresher news is more urgent. A landing or an all-clear counts as six hours fresher than it is, and a check-in with a revised plan as three.
+- A trip's later check-in supersedes its earlier one, and its landing supersedes all its other reports. A second distress note supersedes the first, and repeats its words.
+- If a faulty radio gives a distress note and another report one serial number, a station believes the distress note.
+- A boat at sea notes its position each minute, and a report makes at most one radio hop each minute. Radios stay on ashore, so a landing at a beach with no station can be carried from there.
+- A boat that calls a station tells it of all its own landings since it last called there.
+- A station tells boats only its roll of landed trips: for each boat, those up to the first whose landing report is missing. Boats then drop, and refuse, all of those trips' reports but the landings.
+- Stations share news at once, go around a broken link if they can, and catch up when it's mended. The first copy of a report to get ashore names the carriers.
+- The area assumes that the boat may have been anywhere in the square it reported, so it always has the neighboring squares. The stated speed has to cover drift too, and the return plan doesn't shrink the area.
+- A search begins at the last position: outward for distress, and otherwise toward the planned beach.
+- A scenario may sail a boat faster than its stated speed, to show it leaving its area. Invented ones never do.
+- A chart of more than 40 squares on a side is drawn with several squares to a mark, which is set if any of them is in the area.
+- To keep distances exact in 64 bits, a chart has at most 21,600 squares on a side, a speed is 1 to 200 whole knots, and a scenario lasts at most 10,000 days.
