@@ -28,5 +28,5 @@
 - The area assumes that the boat may have been anywhere in the square it reported, so it always has the neighboring squares. The stated speed has to cover drift too, and the return plan doesn't shrink the area.
 - A search begins at the last position: outward for distress, and otherwise toward the planned beach.
 - A scenario may sail a boat faster than its stated speed, to show it leaving its area. Invented ones never do.
-- A chart of more than 40 squares on a side is drawn with several squares to a mark, which is set if any of them is in the area.
+- A chart of more than 40 squares on a side is drawn with several squares to a mark, which is set if any of them is in the area. An area that fills the chart isn't drawn, and a line says so.
 - To keep distances exact in 64 bits, a chart has at most 21,600 squares on a side, a speed is 1 to 200 whole knots, and a scenario lasts at most 10,000 days.

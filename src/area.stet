@@ -54,6 +54,10 @@ pub fn Area.spans(self, sea: Chart) -> List<Span?> {
   List.filled_by(sea.rows, index => @span(sea, index + 1))
 }
 
+pub fn Area.fills(self, sea: Chart) -> Bool {
+  @spans(sea).all(span => span == Span { first: 1, last: sea.columns })
+}
+
 // Whether the boat could have left the chart by sea, which is by any edge but the northern one.
 pub fn Area.runs_off(self, sea: Chart) -> Bool {
   to_edge = min(min(@center.column - 1, sea.columns - @center.column), sea.rows - @center.row)

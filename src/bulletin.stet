@@ -59,6 +59,10 @@ fn Bulletin.entry(self, alert: Alert) -> Text {
   text += field("Search", @advice(alert))
   text += field("Area", @extent(alert))
   if @shows_truth { text += field("Truth", truth.about(alert, @story, @now)) }
+  if not @lists_rows and alert.area.fills(@story.sea) {
+    return text + field("", "the whole chart is marked")
+  }
+
   if not @lists_rows {
     return text + drawing.draw(alert.area, @story.sea, @story.beaches)
   }

@@ -15,9 +15,10 @@ test "the sample scenario prints its bulletins" with scenarios {
   })
 }
 
-test "areas are drawn unless rows are asked for" with scenarios {
+test "an area is drawn, unless it fills the chart" with scenarios {
   with_tool(() => {
-    expect run_command("run one-day.txt").stdout.count("#X#") == 4
+    printed = run_command("run one-day.txt").stdout
+    expect printed.count("#X#") == 3 and printed.count("the whole chart is marked") == 1
   })
 }
 
