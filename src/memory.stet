@@ -1,5 +1,5 @@
 // The limited memory in which a boat carries other boats' news.
-import ./report { News, Report, Trip, renews, resolves }
+import ./report { News, Report, Trip, is_as_urgent, makes_obsolete, renews, resolves }
 import ./roll { Roll }
 
 pub type Memory {
@@ -14,8 +14,19 @@ pub fn Memory.new(capacity: Size) -> Memory { Memory { capacity, held: [] } }
 // Whether this report, or one that stands in for it, is already held. A landing report is
 // still worth carrying once it's on the roll, since some station may be cut off from the rest.
 pub fn Memory.knows(self, report: Report) -> Bool {
+  claim result == is_redundant(report, self)
+
   @held.any(news => news.report == report or news.report.supersedes(report))
     or (report.kind is not :landing(_) and @landed.has(report.trip))
+}
+
+pub spec fn is_redundant(report: Report, memory: Memory) -> Bool {
+  is_cleared_by(memory.landed, report)
+    or any kept in memory.held { kept.report == report or makes_obsolete(kept.report, report) }
+}
+
+pub spec fn is_cleared_by(landed: Roll, report: Report) -> Bool {
+  report.kind is :check_in | :distress(_) | :all_clear and landed.has(report.trip)
 }
 
 pub spec fn is_full_of_distress(memory: Memory) -> Bool {
@@ -42,10 +53,12 @@ pub fn Memory.keep(edit self, news: News) {
 
   // News that still matters is dropped only from a full memory, and only if it's the least urgent.
   claim every earlier in old @held {
-    @held.has(earlier) or news.report.supersedes(earlier.report) or is_outranked(earlier, self)
+    @held.has(earlier)
+      or makes_obsolete(news.report, earlier.report)
+      or is_outranked(earlier.report, self)
   }
 
-  claim (old self).knows(news.report) or @held.has(news) or is_outranked(news, self)
+  claim is_redundant(news.report, old self) or @held.has(news) or is_outranked(news.report, self)
 
   // Nothing is made up or altered.
   claim every kept in @held { kept == news or (old @held).has(kept) }
@@ -70,7 +83,7 @@ pub fn Memory.forget_landed(edit self, landed: Roll) {
   @held.retain(news => news.report.kind is :landing(_) or not landed.has(news.report.trip))
 }
 
-pub spec fn is_outranked(news: News, memory: Memory) -> Bool {
+pub spec fn is_outranked(report: Report, memory: Memory) -> Bool {
   memory.held.size == memory.capacity
-    and every kept in memory.held { kept.report.urgency() >= news.report.urgency() }
+    and every kept in memory.held { is_as_urgent(kept.report, report) }
 }

@@ -49,6 +49,20 @@ test "yesterday's landing gives way to today's position" {
   expect held_after(1, [sample(1, 600, :landing(report.BeachId(0))), position]) == [position]
 }
 
+test "a landing or an all-clear has a head start of six hours, and a revised plan of three" {
+  (favored, hours) = each(
+    (sample(1, 100, :landing(report.BeachId(0))), 6),
+    (sample(1, 100, :all_clear), 6),
+    (sample(1, 100, :all_clear, due: 700), 6),
+    (sample(1, 100, :check_in, due: 700), 3),
+    (sample(1, 100, :check_in), 0),
+  )
+  just_before = sample(2, 100 + hours * 60 - 1, :check_in)
+  just_after = sample(2, 100 + hours * 60 + 1, :check_in)
+  expect held_after(1, [favored, just_before]) == [favored]
+  expect held_after(1, [just_after, favored]) == [just_after]
+}
+
 test "a radio with no memory carries nothing" { expect held_after(0, [leak]).is_empty() }
 
 test "a roll clears a landed trip's distress note for good, but not the next trip's" {

@@ -32,7 +32,19 @@ table stands_in_for(later: Kind, earlier: Kind) -> Bool {
 }
 
 pub fn Report.supersedes(self, other: Report) -> Bool {
+  claim result == makes_obsolete(self, other)
+
   @trip == other.trip and @serial > other.serial and stands_in_for(@kind, other.kind)
+}
+
+// The claims' own wording of the rule. Like the other spec functions here, it shares nothing with
+// the code that it checks, so that one slip can't change both.
+pub spec fn makes_obsolete(later: Report, earlier: Report) -> Bool {
+  later.trip == earlier.trip and later.serial > earlier.serial and match earlier.kind {
+    :check_in => later.kind is :check_in | :landing(_)
+    :distress(_) | :all_clear => later.kind is not :check_in
+    :landing(_) => false
+  }
 }
 
 // Only the crew that sent a distress note can call it off, and only on that trip.
@@ -59,4 +71,17 @@ table head_start_hours(kind: Kind, has_revised_plan: Bool) -> Int {
 // Distress outranks all routine news, and otherwise fresher news is more urgent.
 pub fn Report.urgency(self) -> (Bool, Int) {
   (@is_distress(), @fix.at + head_start_hours(@kind, @plan.is_revised) * clock.minutes_per_hour)
+}
+
+pub spec fn is_as_urgent(report: Report, other: Report) -> Bool {
+  if other.kind is :distress(_) {
+    report.kind is :distress(_) and report.fix.at >= other.fix.at
+  } else {
+    report.kind is :distress(_) or counts_as_written_at(report) >= counts_as_written_at(other)
+  }
+}
+
+spec fn counts_as_written_at(routine: Report) -> Int {
+  if routine.kind is :landing(_) | :all_clear { return routine.fix.at + 6 * 60 }
+  if routine.plan.is_revised { routine.fix.at + 3 * 60 } else { routine.fix.at }
 }
