@@ -8,8 +8,19 @@ pub type Memory {
   pub readonly landed: Roll = Roll {},
 }
   claim @held.size <= @capacity
+  // No room is wasted, so a memory is only ever full of news that still matters.
+  claim every news in @held { not is_cleared_by(@landed, news.report) }
+  claim every news in @held { @held.count(other => other.report == news.report) == 1 }
+  claim every news in @held {
+    every other in @held { not makes_obsolete(other.report, news.report) }
+  }
 
-pub fn Memory.new(capacity: Size) -> Memory { Memory { capacity, held: [] } }
+pub fn Memory.new(capacity: Size) -> Memory {
+  claim result.capacity == capacity and result.held.is_empty()
+  claim every trip: Trip { not result.landed.has(trip) }
+
+  Memory { capacity, held: [] }
+}
 
 // Whether this report, or one that stands in for it, is already held. A landing report is
 // still worth carrying once it's on the roll, since some station may be cut off from the rest.
@@ -60,6 +71,9 @@ pub fn Memory.keep(edit self, news: News) {
 
   claim is_redundant(news.report, old self) or @held.has(news) or is_outranked(news.report, self)
 
+  // A second copy changes nothing, so the first goes on naming its carriers.
+  claim if is_redundant(news.report, old self) { @held == old @held }
+
   // Nothing is made up or altered.
   claim every kept in @held { kept == news or (old @held).has(kept) }
   claim @capacity == old @capacity and identical(@landed, old @landed)
@@ -74,13 +88,19 @@ pub fn Memory.keep(edit self, news: News) {
 
 // Takes in a station's roll, and drops the positions and distress notes of the trips on it.
 pub fn Memory.forget_landed(edit self, landed: Roll) {
-  claim every news in old @held { @held.has(news) or landed.has(news.report.trip) }
-  claim every trip: Trip {
-    @landed.has(trip) == ((old @landed).has(trip) or landed.has(trip))
-  }
+  claim takes_in_roll(old self, landed, self)
 
   @landed.merge(landed)
   @held.retain(news => news.report.kind is :landing(_) or not landed.has(news.report.trip))
+}
+
+// Landing reports stay, and so does all the news of trips that aren't on the roll.
+pub spec fn takes_in_roll(before: Memory, landed: Roll, after: Memory) -> Bool {
+  after.capacity == before.capacity
+    and after.held == before.held.filter(news => not is_cleared_by(landed, news.report))
+    and every trip: Trip {
+      after.landed.has(trip) == (before.landed.has(trip) or landed.has(trip))
+    }
 }
 
 pub spec fn is_outranked(report: Report, memory: Memory) -> Bool {

@@ -75,3 +75,13 @@ test "a roll clears a landed trip's distress note for good, but not the next tri
   memory.keep(leak)
   expect memory.held == [fire]
 }
+
+test "a landing report is carried though its trip is on the roll, whichever came first" {
+  landing = sample(1, 20, :landing(report.BeachId(0)))
+  is_roll_first = each(false, true)
+  var memory = Memory(2)
+  if not is_roll_first { memory.keep(landing) }
+  memory.forget_landed(Roll { trips_landed: Map.of_pairs([(landing.report.trip.boat, 1)]) })
+  if is_roll_first { memory.keep(landing) }
+  expect memory.held == [landing]
+}

@@ -79,6 +79,18 @@ test "a landing at a beach with no station counts only once someone carries it t
   expect alerts_at(text, east, "19:00").is_empty()
 }
 
+test "a station that's cut off gets a landing report from a boat that has heard the roll" {
+  text = meeting + """
+    12:00 lost West East until 23:00
+    12:00 lost West Cape until 23:00
+    boat Cora from East speed 5 memory 2
+    14:00 Cora leaves for West by 20:00
+    19:00 Cora lands West
+    """
+  expect alerts_at(text, west, "18:00").map(alert => alert.trip.boat) == [amal, bela]
+  expect alerts_at(text, west, "19:00").map(alert => alert.trip.boat) == [amal]
+}
+
 test "with room for one report, a carrier brings the distress note and not a later position" {
   text = meeting.replace("memory 2", "memory 1") + "08:30 Amal distress leak"
   [alert] = alerts_at(text, west, "13:00") else panic("one boat is in distress")

@@ -8,7 +8,11 @@ pub data Roll { trips_landed: Map<BoatId, Size> = Map() }
 
 pub fn Roll.count(self, boat: BoatId) -> Size { @trips_landed.get(boat) else 0 }
 
-pub fn Roll.has(self, trip: Trip) -> Bool { 1 <= trip.number <= @count(trip.boat) }
+pub fn Roll.has(self, trip: Trip) -> Bool {
+  claim result == (@trips_landed.get(trip.boat) is some(last) and 1 <= trip.number <= last)
+
+  1 <= trip.number <= @count(trip.boat)
+}
 
 pub fn Roll.merge(edit self, other: Roll) {
   claim every trip: Trip { @has(trip) == ((old self).has(trip) or other.has(trip)) }
