@@ -2,8 +2,10 @@
 import ./area { Fix }
 import ./chart { Knots }
 import ./clock { Minute }
-import ./memory { Memory }
-import ./report { BeachId, BoatId, Kind, News, Plan, Report, Trip, resolves }
+import ./memory { Memory, is_outranked, is_redundant, takes_in_roll }
+import ./report {
+  BeachId, BoatId, Kind, News, Plan, Report, Trip, makes_obsolete, renews, resolves,
+}
 import ./roll { Roll }
 
 // What a crew enters in its radio.
@@ -24,11 +26,22 @@ pub type Boat {
   landings: List<Report> = [],
   landings_told: Map<BeachId, Size> = Map(),
 }
+  // Whatever a boat does or hears, it loses no other crew's distress note.
+  claim every method {
+    every note in old @carried.held {
+      if note.report.kind is :distress(_) { memory.accounts_for(@carried, note.report) }
+    }
+  }
+  claim every method {
+    @id == old @id and @carried.capacity == old @carried.capacity
+  }
 
 // The trip that's under way, with those of its reports that haven't been superseded.
 type Voyage { plan: Plan, troubles: List<Text> = [], reports: List<Report> = [] }
 
 pub fn Boat.new(id: BoatId, speed: Knots, capacity: Size) -> Boat {
+  claim result.id == id and result.carried.capacity == capacity and result.carried.held.is_empty()
+
   Boat { id, speed, carried: Memory(capacity) }
 }
 
@@ -36,6 +49,8 @@ pub fn Boat.is_at_sea(self) -> Bool { @voyage is not none }
 
 pub fn Boat.act(edit self, action: Action, fix: Fix) {
   require @is_at_sea() == (action is not :leave(_, _))
+
+  claim identical(@carried, old @carried)
 
   if action is :leave(beach, due) { @voyage = Voyage { plan: Plan { beach, due } } }
   edit voyage = @voyage else panic("the boat is at sea")
@@ -60,6 +75,8 @@ pub fn Boat.act(edit self, action: Action, fix: Fix) {
 
 // A boat at sea keeps a fresh position ready for whoever passes.
 pub fn Boat.check_in(edit self, fix: Fix) {
+  claim identical(@carried, old @carried)
+
   if @is_at_sea() { @write(:check_in, fix) }
 }
 
@@ -87,11 +104,17 @@ pub fn Boat.broadcast(self) -> List<News> {
 // A station is also told of every landing since the boat last called it, so a landing report that
 // was lost on the way leaves its trip open only until then.
 pub fn Boat.call_station(edit self, station: BeachId) -> List<News> {
+  claim identical(@carried, old @carried)
+
   told = replace(edit @landings_told.get_or_insert(station, 0), @landings.size)
   @landings[told..].map(report => News { report }) + @broadcast()
 }
 
-pub fn Boat.hear_roll(edit self, landed: Roll) { @carried.forget_landed(landed) }
+pub fn Boat.hear_roll(edit self, landed: Roll) {
+  claim takes_in_roll(old @carried, landed, @carried)
+
+  @carried.forget_landed(landed)
+}
 
 pub fn Boat.hear(edit self, news: News) {
   // Routine news never displaces a distress note, unless it resolves that very note.
@@ -101,9 +124,38 @@ pub fn Boat.hear(edit self, news: News) {
     }
   }
 
+  // Another crew's distress note is taken in, however it came.
+  claim if news.report.kind is :distress(_) and news.report.trip.boat != @id {
+    memory.accounts_for(@carried, news.report)
+  }
+
+  // News that still matters is refused or dropped only by a full memory, as its least urgent.
+  claim if news.report.trip.boat != @id and not is_redundant(news.report, old @carried) {
+    is_outranked(news.report, @carried) or any kept in @carried.held { kept.report == news.report }
+  } else {
+    @carried.held == old @carried.held
+  }
+
+  claim every earlier in old @carried.held {
+    @carried.held.has(earlier)
+      or makes_obsolete(news.report, earlier.report)
+      or is_outranked(earlier.report, @carried)
+  }
+
+  // Nothing is made up or altered, except that this boat signs as a carrier.
+  claim every kept in @carried.held { (old @carried.held).has(kept) or is_relay(kept, news, @id) }
+  claim identical(@carried.landed, old @carried.landed)
+
   if news.report.trip.boat == @id or @carried.knows(news.report) { return }
 
   // If the news has come back around, the loop is left out, so that the list can't keep growing.
   earlier_carriers = news.carriers[..news.carriers.find(@id) else news.carriers.size]
   @carried.keep(News { report: news.report, carriers: earlier_carriers + [@id] })
+}
+
+// The same report, which names the boats that had it before `carrier` first did, and then that one.
+pub spec fn is_relay(kept: News, heard: News, carrier: BoatId) -> Bool {
+  kept.report == heard.report
+    and kept.carriers.is_prefix_of(heard.carriers + [carrier])
+    and kept.carriers.find(carrier) == kept.carriers.size - 1
 }

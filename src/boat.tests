@@ -66,3 +66,28 @@ test "news that comes back around doesn't name a carrier twice" {
   boat.hear(News { ..samples.sample(1, 0, :check_in), carriers: [BoatId(4), boat.id, BoatId(3)] })
   expect boat.carried.held[0].carriers == [BoatId(4), boat.id]
 }
+
+test "nothing that a crew does wipes the distress note that it carries for another" {
+  var boat = sailing(2, capacity: 1)
+  boat.hear(samples.sample(1, 0, :distress("leak")))
+  actions: List<Action> = [
+    :revise(home, 700),
+    :distress("fire"),
+    :all_clear,
+    :land(home),
+    :leave(home, 900),
+  ]
+  for action in actions {
+    boat.act(action, fix(10))
+    boat.check_in(fix(10))
+    expect boat.call_station(home).any(news => news.report.kind == :distress("leak"))
+  }
+}
+
+test "news is carried however many boats it has been through" {
+  carriers = List.filled_by(each(0, 4, 300), index => BoatId(10 + index))
+  heard = samples.sample(1, 0, each(:check_in, :distress("leak"))).report
+  var boat = sailing(2)
+  boat.hear(News { report: heard, carriers })
+  expect boat.carried.held == [News { report: heard, carriers: carriers + [boat.id] }]
+}

@@ -40,9 +40,16 @@ pub spec fn is_cleared_by(landed: Roll, report: Report) -> Bool {
   report.kind is :check_in | :distress(_) | :all_clear and landed.has(report.trip)
 }
 
-pub spec fn is_full_of_distress(memory: Memory) -> Bool {
-  memory.held.size == memory.capacity
-    and every news in memory.held { news.report.kind is :distress(_) }
+// The memory holds this distress note, a later one from that trip or what resolved it. Or else the
+// trip has landed, or all the room is taken by distress notes that are no older.
+pub spec fn accounts_for(memory: Memory, distress: Report) -> Bool {
+  is_full_of_distress = memory.held.size == memory.capacity and every kept in memory.held {
+    kept.report.kind is :distress(_) and kept.report.fix.at >= distress.fix.at
+  }
+
+  is_full_of_distress or memory.landed.has(distress.trip) or any kept in memory.held {
+    renews(kept.report, distress) or resolves(kept.report, distress)
+  }
 }
 
 // Keeps the news in place of whatever it supersedes. If that's one too many, the least urgent is
@@ -56,10 +63,9 @@ pub fn Memory.keep(edit self, news: News) {
   }
 
   // A distress note is never turned away for the sake of routine news.
-  claim if news.report.kind is :distress(_) {
-    is_full_of_distress(self) or @landed.has(news.report.trip) or any kept in @held {
-      renews(kept.report, news.report) or resolves(kept.report, news.report)
-    }
+  claim if news.report.kind is :distress(_) { accounts_for(self, news.report) }
+  claim every note in old @held {
+    if note.report.kind is :distress(_) { accounts_for(self, note.report) }
   }
 
   // News that still matters is dropped only from a full memory, and only if it's the least urgent.
