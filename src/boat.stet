@@ -17,15 +17,21 @@ pub type Action =
   | land(BeachId)
 
 // A boat's own reports are its logbook, and take no room from the news that it carries for others.
+// `written` is every report that it has ever written. Only claims read it, and it isn't stored.
 pub type Boat {
   pub readonly id: BoatId,
   pub readonly carried: Memory,
-  speed: Knots,
+  pub readonly speed: Knots,
   serial: Int = 0,
   voyage: Voyage? = none,
   landings: List<Report> = [],
   landings_told: Map<BeachId, Size> = Map(),
+  written: ProofOnly<List<Report>> = proof_only([]),
 }
+  // Serial numbers count the reports, so a later report always has a higher one.
+  claim @serial == @written.size
+  claim every index, report in @written { report.serial == index + 1 }
+  claim @landings == @written.filter(report => report.kind is :landing(_))
   // Whatever a boat does or hears, it loses no other crew's distress note.
   claim every method {
     every note in old @carried.held {
@@ -33,14 +39,20 @@ pub type Boat {
     }
   }
   claim every method {
-    @id == old @id and @carried.capacity == old @carried.capacity
+    @id == old @id and @speed == old @speed and @carried.capacity == old @carried.capacity
+  }
+  // Hearing and telling never write a report, or change the trip.
+  claim every pub method except [act, check_in] {
+    @written == old @written and @voyage == old @voyage
   }
 
 // The trip that's under way, with those of its reports that haven't been superseded.
 type Voyage { plan: Plan, troubles: List<Text> = [], reports: List<Report> = [] }
 
 pub fn Boat.new(id: BoatId, speed: Knots, capacity: Size) -> Boat {
-  claim result.id == id and result.carried.capacity == capacity and result.carried.held.is_empty()
+  claim result.id == id and result.speed == speed
+  claim result.voyage is none and result.written.is_empty()
+  claim result.carried.capacity == capacity and result.carried.held.is_empty()
 
   Boat { id, speed, carried: Memory(capacity) }
 }
@@ -50,6 +62,10 @@ pub fn Boat.is_at_sea(self) -> Bool { @voyage is not none }
 pub fn Boat.act(edit self, action: Action, fix: Fix) {
   require @is_at_sea() == (action is not :leave(_, _))
 
+  // It writes one report, which says what the crew entered.
+  claim writes(old self, self, fix)
+  claim @written.last() is some(report) and records(report, action, old @voyage?.plan)
+  claim if action is :land(_) { @voyage is none } else { @voyage?.plan == @written.last()?.plan }
   claim identical(@carried, old @carried)
 
   if action is :leave(beach, due) { @voyage = Voyage { plan: Plan { beach, due } } }
@@ -75,6 +91,16 @@ pub fn Boat.act(edit self, action: Action, fix: Fix) {
 
 // A boat at sea keeps a fresh position ready for whoever passes.
 pub fn Boat.check_in(edit self, fix: Fix) {
+  claim if old @voyage is some(voyage) {
+    writes(old self, self, fix)
+      and @written.last() is some(report)
+      and report.kind is :check_in
+      and report.plan == voyage.plan
+  } else {
+    @written == old @written
+  }
+
+  claim @voyage?.plan == old @voyage?.plan
   claim identical(@carried, old @carried)
 
   if @is_at_sea() { @write(:check_in, fix) }
@@ -85,12 +111,35 @@ fn Boat.write(edit self, take kind: Kind, fix: Fix) {
   @serial += 1
   trip = Trip { boat: @id, number: @landings.size + 1 }
   written = Report { trip, serial: @serial, fix, speed: @speed, plan: voyage.plan, kind }
+  @written = proof_only(@written + [written])
   if written.kind is :landing(_) {
     @voyage = none
     @landings.push(written)
   } else {
     voyage.reports.retain(earlier => not written.supersedes(earlier))
     voyage.reports.push(written)
+  }
+}
+
+// One more report is written, with this position and the boat's stated speed. Its trip is the one
+// after those that the boat has landed from.
+spec fn writes(before: Boat, after: Boat, fix: Fix) -> Bool {
+  after.written.last() is some(report)
+    and after.written == before.written + [report]
+    and report.trip.boat == before.id
+    and report.trip.number == before.written.count(earlier => earlier.kind is :landing(_)) + 1
+    and report.fix == fix
+    and report.speed == before.speed
+}
+
+spec fn records(report: Report, action: Action, earlier_plan: Plan?) -> Bool {
+  Report { kind, plan, .. } = report
+  match action {
+    :leave(beach, due) => kind is :check_in and plan == Plan { beach, due, is_revised: false }
+    :revise(beach, due) => kind is :check_in and plan == Plan { beach, due, is_revised: true }
+    :distress(_) => kind is :distress(_) and plan == earlier_plan
+    :all_clear => kind is :all_clear and plan == earlier_plan
+    :land(beach) => kind == :landing(beach) and plan == earlier_plan
   }
 }
 

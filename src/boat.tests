@@ -14,6 +14,21 @@ fn tell(speaker: Boat, edit listener: Boat) {
 
 fn kinds(boat: Boat) -> List<Kind> { boat.broadcast().map(news => news.report.kind) }
 
+test "a report has its trip, position and speed, and the next serial number" {
+  var boat = Boat(BoatId(7), 9, 0)
+  boat.act(:leave(home, 600), fix(0))
+  boat.act(:land(home), fix(10))
+  boat.act(:leave(home, 900), fix(10))
+  expect boat.broadcast().last()?.report == Report {
+    trip: Trip { boat: BoatId(7), number: 2 },
+    serial: 3,
+    fix: fix(10),
+    speed: 9,
+    plan: Plan { beach: home, due: 900 },
+    kind: :check_in,
+  }
+}
+
 test "a check-in carries the revised plan" {
   var boat = sailing(1)
   boat.act(:revise(BeachId(1), 700), fix(10))
