@@ -3,9 +3,7 @@ import ./area { Fix }
 import ./chart { Knots }
 import ./clock { Minute }
 import ./memory { Memory, is_outranked, is_redundant, takes_in_roll }
-import ./report {
-  BeachId, BoatId, Kind, News, Plan, Report, Trip, makes_obsolete, renews, resolves,
-}
+import ./report { BeachId, BoatId, Kind, News, Plan, Report, Trip, makes_obsolete, resolves }
 import ./roll { Roll }
 
 // What a crew enters in its radio.
@@ -32,6 +30,17 @@ pub type Boat {
   claim @serial == @written.size
   claim every index, report in @written { report.serial == index + 1 }
   claim @landings == @written.filter(report => report.kind is :landing(_))
+  // Any other report is forgotten only once the boat has written one that makes it obsolete.
+  claim every report in @written {
+    report.kind is :landing(_)
+      or is_obsolete(report, @written)
+      or (@voyage is some(voyage) and voyage.reports.has(report))
+  }
+  claim if @voyage is some(voyage) {
+    every report in voyage.reports {
+      @written.has(report) and report.trip.boat == @id and report.trip.number == @landings.size + 1
+    }
+  }
   // Whatever a boat does or hears, it loses no other crew's distress note.
   claim every method {
     every note in old @carried.held {
@@ -45,13 +54,14 @@ pub type Boat {
   claim every pub method except [act, check_in] {
     @written == old @written and @voyage == old @voyage
   }
+  claim every method except [call_station] { identical(@landings_told, old @landings_told) }
 
 // The trip that's under way, with those of its reports that haven't been superseded.
 type Voyage { plan: Plan, troubles: List<Text> = [], reports: List<Report> = [] }
 
 pub fn Boat.new(id: BoatId, speed: Knots, capacity: Size) -> Boat {
   claim result.id == id and result.speed == speed
-  claim result.voyage is none and result.written.is_empty()
+  claim result.voyage is none and result.written.is_empty() and result.landings_told.is_empty()
   claim result.carried.capacity == capacity and result.carried.held.is_empty()
 
   Boat { id, speed, carried: Memory(capacity) }
@@ -145,6 +155,8 @@ spec fn records(report: Report, action: Action, earlier_plan: Plan?) -> Bool {
 
 // What a passing boat is told: this boat's last landing, its present trip, and all that it carries.
 pub fn Boat.broadcast(self) -> List<News> {
+  claim tells_all(self, result) and makes_nothing_up(self, result)
+
   var own = copy @landings.last_items(1)
   if @voyage is some(voyage) { own.extend(voyage.reports) }
   own.map(report => News { report }) + @carried.held
@@ -153,10 +165,44 @@ pub fn Boat.broadcast(self) -> List<News> {
 // A station is also told of every landing since the boat last called it, so a landing report that
 // was lost on the way leaves its trip open only until then.
 pub fn Boat.call_station(edit self, station: BeachId) -> List<News> {
+  claim tells_all(self, result) and makes_nothing_up(self, result)
+  claim every index, landing in @landings {
+    index < ((old @landings_told).get(station) else 0) or tells(result, landing)
+  }
+
+  claim every other: BeachId {
+    @landings_told.get(other)
+      == if other == station { @landings.size } else { (old @landings_told).get(other) }
+  }
+
   claim identical(@carried, old @carried)
 
   told = replace(edit @landings_told.get_or_insert(station, 0), @landings.size)
   @landings[told..].map(report => News { report }) + @broadcast()
+}
+
+// All that the boat carries, its last landing, and its other reports that aren't obsolete. Those
+// include a distress note, until the crew writes another, gives the all-clear or lands.
+spec fn tells_all(boat: Boat, told: [News]) -> Bool {
+  (every news in boat.carried.held { told.has(news) })
+    and (if boat.landings.last() is some(landing) { tells(told, landing) })
+    and every report in boat.written {
+      report.kind is :landing(_) or is_obsolete(report, boat.written) or tells(told, report)
+    }
+}
+
+spec fn makes_nothing_up(boat: Boat, told: [News]) -> Bool {
+  every news in told {
+    boat.carried.held.has(news) or (boat.written.has(news.report) and news.carriers.is_empty())
+  }
+}
+
+spec fn tells(told: [News], report: Report) -> Bool {
+  any news in told { news.report == report }
+}
+
+spec fn is_obsolete(report: Report, written: [Report]) -> Bool {
+  any later in written { makes_obsolete(later, report) }
 }
 
 pub fn Boat.hear_roll(edit self, landed: Roll) {

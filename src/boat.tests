@@ -106,3 +106,17 @@ test "news is carried however many boats it has been through" {
   boat.hear(News { report: heard, carriers })
   expect boat.carried.held == [News { report: heard, carriers: carriers + [boat.id] }]
 }
+
+test "a boat passes on its last landing, its own distress note and those it holds" {
+  var boat = sailing(2, capacity: 1)
+  boat.hear(samples.sample(1, 0, :distress("leak")))
+  boat.act(:distress("no fuel"), fix(10))
+  boat.act(:land(home), fix(20))
+  boat.act(:leave(home, 900), fix(30))
+  boat.act(:distress("fire"), fix(40))
+  boat.act(:revise(home, 950), fix(50))
+  boat.act(:distress("smoke"), fix(60))
+  boat.act(:distress("smoke"), fix(70))
+  boat.check_in(fix(9000))
+  expect kinds(boat) == [:landing(home), :distress("fire; smoke"), :check_in, :distress("leak")]
+}
