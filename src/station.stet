@@ -120,10 +120,17 @@ fn Station.extend_roll(edit self, boat: BoatId) {
   }
 }
 
+pub spec fn is_latest_of_boat(station: Station, report: Report) -> Bool {
+  every trip, file in station.files {
+    if trip.boat == report.trip.boat { file.latest.report.serial <= report.serial }
+  }
+}
+
 // The latest that's been heard of a file's boat, on that trip or any other.
 fn Station.last_news(self, file: TripFile) -> Delivery {
   claim result.report.trip.boat == file.latest.report.trip.boat
   claim result == file.latest or @files.get(result.report.trip)?.latest == result
+  claim is_latest_of_boat(self, result.report)
 
   var last = file.latest
   for trip, other in @files {
@@ -148,6 +155,11 @@ pub spec fn needs_search(file: TripFile, now: Int) -> Bool {
     or (not file.is_closed and now > file.latest.report.plan.due)
 }
 
+pub spec fn may_precede(first: Alert, second: Alert) -> Bool {
+  if (first.distress is none) != (second.distress is none) { return second.distress is none }
+  first.plan.due <= second.plan.due
+}
+
 // The overdue list: crews in distress first, and then those who were due the longest ago.
 pub fn Station.alerts(self, now: Minute) -> List<Alert> {
   // Everyone who is late or in distress is listed, and nobody else is.
@@ -161,7 +173,20 @@ pub fn Station.alerts(self, now: Minute) -> List<Alert> {
     @files.get(alert.trip) is some(file) and needs_search(file, now)
   }
 
-  // Each area is worked out from a position and a speed that the boat itself reported.
+  // No trip is listed twice, and nobody is listed above a more pressing case.
+  claim every trip: Trip { result.count(alert => alert.trip == trip) <= 1 }
+  claim every index in 1..result.size { may_precede(result[index - 1], result[index]) }
+
+  // An alert has its own trip's latest plan, and its distress note if one stands.
+  claim every alert in result {
+    @files.get(alert.trip) is some(file)
+      and alert.plan == file.latest.report.plan
+      and alert.distress
+        == if file.alarm?.report.kind is some(:distress(_)) { file.alarm } else { none }
+  }
+
+  // Each area is worked out from the position and speed in the boat's latest report, on any trip.
+  claim every alert in result { is_latest_of_boat(self, alert.last_news.report) }
   claim every alert in result {
     @files.get(alert.last_news.report.trip)?.latest == alert.last_news
   }
@@ -171,7 +196,15 @@ pub fn Station.alerts(self, now: Minute) -> List<Alert> {
     last.trip.boat == alert.trip.boat and alert.area == area.reachable(last.fix, last.speed, now)
   }
 
-  var alerts = @files.filter_map((_, file) => @alert(file, now))
+  var alerts = List<Alert>()
+  for _, file in @files {
+    invariant every trip: Trip {
+      alerts.count(alert => alert.trip == trip) <= if _rest.has(trip) { 0 } else { 1 }
+    }
+
+    if @alert(file, now) is some(alert) { alerts.push(alert) }
+  }
+
   alerts.sort_by(alert => {
     (alert.distress is none, alert.plan.due, Int(alert.trip.boat), alert.trip.number)
   })

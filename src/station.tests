@@ -41,6 +41,21 @@ test "a later trip doesn't close an earlier one, but is the last news of the boa
     == [(1, 800)]
 }
 
+test "an alert has its own trip's plan and distress note, and the boat's latest news" {
+  leak = sample(1, 10, :distress("leak"))
+  latest = sample(1, 90, :check_in, trip: 3, due: 990)
+  heard: List<News> = [
+    leak,
+    sample(1, 20, :check_in, due: 700),
+    latest,
+    sample(1, 50, landing, trip: 2),
+    sample(2, 95, :check_in),
+  ]
+  [alert] = having_heard(each(heard, heard.reversed())).alerts(100) else panic("one trip is listed")
+  expect alert.plan.due == 700 and alert.distress == delivered(leak)
+  expect alert.last_news == delivered(latest) and alert.area.reach == 4 * 10
+}
+
 test "distress is listed at once and first, whatever check-ins follow" {
   station = having_heard([
     sample(1, 10, :check_in, due: 50),
