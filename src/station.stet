@@ -12,7 +12,18 @@ pub data Delivery { report: Report, carriers: List<BoatId>, station: BeachId, at
 pub data TripFile { latest: Delivery, alarm: Delivery? = none, is_closed: Bool = false }
 
 // Closed files are kept, so that a check-in that arrives late can't reopen its trip.
-pub type Station { pub readonly files: Map<Trip, TripFile>, pub readonly landed: Roll = Roll {} }
+// `received` is all that it has been told, and `passed_on` is the part that was news to it. Only
+// claims read those two, and they aren't stored.
+pub type Station {
+  pub readonly files: Map<Trip, TripFile>,
+  pub readonly landed: Roll = Roll {},
+  pub readonly received: ProofOnly<List<Delivery>> = proof_only([]),
+  pub readonly passed_on: ProofOnly<List<Delivery>> = proof_only([]),
+}
+  // The files have the best of all that was received, and nothing that wasn't passed on.
+  claim every delivery in @received { adds_nothing(delivery, @files) }
+  claim every delivery in @passed_on { @received.has(delivery) }
+  claim every trip, file in @files { is_made_from(file, trip, @passed_on) }
   // A trip is on the roll only if its own landing report has closed it.
   claim every trip: Trip {
     if @landed.has(trip) { @files.get(trip) is some(file) and file.is_closed }
@@ -28,7 +39,7 @@ pub type Station { pub readonly files: Map<Trip, TripFile>, pub readonly landed:
 pub data Alert { trip: Trip, plan: Plan, distress: Delivery?, last_news: Delivery, area: Area }
 
 pub fn Station.new() -> Station {
-  claim result.files.is_empty()
+  claim result.files.is_empty() and result.received.is_empty()
 
   Station { files: Map() }
 }
@@ -37,9 +48,16 @@ pub fn Station.new() -> Station {
 // that all the stations credit the same carriers. If a faulty radio gives two reports one number,
 // the distress note is believed.
 fn Delivery.improves_on(self, other: Delivery) -> Bool {
+  claim result == (rank(self) > rank(other))
+
   if @report.serial != other.report.serial { return @report.serial > other.report.serial }
   if @report.is_distress() != other.report.is_distress() { return @report.is_distress() }
   (@at, Int(@station)) < (other.at, Int(other.station))
+}
+
+pub spec fn rank(delivery: Delivery) -> (Int, Bool, Int, Int) {
+  Delivery { report, at, station, .. } = delivery
+  (report.serial, report.kind is :distress(_), -at, -Int(station))
 }
 
 pub fn TripFile.distress(self) -> Delivery? {
@@ -62,6 +80,24 @@ fn TripFile.add(edit self, delivery: Delivery) -> Bool {
   is_latest or is_alarm or closes
 }
 
+pub spec fn adds_nothing(delivery: Delivery, files: Map<Trip, TripFile>) -> Bool {
+  kind = delivery.report.kind
+  files.get(delivery.report.trip) is some(file)
+    and rank(file.latest) >= rank(delivery)
+    and (kind is :check_in or (file.alarm is some(alarm) and rank(alarm) >= rank(delivery)))
+    and (kind is not :landing(_) or file.is_closed)
+}
+
+pub spec fn is_made_from(file: TripFile, trip: Trip, deliveries: [Delivery]) -> Bool {
+  deliveries.has(file.latest)
+    and (if file.alarm is some(alarm) { deliveries.has(alarm) })
+    and if file.is_closed {
+      any delivery in deliveries {
+        delivery.report.trip == trip and delivery.report.kind is :landing(_)
+      }
+    }
+}
+
 pub spec fn has_closed(station: Station, trip: Trip) -> Bool {
   station.files.get(trip) is some(file) and file.is_closed
 }
@@ -77,6 +113,11 @@ pub spec fn accounts_for(station: Station, distress: Report) -> Bool {
 // which case the other stations should be told too.
 pub fn Station.receive(edit self, delivery: Delivery) -> Bool {
   spec heard = delivery.report
+
+  // News is always passed on, and nothing else is, so it can't circle between stations.
+  claim result == not adds_nothing(delivery, old @files)
+  claim @received == old @received + [delivery]
+  claim @passed_on == if result { old @passed_on + [delivery] } else { old @passed_on }
 
   // A landing report closes its own trip. Nothing else closes a trip, and nothing reopens one.
   claim every trip: Trip {
@@ -108,8 +149,11 @@ pub fn Station.receive(edit self, delivery: Delivery) -> Bool {
   trip = delivery.report.trip
   is_new_trip = not @files.has(trip)
   has_changed = @files.get_or_insert(trip, TripFile { latest: delivery }).add(delivery)
+  is_news = is_new_trip or has_changed
+  @received = proof_only(@received + [delivery])
+  if is_news { @passed_on = proof_only(@passed_on + [delivery]) }
   if delivery.report.kind is :landing(_) { @extend_roll(trip.boat) }
-  is_new_trip or has_changed
+  is_news
 }
 
 fn Station.extend_roll(edit self, boat: BoatId) {
