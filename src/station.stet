@@ -1,4 +1,6 @@
 // The rules that a landing station follows: what it keeps, who is overdue and where to look.
+part station_guarantees
+
 import ./area { Area }
 import ./clock { Minute }
 import ./report { BeachId, BoatId, Plan, Report, Trip, renews, resolves }
@@ -164,9 +166,9 @@ fn Station.extend_roll(edit self, boat: BoatId) {
   }
 }
 
-pub spec fn is_latest_of_boat(station: Station, report: Report) -> Bool {
+pub spec fn is_latest_of_boat(station: Station, last: Delivery) -> Bool {
   every trip, file in station.files {
-    if trip.boat == report.trip.boat { file.latest.report.serial <= report.serial }
+    if trip.boat == last.report.trip.boat { rank(file.latest) <= rank(last) }
   }
 }
 
@@ -174,7 +176,7 @@ pub spec fn is_latest_of_boat(station: Station, report: Report) -> Bool {
 fn Station.last_news(self, file: TripFile) -> Delivery {
   claim result.report.trip.boat == file.latest.report.trip.boat
   claim result == file.latest or @files.get(result.report.trip)?.latest == result
-  claim is_latest_of_boat(self, result.report)
+  claim is_latest_of_boat(self, result)
 
   var last = file.latest
   for trip, other in @files {
@@ -230,7 +232,7 @@ pub fn Station.alerts(self, now: Minute) -> List<Alert> {
   }
 
   // Each area is worked out from the position and speed in the boat's latest report, on any trip.
-  claim every alert in result { is_latest_of_boat(self, alert.last_news.report) }
+  claim every alert in result { is_latest_of_boat(self, alert.last_news) }
   claim every alert in result {
     @files.get(alert.last_news.report.trip)?.latest == alert.last_news
   }

@@ -87,6 +87,14 @@ test "only what's news is passed on, and the first copy ashore gets the credit" 
   expect station.receive(delivered(news, station: 2, at: 40))
 }
 
+test "of two copies that come in one minute, only the first is passed on" {
+  news = sample(1, 10, each(:check_in, :distress("leak"), :all_clear, landing))
+  var station = Station()
+  expect station.receive(delivered(News { ..news, carriers: [BoatId(3)] }))
+  expect not station.receive(delivered(News { ..news, carriers: [BoatId(2)] }))
+  expect station.files[news.report.trip].latest.carriers == [BoatId(3)]
+}
+
 test "the roll stops at a trip whose landing report is missing" {
   var station = having_heard([sample(1, 10, landing), sample(1, 30, landing, trip: 3)])
   expect station.landed.count(BoatId(1)) == 1

@@ -1,0 +1,81 @@
+// What follows from a station's claims over its whole life. Nothing here runs.
+part of station
+
+pub spec fn has_shared(from: Station, to: Station) -> Bool {
+  every delivery in from.passed_on { to.received.has(delivery) }
+}
+
+// Two deliveries of a boat's news tie if they have one serial number, and came ashore at one
+// station in one minute. That station passes on only the first copy of a report, so it takes a
+// faulty radio.
+pub spec fn have_no_ties(one: Station, other: Station) -> Bool {
+  every a in one.passed_on {
+    every b in other.passed_on {
+      if a.report.trip.boat == b.report.trip.boat and rank(a) == rank(b) { a == b }
+    }
+  }
+}
+
+// This holds however late, repeated or out of order the news came.
+pub proof fn stations_agree(one: Station, other: Station, now: Minute) {
+  require has_shared(one, other), has_shared(other, one), have_no_ties(one, other)
+
+  claim every trip: Trip { one.files.get(trip) == other.files.get(trip) }
+  claim every alert in one.alerts(now) { other.alerts(now).has(alert) }
+
+  prove every trip: Trip { one.files.get(trip) == other.files.get(trip) }
+  prove every alert in one.alerts(now) { other.alerts(now).has(alert) } by {
+    same_files_give_same_alert(one, other, now, alert)
+  }
+}
+
+proof fn same_files_give_same_alert(one: Station, other: Station, now: Minute, alert: Alert) {
+  require every trip: Trip { one.files.get(trip) == other.files.get(trip) }
+  require have_no_ties(one, other), one.alerts(now).has(alert)
+
+  claim other.alerts(now).has(alert)
+
+  prove other.files.get(alert.trip) is some(file) and needs_search(file, now)
+  prove any twin in other.alerts(now) { twin.trip == alert.trip }
+
+  if other.alerts(now).first_where(twin => twin.trip == alert.trip) is some(twin) {
+    prove other.files.get(alert.last_news.report.trip)?.latest == alert.last_news
+    prove one.files.get(twin.last_news.report.trip)?.latest == twin.last_news
+    prove rank(twin.last_news) == rank(alert.last_news)
+    prove twin.last_news == alert.last_news
+    prove twin == alert
+  }
+}
+
+pub proof fn distress_is_never_overlooked(station: Station, note: Delivery, now: Minute) {
+  require station.received.has(note), note.report.kind is :distress(_)
+  require every other in station.received { not resolves(other.report, note.report) }
+
+  claim any alert in station.alerts(now) {
+    alert.trip == note.report.trip
+      and alert.distress is some(shown)
+      and renews(shown.report, note.report)
+  }
+}
+
+pub proof fn silence_is_never_overlooked(station: Station, heard: Delivery, now: Minute) {
+  require station.received.has(heard)
+  require every other in station.received {
+    if other.report.trip == heard.report.trip {
+      other.report.kind is not :landing(_) and other.report.plan.due < now
+    }
+  }
+
+  claim any alert in station.alerts(now) { alert.trip == heard.report.trip }
+}
+
+pub proof fn nobody_searches_for_a_landed_trip(station: Station, landing: Delivery, now: Minute) {
+  require station.received.has(landing), landing.report.kind is :landing(_)
+  require every other in station.received {
+    if other.report.trip == landing.report.trip and other.report.kind is :distress(_) {
+      other.report.serial < landing.report.serial
+    }
+  }
+
+  claim every alert in station.alerts(now) { alert.trip != landing.report.trip }
+}
