@@ -30,6 +30,10 @@ pub type Station {
   claim every trip: Trip {
     if @landed.has(trip) { @files.get(trip) is some(file) and file.is_closed }
   }
+  // The roll stops only at a trip whose landing report is missing.
+  claim every trip: Trip {
+    if trip.number == @landed.count(trip.boat) + 1 { @files.get(trip)?.is_closed != true }
+  }
   claim every trip, file in @files { file.latest.report.trip == trip }
   claim every trip, file in @files {
     if file.alarm is some(alarm) {
@@ -154,15 +158,23 @@ pub fn Station.receive(edit self, delivery: Delivery) -> Bool {
   is_news = is_new_trip or has_changed
   @received = proof_only(@received + [delivery])
   if is_news { @passed_on = proof_only(@passed_on + [delivery]) }
-  if delivery.report.kind is :landing(_) { @extend_roll(trip.boat) }
+  if delivery.report.kind is :landing(_) { extend_roll(edit @landed, @files, trip.boat) }
   is_news
 }
 
-fn Station.extend_roll(edit self, boat: BoatId) {
+fn extend_roll(edit landed: Roll, files: Map<Trip, TripFile>, boat: BoatId) {
   loop {
-    next = Trip { boat, number: @landed.count(boat) + 1 }
-    if @files.get(next)?.is_closed != true { return }
-    @landed.trips_landed[boat] = next.number
+    invariant every other: BoatId {
+      other == boat or landed.count(other) == (old landed).count(other)
+    }
+
+    invariant every trip: Trip {
+      if landed.has(trip) { (old landed).has(trip) or files.get(trip)?.is_closed == true }
+    }
+
+    next = Trip { boat, number: landed.count(boat) + 1 }
+    if files.get(next)?.is_closed != true { return }
+    landed.trips_landed[boat] = next.number
   }
 }
 
