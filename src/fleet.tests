@@ -4,7 +4,7 @@ import ./clock { Minute }
 import ./invent
 import ./network { Network }
 import ./parser
-import ./report { BeachId, BoatId }
+import ./report { BeachId, BoatId, Report }
 import ./scenario { Crew, Node, Scenario }
 import ./station { Delivery }
 import ./track
@@ -70,6 +70,11 @@ test "with little memory and lost contacts, what the stations say is true" (
       for trip, file in station.files {
         landings = story.crew(trip.boat).entries.count(e => e.at <= now and e.action is :land(_))
         if file.is_closed { expect trip.number <= landings }
+
+        // The area's proof assumes that the network gives each boat its true position and speed.
+        Report { fix, speed, .. } = file.latest.report
+        expect fix.square == place(story, :boat(trip.boat), fix.at).square()
+        expect speed == story.crew(trip.boat).speed
       }
 
       for alert in station.alerts(now) {

@@ -58,14 +58,26 @@ test "a station that was cut off catches up as soon as its links are back" {
   expect alerts_at(text, west, "16:00") == alerts_at(text, east, "16:00")
 }
 
+test "a link that's down for days loses nothing" {
+  text = meeting + """
+    12:00 lost West until 12:00+4
+    14:00 Bela leaves for East by 18:00+4
+    11:00+4 Bela distress leak
+    """
+  caught_up = alerts_at(text, west, "12:00+4")
+  expect caught_up.map(alert => alert.trip.boat) == [bela, amal]
+  expect caught_up == alerts_at(text, east, "12:00+4")
+}
+
 test "a short outage inside a long one doesn't end it" {
   text = meeting + "12:00 lost West until 16:00\n13:00 lost West until 13:30"
   expect alerts_at(text, west, "15:59").map(alert => alert.trip.boat) == [amal, bela]
 }
 
 test "news goes around a broken shore link" {
-  text = meeting + "00:00 lost West East until 23:00"
-  expect alerts_at(text, west, "15:00") == alerts_at(meeting, west, "15:00")
+  unbroken = meeting + each("", "08:30 Amal distress leak\n")
+  text = unbroken + "00:00 lost West East until 23:00"
+  expect alerts_at(text, west, "15:00") == alerts_at(unbroken, west, "15:00")
 }
 
 test "a landing at a beach with no station counts only once someone carries it to one" {
@@ -104,4 +116,53 @@ test "resolved distress notes don't pile up over a week" {
     notes = boat.carried.held.filter(news => news.report.is_distress())
     expect notes.all(news => news.report.fix.at >= 4 * clock.minutes_per_day)
   }
+}
+
+// Each boat is just in range of the next, and the first is just in range of the station.
+fn line_of_boats(order: [Int], station_column: Int) -> Text {
+  var text = "chart 30 3\nstation West {station_column},1\n"
+  for place in order {
+    text += "beach Cove{place} {6 + 2 * place},1\n"
+    text += "boat Boat{place} from Cove{place} speed 4 memory 1\n"
+  }
+
+  text + "05:00 Boat9 leaves for West by 20:00\n06:00 Boat9 distress leak\n07:00 bulletin"
+}
+
+test "a distress note comes down a long line of boats, one hop a minute" {
+  outward = List.filled_by(10, place => Int(place))
+  order = each(outward, outward.reversed())
+  text = line_of_boats(order, station_column: 2)
+  [alert] = alerts_at(text, west, "07:00") else panic("one boat is in distress")
+  note = alert.distress else panic("it has a distress note")
+  expect note.carriers.map(id => order[Int(id)]) == [8, 7, 6, 5, 4, 3, 2, 1, 0]
+  expect clock.format(note.at) == "06:09"
+
+  // One more mile, to the station or between two boats, breaks the line.
+  expect alerts_at(line_of_boats(order, station_column: 1), west, "07:00").is_empty()
+  expect alerts_at(text.replace("Cove9 24,1", "Cove9 25,1"), west, "07:00").is_empty()
+}
+
+test "all that a crew enters in one minute counts, in order" {
+  text = meeting + """
+    13:00 Bela leaves for East by 20:00
+    13:00 Bela distress leak
+    13:00 Bela all-clear
+    13:00 Bela distress fire
+    """
+  [alert] = alerts_at(text, west, "13:00") else panic("one boat is in distress")
+  expect alert.trip.number == 2 and alert.distress?.report.kind == :distress("fire")
+}
+
+test "a boat hears only the roll of the station that it calls" {
+  text = meeting + """
+    boat Cora from West speed 5 memory 2
+    12:00 lost West East until 16:00
+    12:00 lost West Cape until 16:00
+    """
+  var network = Network(parser.parse(text))
+  network.run_through(16 * 60 - 1)
+  expect network.boats.map(boat => boat.carried.landed.count(bela)) == [0, 1, 0]
+  network.run_through(16 * 60 + 1)
+  expect network.boats.map(boat => boat.carried.landed.count(bela)) == [0, 1, 1]
 }
