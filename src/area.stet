@@ -51,6 +51,13 @@ pub fn Area.span(self, sea: Chart, row: Coordinate) -> Span? {
 pub fn Area.spans(self, sea: Chart) -> List<Span?> {
   require sea.has(@center)
 
+  claim result.size == sea.rows
+  claim every square: Square {
+    if square.row <= sea.rows {
+      includes(result[square.row - 1], square.column) == (sea.has(square) and @has(square))
+    }
+  }
+
   List.filled_by(sea.rows, index => @span(sea, index + 1))
 }
 

@@ -31,3 +31,11 @@ test "an area runs off the chart once it could have a square beyond the edge" {
   expect not reachable(noon, 9, 779).runs_off(sea)
   expect reachable(noon, 9, 780).runs_off(sea)
 }
+
+test "an area runs off by the west, the east or the south, but not by the coast" {
+  (column, row, is_by_open_sea) =
+    each((2, 10, true), (19, 10, true), (10, 19, true), (10, 1, false))
+  fix = Fix { at: 0, square: Square { column, row } }
+  expect not reachable(fix, 1, 59).runs_off(sea)
+  expect reachable(fix, 1, 60).runs_off(sea) == is_by_open_sea
+}

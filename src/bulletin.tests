@@ -1,5 +1,9 @@
+import ./chart { Square }
+import ./invent
 import ./network { Network }
 import ./parser
+import ./report { BoatId, Plan, Report }
+import ./samples { sample }
 
 fn first_bulletin(text: Str) -> Text {
   story = parser.parse(text)
@@ -39,4 +43,74 @@ test "a trip stays listed, with a remark, if only the next trip's landing gets a
   expect text.contains("OVERDUE Amal, trip 1") and text.contains("landed at Spit at 12:00")
   expect text.contains("that was on trip 2, but trip 1 has no landing report")
   expect text.contains("begin by asking at Spit")
+}
+
+test "a boat isn't called late until the minute after it's due" {
+  text = first_bulletin(departure + "13:00 Amal distress leak\n14:00 bulletin")
+  expect text.contains("DISTRESS Amal, trip 1, due at Kalpa by 14:00\n")
+}
+
+test "every carrier is named in order, and the search is toward the latest trip's beach" {
+  var text: Text = departure + "18:00 bulletin\n"
+  for name in ["Bela", "Cora", "Devi", "Esha", "Faro"] {
+    text += "boat {name} from Spit speed 5 memory 1\n"
+  }
+
+  earlier = sample(0, 300, :check_in).report
+  later = Report {
+    ..sample(0, 900, :all_clear, trip: 2).report,
+    plan: Plan { beach: BeachId(1), due: 1200 },
+  }
+
+  carriers = [5, 3, 4, 1, 2].map(id => BoatId(id))
+  var station = Station()
+  for report in [earlier, later] {
+    _ = station.receive(Delivery { report, carriers, station: BeachId(0), at: 960 })
+  }
+
+  story = parser.parse(text)
+  printed = Bulletin { story, now: 1080 }.write(Map.of_pairs([(BeachId(0), station)]))
+  expect printed.lines()[2..7] == [
+    "OVERDUE Amal, trip 1, due at Kalpa by 10:00, 8h00m late",
+    "  Last news  gave the all-clear at 15:00 in square 5,5",
+    "             carried by Faro, then Devi, then Esha, then Bela, then Cora; reached Kalpa at 16:00",
+    "  Remark     that was on trip 2, but trip 1 has no landing report",
+    "  Search     begin in square 5,5 and work toward Spit (21,1)",
+  ]
+}
+
+// Reads an entry's map as a searcher would. The chart is small enough for one mark to a square.
+fn marked_squares(entry: Str, sea: Chart) -> List<Square> {
+  if entry.ends_with("the whole chart is marked") { return all_squares(sea) }
+  rows = entry.lines().last_items(sea.rows + 1).map(line => "{line}")
+  all_squares(sea).filter(square => rows[square.row - 1][4 + 2 * square.column] == '#')
+}
+
+fn all_squares(sea: Chart) -> List<Square> {
+  List.filled_by(sea.columns * sea.rows, index => {
+    Square { column: index % sea.columns + 1, row: index / sea.columns + 1 }
+  })
+}
+
+test "every alert is printed, in order, with a map of exactly its area" (seed: Int) {
+  // With the stations off the air, most of the fleet becomes overdue.
+  var text = invent.scenario_text(seed, 12, 1)
+  for name in ["Kalpa", "Mutwal", "Palmyra"] { text += "08:00 lost {name} until 23:00\n" }
+  story = parser.parse(text)
+  var network = Network(story)
+  for hour in [10, 12, 16] {
+    now: Minute = hour * 60
+    network.run_through(now)
+    station = network.stations[BeachId(0)]
+    printed = Bulletin { story, now }.write(Map.of_pairs([(BeachId(0), station)]))
+    entries = printed.trim_end().split_text("\n\n").list()
+    alerts = station.alerts(now)
+    expect entries.size == 1 + alerts.size
+    for index, alert in alerts {
+      entry = entries[1 + index]
+      expect entry.contains(" {story.crew(alert.trip.boat).name}, trip 1, due at ")
+      expect marked_squares(entry, story.sea)
+        == all_squares(story.sea).filter(square => alert.area.has(square))
+    }
+  }
 }

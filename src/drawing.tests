@@ -29,3 +29,10 @@ test "a square of the area is drawn as marked, at any scale" (
   mark = drawn.lines()[1 + (square.row - 1) / scale][6 + (square.column - 1) / scale * 2]
   if marked.has(square) { expect mark == '#' } else if scale == 1 { expect mark == '.' }
 }
+
+test "on a large chart, a mark is set only if it covers some of the area" {
+  marked = Area { center: Square { column: 4, row: 2 }, reach: 10 }
+  rows = draw(marked, Chart { columns: 41, rows: 6 }, []).lines()[1..4].map(line => "{line}")
+  expect rows.map(row => "{row[..13]}") == ["    1 . #X# .", "    3 . # # .", "    5 . . . ."]
+  expect rows.sum(row => row.count("#")) == 4
+}

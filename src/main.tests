@@ -40,6 +40,14 @@ test "what invent prints can be piped to run" with scenarios {
   })
 }
 
+test "bulletins are printed in order of time, and none knows the future" with scenarios {
+  input = one_day.utf8_lossy().replace("12:30 bulletin\n", "") + "12:30 bulletin\n"
+  with_tool(() => {
+    expect run_command("run --rows", input: input)
+      == CommandResult { stdout: one_day_bulletins.utf8_lossy() }
+  })
+}
+
 test "the truth shows a boat that broke its stated speed, and one that opted out" with scenarios {
   input = """
     chart 60 20
