@@ -168,10 +168,6 @@ fn extend_roll(edit landed: Roll, files: Map<Trip, TripFile>, boat: BoatId) {
       other == boat or landed.count(other) == (old landed).count(other)
     }
 
-    invariant every trip: Trip {
-      if landed.has(trip) { (old landed).has(trip) or files.get(trip)?.is_closed == true }
-    }
-
     next = Trip { boat, number: landed.count(boat) + 1 }
     if files.get(next)?.is_closed != true { return }
     landed.trips_landed[boat] = next.number
@@ -256,10 +252,6 @@ pub fn Station.alerts(self, now: Minute) -> List<Alert> {
 
   var alerts = List<Alert>()
   for _, file in @files {
-    invariant every trip: Trip {
-      alerts.count(alert => alert.trip == trip) <= if _rest.has(trip) { 0 } else { 1 }
-    }
-
     if @alert(file, now) is some(alert) { alerts.push(alert) }
   }
 

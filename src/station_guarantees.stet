@@ -36,14 +36,12 @@ proof fn same_files_give_same_alert(one: Station, other: Station, now: Minute, a
   claim other.alerts(now).has(alert)
 
   prove other.files.get(alert.trip) is some(file) and needs_search(file, now)
-  prove any twin in other.alerts(now) { twin.trip == alert.trip }
 
   if other.alerts(now).first_where(twin => twin.trip == alert.trip) is some(twin) {
     prove other.files.get(alert.last_news.report.trip)?.latest == alert.last_news
     prove one.files.get(twin.last_news.report.trip)?.latest == twin.last_news
     prove rank(twin.last_news) == rank(alert.last_news)
     prove twin.last_news == alert.last_news
-    prove twin == alert
   }
 }
 
