@@ -39,3 +39,8 @@ test "an area runs off by the west, the east or the south, but not by the coast"
   expect not reachable(fix, 1, 59).runs_off(sea)
   expect reachable(fix, 1, 60).runs_off(sea) == is_by_open_sea
 }
+
+test "an area fills the chart only once it reaches the furthest corner" {
+  expect not reachable(noon, 4, 720 + 190).fills(sea)
+  expect reachable(noon, 4, 720 + 191).fills(sea)
+}

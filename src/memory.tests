@@ -63,6 +63,12 @@ test "a landing or an all-clear has a head start of six hours, and a revised pla
   expect held_after(1, [just_after, favored]) == [just_after]
 }
 
+test "of equally urgent reports, the one held longest is dropped" {
+  kind: report.Kind = each(:check_in, :distress("leak"))
+  heard = [1, 2, 3].map(boat => sample(boat, 10, kind))
+  expect held_after(2, heard) == heard[1..]
+}
+
 test "a radio with no memory carries nothing" { expect held_after(0, [leak]).is_empty() }
 
 test "a roll clears a landed trip's distress note for good, but not the next trip's" {
