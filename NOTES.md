@@ -18,11 +18,11 @@
 ## Other rules
 - A boat is overdue from the minute after its latest known plan, with no grace. Distress is listed at once. A trip that no station has heard of isn't listed.
 - The list has distress first, and then the boats that were due the longest ago. Stations with the same list share one.
-- After distress, fresher news is more urgent. A landing or an all-clear counts as six hours fresher than it is, and a check-in with a revised plan as three.
+- After distress, fresher news is more urgent. A landing or an all-clear counts as six hours fresher than it is, and a check-in with a revised plan as three. Of equally urgent reports, the one held longest is dropped first.
 - A trip's later check-in supersedes its earlier one, and its landing supersedes all its other reports. A second distress note supersedes the first, and repeats its words.
 - If a faulty radio gives a distress note and another report one serial number, a station believes the distress note.
 - A boat at sea notes its position each minute, and a report makes at most one radio hop each minute. Radios stay on ashore, so a landing at a beach with no station can be carried from there.
-- A boat that calls a station tells it of all its own landings since it last called there.
+- A boat that calls a station tells it of all its own landings since it last called there. A passing boat is told only of the last.
 - A station tells boats only its roll of landed trips: for each boat, those up to the first whose landing report is missing. Boats then drop, and refuse, all of those trips' reports but the landings.
 - Stations share news at once, go around a broken link if they can, and catch up when it's mended. The first copy of a report to get ashore names the carriers.
 - The area assumes that the boat may have been anywhere in the square it reported, so it always has the neighboring squares. The stated speed has to cover drift too, and the return plan doesn't shrink the area.

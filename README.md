@@ -41,22 +41,32 @@ A square is one nautical mile, written `COLUMN,ROW` from `1,1` in the northwest,
 
 ## What's proved
 
-These hold for any reports, arriving in any order.
+These hold for any reports, arriving in any order. They're about the boats and the stations, and not the simulated network between them.
 
+- **What a boat writes.** Each thing that a crew enters, and each check-in at sea, makes one report of the matching kind. It has the present trip and plan, the position that the radio was given, the stated speed and the next serial number. Nothing else writes a report.
+- **What a boat passes on.** It tells boats and stations all that it carries, its last landing, and its other reports that it hasn't superseded. So it repeats its distress note until it writes another, an all-clear or a landing. A station is also told of every landing since the last call there. Nothing is made up or altered.
+- **Distress at sea.** Routine news never pushes a distress note out of a carrier's memory, or keeps one out, unless it's that trip's own later all-clear or landing. Whatever a boat hears or its crew does, it takes in and keeps another crew's note unless it holds a later note, all-clear or landing from that trip, the trip is on its roll of landed trips, or all its room is taken by distress notes that are no older.
+- **Memory.** It never holds more than its capacity, or a report twice, or one that another there supersedes. Apart from repeats, superseded reports and those that a roll clears, a boat refuses or drops others' news only when it's full, and then only the least urgent. The claims state what supersedes what, and the head starts in NOTES.md, apart from the code.
+- **The roll.** A station's roll has just each boat's closed trips, up to the first that isn't closed. It clears those trips' reports from a memory, except for the landings, and nothing else.
+- **Carriers.** A boat that takes in news adds itself to the end of its carriers. If it's named there already, the list is cut back to it.
 - **Closing a trip.** A station closes a trip when, and only when, it receives a landing report from that trip. Nothing reopens it.
-- **Distress at sea.** Routine news never pushes a distress note out of a carrier's memory, or keeps one out, unless it's that trip's own later all-clear or landing. A station's roll of landed trips clears only those trips' notes, and has only trips that it has closed.
-- **Distress ashore.** A station keeps a distress note until it receives a later distress note, all-clear or landing from that trip.
-- **The list.** Of the trips on its files, a station lists exactly those that are in distress, or are open and past the time in the latest plan that it has.
-- **The area.** Each area comes from a position and speed that the boat reported. If the position was right, and the boat is no further from it than that speed allows, its true square is in the area. Each row's span of columns has exactly the area's squares on the chart.
-- **Memory.** It never holds more than its capacity. Apart from superseded reports and those of landed trips, it drops news only when it's full, and then only what ranks lowest.
+- **Distress ashore.** A station that has received a distress note lists that trip in distress until it receives a later all-clear or landing from it.
+- **The list.** Of the trips that it has heard of, a station lists exactly those that are in distress, or are open and past the time in the latest plan that it received. Each is listed once, with that plan, any standing distress note and the boat's latest report on any trip. Distress comes first, and then those due the longest ago.
+- **The area.** Each area comes from the position and speed in that latest report. If the position was right, and the boat is no further from it than that speed allows, its true square is in the area. Each row's span of columns has exactly the area's squares on the chart.
+- **Agreement.** A station marks for passing on exactly what's news to it. Once two stations have each received all that the other passed on, they have the same files and the same alerts. This assumes that no two different deliveries of a boat's news were passed on with one serial number, station and minute, as a faulty radio could cause.
 
 ## What's only tested
 
-- How routine news is ranked and superseded, and what a boat writes and passes on.
-- That stations which have shared their news agree, however it was repeated or reordered.
-- The simulated network. On invented fleets, every listed boat is inside its area, the named carriers really met in that order, and with ample memory the lists match a separate model.
+- The simulated network: who is in range, that each boat is given its true position, and that what's said or passed on arrives. On invented fleets, every listed boat is inside its area, the named carriers really met in that order, linked stations agree, and with ample memory the lists match a separate model.
+- The words of a distress note, and that a boat stops repeating its own superseded reports.
+- That an area is no larger than it has to be, and whether it runs off the chart.
+- Ties: which of two equally urgent reports is dropped, and that stations put boats due in the same minute in the same order.
 - Reading and inventing scenarios, and the printed words, rows and maps.
+
+## What's checked as it runs
+
+The proofs cover calls that return, and don't rule out a panic. The program stops if a number leaves its range, an area's center is off the chart, or a boat is made to leave while at sea or to act while ashore. A scenario that asks for one of those is refused as it's read.
 
 ## The code
 
-The nodes' rules are in src/: `boat`, `memory` and `station`, with `report`, `roll` and `area`. They know nothing of the simulation, which is `scenario`, `track` and `network`. The rest reads, invents and prints.
+The nodes' rules are in src/: `boat`, `memory` and `station`, with `report`, `roll` and `area`. `station_guarantees` has what's proved over a station's whole life. They know nothing of the simulation, which is `scenario`, `track` and `network`. The rest reads, invents and prints.
