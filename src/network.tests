@@ -166,3 +166,38 @@ test "a boat hears only the roll of the station that it calls" {
   network.run_through(16 * 60 + 1)
   expect network.boats.map(boat => boat.carried.landed.count(bela)) == [0, 1, 1]
 }
+
+// Devi meets Amal and Bela in distress, and then Cora, who has Bela's all-clear and a note of her
+// own.
+test "a note that's called off in the same swap doesn't push out one that stands" {
+  text = """
+    chart 40 12
+    range boats 1 shore 1
+    station West 1,1
+    beach Near 10,10
+    beach Far 20,10
+    boat Amal from Near speed 5 memory 0
+    boat Bela from Far speed 5 memory 0
+    boat Cora from Far speed 20 memory 1
+    boat Devi from Near speed 20 memory 2
+    05:00 Amal leaves for West by 20:00
+    05:00 Amal distress sinking
+    05:00 Bela leaves for West by 20:00
+    06:00 Bela distress engine failed
+    08:00 Bela all-clear
+    08:30 Cora leaves for West by 20:00
+    09:30 Cora at 27,10
+    09:30 Cora distress out of fuel
+    10:30 Cora at 30,10
+    05:00 Devi leaves for West by 20:00
+    05:10 Devi at 10,10
+    06:30 Devi at 20,10
+    07:30 Devi at 30,10
+    11:00 Devi at 30,10
+    12:00 Devi at 30,2
+    14:00 Devi lands West
+    15:00 bulletin
+    """
+  expect alerts_at(text, west, "15:00").map(alert => alert.distress?.report.kind)
+    == [:distress("sinking"), :distress("out of fuel")]
+}
