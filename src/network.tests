@@ -1,5 +1,9 @@
+import random
+import ./boat { Action }
 import ./invent
 import ./parser
+import ./report { Report }
+import ./samples
 import ./station { Alert }
 
 const west = BeachId(0)
@@ -200,4 +204,60 @@ test "a note that's called off in the same swap doesn't push out one that stands
     """
   expect alerts_at(text, west, "15:00").map(alert => alert.distress?.report.kind)
     == [:distress("sinking"), :distress("out of fuel")]
+}
+
+// Crews get into and out of trouble far more often here than on invented trips.
+fn any_action(boat: Boat, now: Minute, edit rng: random.Rng) -> Action {
+  if not boat.is_at_sea() { return :leave(west, now) }
+  actions: List<Action> = [
+    :distress("leak"),
+    :distress("fire"),
+    :all_clear,
+    :revise(west, now),
+    :land(west),
+  ]
+  actions[rng.below(actions.size)]
+}
+
+// The boat has the most urgent of the reports that still matter, and as many as it has room for.
+fn expect_most_urgent(boat: Boat, known: [Report]) {
+  live = Set.of(known.filter(report => {
+    report.trip.boat != boat.id and not known.any(later => later.supersedes(report))
+  }))
+
+  kept = Set.of(boat.carried.held.map(news => news.report))
+  expect live.has_all(kept) and kept.size == min(live.size, boat.carried.capacity)
+  for dropped in live.difference(kept) {
+    expect kept.all(report => report.urgency() >= dropped.urgency())
+  }
+}
+
+test "after a swap, a boat has the most urgent of all that it held and heard" (seed: Int) {
+  var rng = random.new(seed), text: Text = "chart 5 5\nstation West 1,1\n00:00 bulletin\n"
+  for id in 0..6 {
+    text += "boat Boat{id} from West speed 4 memory {rng.below(5)}\n"
+  }
+
+  var network = Network(parser.parse(text))
+  for now in 0..600 by 20 {
+    var passings = List<(Size, Size)>()
+    for index, edit boat in network.boats {
+      if rng.chance(0.4) { boat.act(any_action(boat, now, edit rng), samples.fix(now)) }
+      boat.check_in(samples.fix(now))
+      for other in 0..index {
+        if rng.chance(0.2) { passings.push((index, other)) }
+      }
+    }
+
+    // A boat's broadcast has all that it holds.
+    told = network.boats.map(boat => boat.broadcast().map(news => news.report))
+    var known = copy told
+    for (a, b) in passings {
+      known[a].extend(told[b])
+      known[b].extend(told[a])
+    }
+
+    network.swap_news(passings)
+    for index, boat in network.boats { expect_most_urgent(boat, known[index]) }
+  }
 }
