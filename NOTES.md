@@ -8,7 +8,7 @@
 
 ## Rules that must always hold
 1. My trip is closed only by my landing report from that same trip.
-2. Routine news never pushes out my distress note while it's unresolved.
+2. Routine news never pushes out my distress note while it's unresolved, and nor does a note that's called off in the same swap.
 3. If my reports are accurate and I keep within my stated speed, my true square is inside the marked area.
 4. A station that has heard of my trip lists me when I'm late or in distress, and not otherwise.
 5. My radio never carries more than its memory holds, and what it drops is the least urgent.
@@ -19,6 +19,7 @@
 - A boat is overdue from the minute after its latest known plan, with no grace. Distress is listed at once. A trip that no station has heard of isn't listed.
 - The list has distress first, and then the boats that were due the longest ago. Stations with the same list share one.
 - After distress, fresher news is more urgent. A landing or an all-clear counts as six hours fresher than it is, and a check-in with a revised plan as three. Of equally urgent reports, the one held longest is dropped first.
+- A boat hears all its neighbors in a minute before it chooses what to keep. So a note that any of them shows to be called off takes no room.
 - A trip's later check-in supersedes its earlier one, and its landing supersedes all its other reports. A second distress note supersedes the first, and repeats its words.
 - If a faulty radio gives a distress note and another report one serial number, a station believes the distress note.
 - A boat at sea notes its position each minute, and a report makes at most one radio hop each minute. Radios stay on ashore, so a landing at a beach with no station can be carried from there.

@@ -2,8 +2,10 @@
 import ./area { Fix }
 import ./chart { Knots }
 import ./clock { Minute }
-import ./memory { Memory, is_outranked, is_redundant, takes_in_roll }
-import ./report { BeachId, BoatId, Kind, News, Plan, Report, Trip, makes_obsolete, resolves }
+import ./memory {
+  Memory, includes, is_outranked, is_redundant, is_resolved, is_superseded, stands, takes_in_roll,
+}
+import ./report { BeachId, BoatId, Kind, News, Plan, Report, Trip, makes_obsolete }
 import ./roll { Roll }
 
 // What a crew enters in its radio.
@@ -41,8 +43,9 @@ pub type Boat {
       @written.has(report) and report.trip.boat == @id and report.trip.number == @landings.size + 1
     }
   }
-  // Whatever a boat does or hears, it loses no other crew's distress note.
-  claim every method {
+  claim every news in @carried.held { news.report.trip.boat != @id }
+  // Whatever a boat does, it loses no other crew's distress note. `hear` has its own claims.
+  claim every method except [hear] {
     every note in old @carried.held {
       if note.report.kind is :distress(_) { memory.accounts_for(@carried, note.report) }
     }
@@ -167,7 +170,7 @@ pub fn Boat.broadcast(self) -> List<News> {
 pub fn Boat.call_station(edit self, station: BeachId) -> List<News> {
   claim tells_all(self, result) and makes_nothing_up(self, result)
   claim every index, landing in @landings {
-    index < ((old @landings_told).get(station) else 0) or tells(result, landing)
+    index < ((old @landings_told).get(station) else 0) or includes(result, landing)
   }
 
   claim every other: BeachId {
@@ -185,9 +188,9 @@ pub fn Boat.call_station(edit self, station: BeachId) -> List<News> {
 // include a distress note, until the crew writes another, gives the all-clear or lands.
 spec fn tells_all(boat: Boat, told: [News]) -> Bool {
   (every news in boat.carried.held { told.has(news) })
-    and (if boat.landings.last() is some(landing) { tells(told, landing) })
+    and (if boat.landings.last() is some(landing) { includes(told, landing) })
     and every report in boat.written {
-      report.kind is :landing(_) or is_obsolete(report, boat.written) or tells(told, report)
+      report.kind is :landing(_) or is_obsolete(report, boat.written) or includes(told, report)
     }
 }
 
@@ -195,10 +198,6 @@ spec fn makes_nothing_up(boat: Boat, told: [News]) -> Bool {
   every news in told {
     boat.carried.held.has(news) or (boat.written.has(news.report) and news.carriers.is_empty())
   }
-}
-
-spec fn tells(told: [News], report: Report) -> Bool {
-  any news in told { news.report == report }
 }
 
 spec fn is_obsolete(report: Report, written: [Report]) -> Bool {
@@ -211,41 +210,88 @@ pub fn Boat.hear_roll(edit self, landed: Roll) {
   @carried.forget_landed(landed)
 }
 
-pub fn Boat.hear(edit self, news: News) {
+// Takes in all that's heard at one time, from however many boats.
+pub fn Boat.hear(edit self, heard: [News]) {
+  spec known = old @carried.held + heard
+
   // Routine news never displaces a distress note, unless it resolves that very note.
-  claim every note in old @carried.held {
-    if note.report.kind is :distress(_) and news.report.kind is not :distress(_) {
-      @carried.held.has(note) or resolves(news.report, note.report)
+  claim if every news in heard { news.report.kind is not :distress(_) } {
+    every note in old @carried.held {
+      if note.report.kind is :distress(_) {
+        @carried.held.has(note) or is_resolved(note.report, heard)
+      }
     }
   }
 
-  // Another crew's distress note is taken in, however it came.
-  claim if news.report.kind is :distress(_) and news.report.trip.boat != @id {
-    memory.accounts_for(@carried, news.report)
+  // Another crew's distress note is taken in and kept, however it came. While it stands, it gives
+  // way only to others that stand.
+  claim every note in known {
+    if note.report.kind is :distress(_)
+        and note.report.trip.boat != @id
+        and stands(note.report, known) {
+      memory.accounts_for(@carried, note.report)
+    }
   }
 
+  claim every kept in @carried.held { not is_superseded(kept.report, known) }
+
   // News that still matters is refused or dropped only by a full memory, as its least urgent.
-  claim if news.report.trip.boat != @id and not is_redundant(news.report, old @carried) {
-    is_outranked(news.report, @carried) or any kept in @carried.held { kept.report == news.report }
-  } else {
-    @carried.held == old @carried.held
+  claim every news in heard {
+    is_of_no_use(news.report, old self)
+      or is_superseded(news.report, heard)
+      or includes(@carried.held, news.report)
+      or is_outranked(news.report, @carried)
   }
 
   claim every earlier in old @carried.held {
     @carried.held.has(earlier)
-      or makes_obsolete(news.report, earlier.report)
+      or is_superseded(earlier.report, heard)
       or is_outranked(earlier.report, @carried)
   }
 
+  claim if every news in heard { is_of_no_use(news.report, old self) } {
+    @carried.held == old @carried.held
+  }
+
   // Nothing is made up or altered, except that this boat signs as a carrier.
-  claim every kept in @carried.held { (old @carried.held).has(kept) or is_relay(kept, news, @id) }
+  claim every kept in @carried.held {
+    (old @carried.held).has(kept) or any news in heard {
+      is_relay(kept, news, @id) and not is_of_no_use(news.report, old self)
+    }
+  }
+
   claim identical(@carried.landed, old @carried.landed)
 
-  if news.report.trip.boat == @id or @carried.knows(news.report) { return }
+  var fresh = List<News>()
+  for index, news in heard {
+    invariant every relayed in fresh {
+      any told in heard {
+        is_relay(relayed, told, @id) and not is_of_no_use(told.report, self)
+      }
+    }
 
-  // If the news has come back around, the loop is left out, so that the list can't keep growing.
-  earlier_carriers = news.carriers[..news.carriers.find(@id) else news.carriers.size]
-  @carried.keep(News { report: news.report, carriers: earlier_carriers + [@id] })
+    invariant every told in heard[..index] {
+      is_of_no_use(told.report, self) or includes(fresh, told.report)
+    }
+
+    if news.report.trip.boat != @id and not @carried.knows(news.report) {
+      fresh.push(relay(news, @id))
+    }
+  }
+
+  @carried.keep(fresh)
+}
+
+spec fn is_of_no_use(report: Report, boat: Boat) -> Bool {
+  report.trip.boat == boat.id or is_redundant(report, boat.carried)
+}
+
+// If the news has come back around, the loop is left out, so that the list can't keep growing.
+fn relay(news: News, carrier: BoatId) -> News {
+  claim is_relay(result, news, carrier)
+
+  earlier_carriers = news.carriers[..news.carriers.find(carrier) else news.carriers.size]
+  News { report: news.report, carriers: earlier_carriers + [carrier] }
 }
 
 // The same report, which names the boats that had it before `carrier` first did, and then that one.

@@ -8,9 +8,7 @@ fn sailing(id: Int, capacity: Size = 4) -> Boat {
   boat
 }
 
-fn tell(speaker: Boat, edit listener: Boat) {
-  for news in speaker.broadcast() { listener.hear(news) }
-}
+fn tell(speaker: Boat, edit listener: Boat) { listener.hear(speaker.broadcast()) }
 
 fn kinds(boat: Boat) -> List<Kind> { boat.broadcast().map(news => news.report.kind) }
 
@@ -78,13 +76,13 @@ test "news names its carriers in order, and a boat doesn't carry its own" {
 
 test "news that comes back around doesn't name a carrier twice" {
   var boat = sailing(2)
-  boat.hear(News { ..samples.sample(1, 0, :check_in), carriers: [BoatId(4), boat.id, BoatId(3)] })
+  boat.hear([News { ..samples.sample(1, 0, :check_in), carriers: [BoatId(4), boat.id, BoatId(3)] }])
   expect boat.carried.held[0].carriers == [BoatId(4), boat.id]
 }
 
 test "nothing that a crew does wipes the distress note that it carries for another" {
   var boat = sailing(2, capacity: 1)
-  boat.hear(samples.sample(1, 0, :distress("leak")))
+  boat.hear([samples.sample(1, 0, :distress("leak"))])
   actions: List<Action> = [
     :revise(home, 700),
     :distress("fire"),
@@ -103,13 +101,13 @@ test "news is carried however many boats it has been through" {
   carriers = List.filled_by(each(0, 4, 300), index => BoatId(10 + index))
   heard = samples.sample(1, 0, each(:check_in, :distress("leak"))).report
   var boat = sailing(2)
-  boat.hear(News { report: heard, carriers })
+  boat.hear([News { report: heard, carriers }])
   expect boat.carried.held == [News { report: heard, carriers: carriers + [boat.id] }]
 }
 
 test "a boat passes on its last landing, its own distress note and those it holds" {
   var boat = sailing(2, capacity: 1)
-  boat.hear(samples.sample(1, 0, :distress("leak")))
+  boat.hear([samples.sample(1, 0, :distress("leak"))])
   boat.act(:distress("no fuel"), fix(10))
   boat.act(:land(home), fix(20))
   boat.act(:leave(home, 900), fix(30))

@@ -8,12 +8,16 @@ pub type Memory {
   pub readonly landed: Roll = Roll {},
 }
   claim @held.size <= @capacity
-  // No room is wasted, so a memory is only ever full of news that still matters.
-  claim every news in @held { not is_cleared_by(@landed, news.report) }
-  claim every news in @held { @held.count(other => other.report == news.report) == 1 }
-  claim every news in @held {
-    every other in @held { not makes_obsolete(other.report, news.report) }
+  claim is_tidy(@held, @landed)
+
+// No room is wasted, so a memory is only ever full of news that still matters.
+spec fn is_tidy(held: [News], landed: Roll) -> Bool {
+  every news in held {
+    not is_cleared_by(landed, news.report)
+      and copies(held, news.report) == 1
+      and not is_superseded(news.report, held)
   }
+}
 
 pub fn Memory.new(capacity: Size) -> Memory {
   claim result.capacity == capacity and result.held.is_empty()
@@ -27,13 +31,20 @@ pub fn Memory.new(capacity: Size) -> Memory {
 pub fn Memory.knows(self, report: Report) -> Bool {
   claim result == is_redundant(report, self)
 
-  @held.any(news => news.report == report or news.report.supersedes(report))
-    or (report.kind is not :landing(_) and @landed.has(report.trip))
+  is_known(report, @held, @landed)
+}
+
+fn is_known(report: Report, held: [News], landed: Roll) -> Bool {
+  held.any(news => news.report == report or news.report.supersedes(report))
+    or (report.kind is not :landing(_) and landed.has(report.trip))
 }
 
 pub spec fn is_redundant(report: Report, memory: Memory) -> Bool {
-  is_cleared_by(memory.landed, report)
-    or any kept in memory.held { kept.report == report or makes_obsolete(kept.report, report) }
+  is_covered(report, memory.held, memory.landed)
+}
+
+spec fn is_covered(report: Report, held: [News], landed: Roll) -> Bool {
+  is_cleared_by(landed, report) or includes(held, report) or is_superseded(report, held)
 }
 
 pub spec fn is_cleared_by(landed: Roll, report: Report) -> Bool {
@@ -52,43 +63,133 @@ pub spec fn accounts_for(memory: Memory, distress: Report) -> Bool {
   }
 }
 
-// Keeps the news in place of whatever it supersedes. If that's one too many, the least urgent is
-// dropped, which may be the news that has just come.
-pub fn Memory.keep(edit self, news: News) {
+// Keeps the news in place of whatever it supersedes, and then drops the least urgent of what
+// doesn't fit. All that's heard at one time has to come in one call, since any of it may free some
+// room, or show that a distress note has been called off.
+pub fn Memory.keep(edit self, heard: [News]) {
+  spec known = old @held + heard
+
   // Routine news never displaces a distress note, unless it resolves that very note.
-  claim every note in old @held {
-    if note.report.kind is :distress(_) and news.report.kind is not :distress(_) {
-      @held.has(note) or resolves(news.report, note.report)
+  claim if every news in heard { news.report.kind is not :distress(_) } {
+    every note in old @held {
+      if note.report.kind is :distress(_) { @held.has(note) or is_resolved(note.report, heard) }
     }
   }
 
-  // A distress note is never turned away for the sake of routine news.
-  claim if news.report.kind is :distress(_) { accounts_for(self, news.report) }
-  claim every note in old @held {
-    if note.report.kind is :distress(_) { accounts_for(self, note.report) }
+  // A distress note that stands is never dropped or turned away, except for others that stand.
+  claim every note in known {
+    if note.report.kind is :distress(_) and stands(note.report, known) {
+      accounts_for(self, note.report)
+    }
   }
+
+  claim every kept in @held { not is_superseded(kept.report, known) }
 
   // News that still matters is dropped only from a full memory, and only if it's the least urgent.
   claim every earlier in old @held {
-    @held.has(earlier)
-      or makes_obsolete(news.report, earlier.report)
-      or is_outranked(earlier.report, self)
+    @held.has(earlier) or is_superseded(earlier.report, heard) or is_outranked(earlier.report, self)
   }
 
-  claim is_redundant(news.report, old self) or @held.has(news) or is_outranked(news.report, self)
+  claim every news in heard {
+    is_redundant(news.report, old self)
+      or is_superseded(news.report, heard)
+      or includes(@held, news.report)
+      or is_outranked(news.report, self)
+  }
 
   // A second copy changes nothing, so the first goes on naming its carriers.
-  claim if is_redundant(news.report, old self) { @held == old @held }
+  claim if every news in heard { is_redundant(news.report, old self) } { @held == old @held }
 
   // Nothing is made up or altered.
-  claim every kept in @held { kept == news or (old @held).has(kept) }
+  claim every kept in @held {
+    (old @held).has(kept) or (heard.has(kept) and not is_redundant(kept.report, old self))
+  }
+
   claim @capacity == old @capacity and identical(@landed, old @landed)
 
-  if @knows(news.report) { return }
-  @held.retain(earlier => not news.report.supersedes(earlier.report))
-  @held.push(news)
-  if @held.size > @capacity and @held.find_min_by(kept => kept.report.urgency()) is some(least) {
-    _ = @held.remove(least)
+  merge(edit @held, heard, @landed)
+  drop_least_urgent(edit @held, @capacity)
+}
+
+// Leaves one copy of each report that still matters, however many that is.
+fn merge(edit held: List<News>, heard: [News], landed: Roll) {
+  proved require is_tidy(held, landed)
+
+  claim is_tidy(held, landed)
+  claim is_merge(old held, heard, landed, held)
+
+  for index, news in heard {
+    invariant is_tidy(held, landed)
+    invariant is_merge(old held, heard[..index], landed, held)
+
+    if is_known(news.report, held, landed) { continue }
+    held.retain(earlier => not news.report.supersedes(earlier.report))
+    prove every kept in held { copies(held, kept.report) == 1 }
+    prove copies(held, news.report) == 0
+    held.push(news)
+  }
+}
+
+// All the news is there or has a stand-in, nothing is made up, and a repeat changes nothing.
+spec fn is_merge(before: [News], heard: [News], landed: Roll, after: [News]) -> Bool {
+  (every earlier in before { after.has(earlier) or is_superseded(earlier.report, after) })
+    and (every news in heard { is_covered(news.report, after, landed) })
+    and (every kept in after {
+      before.has(kept) or (heard.has(kept) and not is_covered(kept.report, before, landed))
+    })
+    and (if every news in heard { is_covered(news.report, before, landed) } { after == before })
+    and if every news in heard { news.report.kind is not :distress(_) } {
+      count_distress(after) <= count_distress(before)
+    }
+}
+
+fn drop_least_urgent(edit held: List<News>, capacity: Size) {
+  claim held.size == min((old held).size, capacity)
+  claim is_most_urgent_part(held, old held, capacity)
+
+  while held.size > capacity and held.find_min_by(kept => kept.report.urgency()) is some(least) {
+    invariant min((old held).size, capacity) <= held.size <= (old held).size
+    invariant is_most_urgent_part(held, old held, capacity)
+
+    _ = held.remove(least)
+  }
+}
+
+// What's left out is no more urgent than what's kept, so if the distress notes fit, they all stay.
+spec fn is_most_urgent_part(part: [News], whole: [News], capacity: Int) -> Bool {
+  (if whole.size <= capacity { part == whole })
+    and (every kept in part { whole.has(kept) })
+    and (every report: Report { copies(part, report) <= copies(whole, report) })
+    and (every news in whole {
+      part.has(news) or every kept in part { is_as_urgent(kept.report, news.report) }
+    })
+    and if count_distress(whole) <= capacity {
+      count_distress(part) <= capacity and every note in whole {
+        if note.report.kind is :distress(_) { part.has(note) }
+      }
+    }
+}
+
+spec fn copies(held: [News], report: Report) -> Int { held.count(other => other.report == report) }
+
+spec fn count_distress(held: [News]) -> Int { held.count(news => news.report.kind is :distress(_)) }
+
+pub spec fn includes(known: [News], report: Report) -> Bool {
+  any news in known { news.report == report }
+}
+
+pub spec fn is_superseded(report: Report, known: [News]) -> Bool {
+  any later in known { makes_obsolete(later.report, report) }
+}
+
+pub spec fn is_resolved(distress: Report, known: [News]) -> Bool {
+  any later in known { resolves(later.report, distress) }
+}
+
+// As far as `known` goes, the crew hasn't called this note off or written another.
+pub spec fn stands(distress: Report, known: [News]) -> Bool {
+  not is_resolved(distress, known) and every later in known {
+    if renews(later.report, distress) { later.report.serial == distress.serial }
   }
 }
 

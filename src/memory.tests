@@ -2,7 +2,7 @@ import ./samples { sample }
 
 fn held_after(capacity: Size, heard: [News]) -> List<News> {
   var memory = Memory(capacity)
-  for news in heard { memory.keep(news) }
+  for news in heard { memory.keep([news]) }
   memory.held
 }
 
@@ -69,16 +69,31 @@ test "of equally urgent reports, the one held longest is dropped" {
   expect held_after(2, heard) == heard[1..]
 }
 
+test "a note that's heard along with its all-clear takes no room, in either order" {
+  heard = [sample(2, 20, :distress("fire")), sample(2, 30, :all_clear)]
+  var memory = Memory(1)
+  memory.keep([leak])
+  memory.keep(each(heard, heard.reversed()))
+  expect memory.held == [leak]
+}
+
+test "of news that's heard together, the first copy counts, and is the first to go in a tie" {
+  heard = [1, 2, 3].map(boat => sample(boat, 10, :check_in))
+  var memory = Memory(2)
+  memory.keep(heard + heard.map(news => News { ..news, carriers: [report.BoatId(9)] }))
+  expect memory.held == heard[1..]
+}
+
 test "a radio with no memory carries nothing" { expect held_after(0, [leak]).is_empty() }
 
 test "a roll clears a landed trip's distress note for good, but not the next trip's" {
   fire = sample(1, 900, :distress("fire"), trip: 2)
   var memory = Memory(2)
-  memory.keep(leak)
-  memory.keep(fire)
+  memory.keep([leak])
+  memory.keep([fire])
   memory.forget_landed(Roll { trips_landed: Map.of_pairs([(leak.report.trip.boat, 1)]) })
   memory.forget_landed(Roll {})
-  memory.keep(leak)
+  memory.keep([leak])
   expect memory.held == [fire]
 }
 
@@ -86,8 +101,8 @@ test "a landing report is carried though its trip is on the roll, whichever came
   landing = sample(1, 20, :landing(report.BeachId(0)))
   is_roll_first = each(false, true)
   var memory = Memory(2)
-  if not is_roll_first { memory.keep(landing) }
+  if not is_roll_first { memory.keep([landing]) }
   memory.forget_landed(Roll { trips_landed: Map.of_pairs([(landing.report.trip.boat, 1)]) })
-  if is_roll_first { memory.keep(landing) }
+  if is_roll_first { memory.keep([landing]) }
   expect memory.held == [landing]
 }

@@ -126,11 +126,17 @@ fn Network.call_station(edit self, index: Size, station: BeachId, now: Minute) {
   @boats[index].hear_roll(@stations[station].landed)
 }
 
+// A boat hears all of its neighbors before it chooses what to keep.
 fn Network.swap_news(edit self, passings: [(Size, Size)]) {
   broadcasts = @boats.map(boat => boat.broadcast())
+  var speakers = List.filled(@boats.size, List<Size>())
   for (a, b) in passings {
-    for news in broadcasts[a] { @boats[b].hear(news) }
-    for news in broadcasts[b] { @boats[a].hear(news) }
+    speakers[a].push(b)
+    speakers[b].push(a)
+  }
+
+  for index, edit boat in @boats {
+    boat.hear(speakers[index].flat_map(other => broadcasts[other]))
   }
 }
 
