@@ -45,6 +45,27 @@ test "a trip stays listed, with a remark, if only the next trip's landing gets a
   expect text.contains("begin by asking at Spit")
 }
 
+test "an old trip's entry doesn't send the search away from a boat that's sinking" {
+  text = first_bulletin(
+    departure + """
+      10:00 Amal lands Spit
+      11:00 Amal leaves for Spit by 13:00
+      12:00 Amal lands Spit
+      13:00 Amal leaves for Kalpa by 20:00
+      13:00 Amal distress sinking
+      boat Bela from Spit speed 5 memory 1
+      13:00 Bela leaves for Kalpa by 18:00
+      17:00 Bela lands Kalpa
+      18:00 bulletin
+      """
+  )
+  expect text.contains("DISTRESS Amal, trip 3") and text.contains("OVERDUE Amal, trip 1")
+  expect text.lines().filter(line => line.starts_with("  Search")) == [
+    "  Search     begin in square 21,1 and work outward",
+    "  Search     begin in square 21,1 and work outward",
+  ]
+}
+
 test "a boat isn't called late until the minute after it's due" {
   text = first_bulletin(departure + "13:00 Amal distress leak\n14:00 bulletin")
   expect text.contains("DISTRESS Amal, trip 1, due at Kalpa by 14:00\n")
