@@ -1,8 +1,9 @@
+import random
 import ./chart { Square }
 import ./invent
 import ./network { Network }
 import ./parser
-import ./report { BoatId, Plan, Report }
+import ./report { BoatId, Kind, Plan, Report, Trip }
 import ./samples { sample }
 
 fn first_bulletin(text: Str) -> Text {
@@ -64,6 +65,43 @@ test "an old trip's entry doesn't send the search away from a boat that's sinkin
     "  Search     begin in square 21,1 and work outward",
     "  Search     begin in square 21,1 and work outward",
   ]
+}
+
+const kinds: List<Kind> = [:check_in, :distress("leak"), :all_clear, :landing(BeachId(1))]
+
+fn ends_in_distress(reports: [Report], trip: Trip) -> Bool {
+  reports.last_where(report => report.trip == trip and report.kind is not :check_in)?.is_distress()
+    == true
+}
+
+test "whichever reports get ashore, no search takes a boat in distress to be under way" (
+  seed: Int,
+) {
+  var rng = random.new(seed), station = Station(), trips = [1, 1], ashore = List<Report>()
+  for at in 0..20 {
+    boat = rng.below(2)
+    report = sample(boat, at, kinds[rng.below(kinds.size)], trips[boat]).report
+    if report.kind is :landing(_) { trips[boat] += 1 }
+    if rng.chance(0.5) { continue }
+    ashore.push(report)
+    _ = station.receive(Delivery { report, carriers: [], station: BeachId(0), at })
+  }
+
+  expected = station.alerts(700).map(alert => {
+    last = ashore.last_where(report => report.trip.boat == alert.trip.boat)
+      else panic("it's been heard of")
+    if last.kind is :landing(_) { return "by asking at Spit" }
+    is_adrift = ends_in_distress(ashore, last.trip) or ends_in_distress(ashore, alert.trip)
+    if is_adrift {
+      "in square 5,5 and work outward"
+    } else {
+      "in square 5,5 and work toward Kalpa (1,1)"
+    }
+  })
+
+  story = parser.parse(departure + "boat Bela from Spit speed 5 memory 1\n18:00 bulletin")
+  printed = Bulletin { story, now: 700 }.write(Map.of_pairs([(BeachId(0), station)]))
+  expect printed.lines().filter_map(line => line.strip_prefix("  Search     begin ")) == expected
 }
 
 test "a boat isn't called late until the minute after it's due" {
