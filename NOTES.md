@@ -27,7 +27,7 @@
 - A station tells boats only its roll of landed trips: for each boat, those up to the first whose landing report is missing. Boats then drop, and refuse, all of those trips' reports but the landings.
 - Stations share news at once, go around a broken link if they can, and catch up when it's mended. The first copy of a report to get ashore names the carriers.
 - The area assumes that the boat may have been anywhere in the square it reported, so it always has the neighboring squares. The stated speed has to cover drift too, and the return plan doesn't shrink the area.
-- A search begins at the last position: outward for distress, and otherwise toward the planned beach.
+- A search begins at the last position: outward for distress, on the listed trip or the boat's latest, and otherwise toward the planned beach. If the last news is a landing, it begins by asking at that beach.
 - A scenario may sail a boat faster than its stated speed, to show it leaving its area. Invented ones never do.
 - A chart of more than 40 squares on a side is drawn with several squares to a mark, which is set if any of them is in the area. An area that fills the chart isn't drawn, and a line says so.
 - To keep distances exact in 64 bits, a chart has at most 21,600 squares on a side, a speed is 1 to 200 whole knots, and a scenario lasts at most 10,000 days.

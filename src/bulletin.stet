@@ -25,7 +25,7 @@ pub fn Bulletin.write(self, stations: Map<BeachId, Station>) -> Text {
   var text = ""
   for alerts, names in names_by_list {
     text += "== {clock.format(@now)} at {names.join(", ")}: {summary(alerts)} ==\n\n"
-    for alert in alerts { text += @entry(alert) + "\n" }
+    for alert in alerts { text += @entry(alert, alerts) + "\n" }
     if @shows_truth {
       missed = truth.missed_by(alerts, @story, @now)
       if not missed.is_empty() { text += missed + "\n" }
@@ -41,7 +41,7 @@ fn summary(alerts: [Alert]) -> Text {
   "{in_distress} in distress, {alerts.size - in_distress} overdue"
 }
 
-fn Bulletin.entry(self, alert: Alert) -> Text {
+fn Bulletin.entry(self, alert: Alert, list: [Alert]) -> Text {
   last = alert.last_news.report
   var text = @headline(alert)
   if alert.distress is some(distress) and distress != alert.last_news {
@@ -56,7 +56,7 @@ fn Bulletin.entry(self, alert: Alert) -> Text {
     )
   }
 
-  text += field("Search", @advice(alert))
+  text += field("Search", @advice(alert, list))
   text += field("Area", @extent(alert))
   if @shows_truth { text += field("Truth", truth.about(alert, @story, @now)) }
   if not @lists_rows and alert.area.fills(@story.sea) {
@@ -101,10 +101,14 @@ fn Bulletin.news(self, label: Str, delivery: Delivery) -> Text {
 }
 
 // A boat that isn't known to be in trouble was probably making for the beach in its plan.
-fn Bulletin.advice(self, alert: Alert) -> Text {
+fn Bulletin.advice(self, alert: Alert, list: [Alert]) -> Text {
   last = alert.last_news.report
   if last.kind is :landing(beach) { return "begin by asking at {@story.beach(beach).name}" }
-  if alert.distress is not none { return "begin in square {last.fix.square} and work outward" }
+
+  // If the last news is from a later trip, that trip's distress is in another entry.
+  is_in_trouble = alert.distress is not none
+    or list.any(other => other.trip == last.trip and other.distress is not none)
+  if is_in_trouble { return "begin in square {last.fix.square} and work outward" }
   bound_for = @story.beach(last.plan.beach)
   "begin in square {last.fix.square} and work toward {bound_for.name} ({bound_for.square})"
 }
