@@ -148,7 +148,6 @@ fn drop_least_urgent(edit held: List<News>, capacity: Size) {
   claim is_most_urgent_part(held, old held, capacity)
 
   while held.size > capacity and held.find_min_by(kept => kept.report.urgency()) is some(least) {
-    invariant min((old held).size, capacity) <= held.size <= (old held).size
     invariant is_most_urgent_part(held, old held, capacity)
 
     _ = held.remove(least)
