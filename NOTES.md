@@ -2,8 +2,11 @@
 
 ## Open questions about the spec
 - **What resolves a distress note?** Here, only a later all-clear or landing report from the same trip. A later check-in doesn't, and nor does the passing of time.
-- **What if a memory is full of distress notes, and another arrives?** The newest are kept, since the older ones have had more chances to get ashore.
-- **What if a boat is heard on a new trip, but its last landing report never arrived?** The spec lets nothing else close the old trip, so it stays on the overdue list, with a remark. Its area is drawn from the boat's latest report on any trip.
+- **What if a memory is full of distress notes, and another arrives?** The newest are kept, since the older ones have had more chances to get ashore. But the newer one may be ashore already: a carrier that holds it then refuses a sinking boat's older note, even alongside her. Should stations tell boats which notes they have, so that those give way first?
+- **Should a boat remember an all-clear that it had no room for?** It doesn't, and no station tells it of one. So a stale copy of that note, heard in a later minute, can push out an older note that still stands. Remembering would take one more number for each boat in the fleet.
+- **Should a station clear a landed trip that isn't on its roll?** It doesn't. After one lost landing report, a later trip's resolved note can fill a carrier's memory for as long as that report is missing, even at a station that has closed the later trip. Instead, the station could answer the note with that trip's landing report.
+- **What if a boat is heard on a new trip, but its last landing report never arrived?** The spec lets nothing else close the old trip, so it stays on the overdue list, with a remark. Its area is drawn from the boat's latest report on any trip. One boat can then be listed, and counted, twice, and an old trip's distress note stands though the boat has sailed again.
+- **Can a radio lose its counts, as by a restart?** It's assumed not to, and the simulated ones never do. A station would take a reused serial number for old news, and a reused trip number for a closed trip.
 - **Does a boat's own news count against its limited memory?** No, so a full memory can't silence its own crew. Nor does the roll of landed trips, which is one number for each boat in the fleet.
 
 ## Rules that must always hold

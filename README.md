@@ -45,7 +45,7 @@ These hold for any reports, arriving in any order. They're about the boats and t
 
 - **What a boat writes.** Each thing that a crew enters, and each check-in at sea, makes one report of the matching kind. It has the present trip and plan, the position that the radio was given, the stated speed and the next serial number. Nothing else writes a report.
 - **What a boat passes on.** It tells boats and stations all that it carries, its last landing, and its other reports that it hasn't superseded. So it repeats its distress note until it writes another, an all-clear or a landing. A station is also told of every landing since the last call there. Nothing is made up or altered.
-- **Distress at sea.** Routine news never pushes a distress note out of a carrier's memory, or keeps one out, unless it's that trip's own later all-clear or landing. A boat takes in and keeps another crew's note unless it holds or has just heard a later note, all-clear or landing from that trip, the trip is on its roll of landed trips, or all its room is taken by distress notes that are no older. None of those is a note that it has just heard called off.
+- **Distress at sea.** Routine news never pushes a distress note out of a carrier's memory, or keeps one out, unless it's that trip's own later all-clear or landing. A boat takes in and keeps another crew's note unless it holds or has just heard a later note, all-clear or landing from that trip, the trip is on its roll of landed trips, or all its room is taken by distress notes that are no older. None of those is a note that it has just heard called off, but one may have been called off without its knowing, or be ashore already.
 - **Memory.** It never keeps more than its capacity, or a report twice, or one that another there supersedes. Apart from repeats, superseded reports and those that a roll clears, a boat refuses or drops others' news only when it's full, and then only the least urgent. The claims state what supersedes what, and the head starts in NOTES.md, apart from the code.
 - **The roll.** A station's roll has just each boat's closed trips, up to the first that isn't closed. It clears those trips' reports from a memory, except for the landings, and nothing else.
 - **Carriers.** A boat that takes in news adds itself to the end of its carriers. If it's named there already, the list is cut back to it.
@@ -61,6 +61,7 @@ These hold for any reports, arriving in any order. They're about the boats and t
 - The words of a distress note, and that a boat stops repeating its own superseded reports.
 - That an area is no larger than it has to be, and whether it runs off the chart.
 - Ties: which of two equally urgent reports is dropped, and that stations put boats due in the same minute in the same order.
+- Where a search should begin.
 - Reading and inventing scenarios, and the printed words, rows and maps.
 
 ## What's checked as it runs
