@@ -68,3 +68,58 @@ test "the truth shows a boat that broke its stated speed, and one that opted out
     expect run_command("run one-day.txt --truth").stdout.contains("ashore in square 18,1, inside")
   })
 }
+
+fn expect_prints(input: Str, printed: Str) {
+  with_tool(() => {
+    expect run_command("run --rows", input: input) == CommandResult { stdout: printed }
+  })
+}
+
+// Dina brings Bela's second landing report to Kalpa, but nobody brings her first.
+test "a station clears a landed trip's note, though an earlier landing report is missing"
+    with scenarios {
+  input = """
+    chart 16 8
+    range boats 1 shore 1
+    station Kalpa 1,1
+    beach Sandspit 16,1
+    boat Amal from Sandspit speed 4 memory 0
+    boat Bela from Sandspit speed 4 memory 0
+    boat Cora from Kalpa speed 5 memory 1
+    boat Dina from Kalpa speed 5 memory 1
+    03:00 Bela leaves for Sandspit by 05:00
+    04:00 Bela lands Sandspit
+    05:00 Bela leaves for Sandspit by 12:00
+    07:00 Bela at 10,5
+    07:00 Bela distress taking water
+    08:00 Bela at 10,5
+    10:00 Bela lands Sandspit
+    05:00 Cora leaves for Kalpa by 12:00
+    07:15 Cora at 10,5
+    09:30 Cora lands Kalpa
+    07:00 Dina leaves for Kalpa by 14:00
+    10:30 Dina at 16,1
+    14:00 Dina lands Kalpa
+    11:00 lost Cora Dina until 00:00+2
+    00:00 lost Amal until 07:00+1
+    04:00+1 Amal leaves for Sandspit by 10:00+1
+    07:00+1 Amal at 8,7
+    05:00+1 Cora leaves for Kalpa by 12:00+1
+    08:00+1 Cora at 8,7
+    10:30+1 Cora lands Kalpa
+    11:00+1 bulletin
+    """
+  printed = """
+    == 11:00+1 at Kalpa: 0 in distress, 1 overdue ==
+
+    OVERDUE Amal, trip 1, due at Sandspit by 10:00+1, 1h00m late
+      Last news  checked in at 08:16+1 in square 8,7
+                 carried by Cora; reached Kalpa at 10:14+1
+      Search     begin in square 8,7 and work toward Sandspit (16,1)
+      Area       128 squares, after 2h44m at up to 4 knots, and more beyond the chart
+                 rows 1-8: columns 1-16
+
+
+    """
+  expect_prints(input, printed)
+}
