@@ -2,7 +2,7 @@ import random
 import ./boat { Action }
 import ./invent
 import ./parser
-import ./report { Report }
+import ./report { Report, Trip }
 import ./samples
 import ./station { Alert }
 
@@ -219,12 +219,23 @@ fn any_action(boat: Boat, now: Minute, edit rng: random.Rng) -> Action {
   actions[rng.below(actions.size)]
 }
 
-// The boat has the most urgent of the reports that still matter, and as many as it has room for.
-fn expect_most_urgent(boat: Boat, known: [Report]) {
-  live = Set.of(known.filter(report => {
-    report.trip.boat != boat.id and not known.any(later => later.supersedes(report))
-  }))
+// A slow model of what one boat has learned. A station tells her all that it knows on every call.
+type Learned { landed: Set<Trip> = Set() }
 
+fn Learned.call(edit self, station: Station) {
+  for trip, file in station.files {
+    if file.is_closed { @landed.add(trip) }
+  }
+}
+
+fn Learned.refuses(self, report: Report) -> Bool {
+  report.kind is not :landing(_) and @landed.has(report.trip)
+}
+
+// The boat has the most urgent of the reports that still matter, and as many as it has room for.
+fn expect_most_urgent(boat: Boat, known: [Report], learned: Learned) {
+  taken = known.filter(report => report.trip.boat != boat.id and not learned.refuses(report))
+  live = Set.of(taken.filter(report => not taken.any(later => later.supersedes(report))))
   kept = Set.of(boat.carried.held.map(news => news.report))
   expect live.has_all(kept) and kept.size == min(live.size, boat.carried.capacity)
   for dropped in live.difference(kept) {
@@ -232,13 +243,15 @@ fn expect_most_urgent(boat: Boat, known: [Report]) {
   }
 }
 
-test "after a swap, a boat has the most urgent of all that it held and heard" (seed: Int) {
-  var rng = random.new(seed), text: Text = "chart 5 5\nstation West 1,1\n00:00 bulletin\n"
+// Calls are few and the stations seldom share, so each has its own gaps in the landing reports.
+test "after a call or a swap, a boat has the most urgent of all that still matters" (seed: Int) {
+  var rng = random.new(seed), text: Text = "chart 5 5\nstation West 1,1\nstation East 5,1\n"
   for id in 0..6 {
     text += "boat Boat{id} from West speed 4 memory {rng.below(5)}\n"
   }
 
-  var network = Network(parser.parse(text))
+  var network = Network(parser.parse(text + "00:00 bulletin"))
+  var learned = List.filled(network.boats.size, Learned {})
   for now in 0..600 by 20 {
     var passings = List<(Size, Size)>()
     for index, edit boat in network.boats {
@@ -246,6 +259,16 @@ test "after a swap, a boat has the most urgent of all that it held and heard" (s
       boat.check_in(samples.fix(now))
       for other in 0..index {
         if rng.chance(0.2) { passings.push((index, other)) }
+      }
+    }
+
+    for index in 0..network.boats.size {
+      for station in [west, east] {
+        if not rng.chance(0.08) { continue }
+        held = network.boats[index].carried.held.map(news => news.report)
+        network.call_station(index, station, now)
+        learned[index].call(network.stations[station])
+        expect_most_urgent(network.boats[index], held, learned[index])
       }
     }
 
@@ -258,6 +281,7 @@ test "after a swap, a boat has the most urgent of all that it held and heard" (s
     }
 
     network.swap_news(passings)
-    for index, boat in network.boats { expect_most_urgent(boat, known[index]) }
+    for index, boat in network.boats { expect_most_urgent(boat, known[index], learned[index]) }
+    if rng.chance(0.1) { network.share_ashore() }
   }
 }
