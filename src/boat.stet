@@ -2,11 +2,11 @@
 import ./area { Fix }
 import ./chart { Knots }
 import ./clock { Minute }
+import ./ledger { Notice }
 import ./memory {
-  Memory, includes, is_outranked, is_redundant, is_resolved, is_superseded, stands, takes_in_roll,
+  Memory, includes, is_outranked, is_redundant, is_resolved, is_superseded, stands, takes_in,
 }
 import ./report { BeachId, BoatId, Kind, News, Plan, Report, Trip, makes_obsolete }
-import ./roll { Roll }
 
 // What a crew enters in its radio.
 pub type Action =
@@ -204,10 +204,11 @@ spec fn is_obsolete(report: Report, written: [Report]) -> Bool {
   any later in written { makes_obsolete(later, report) }
 }
 
-pub fn Boat.hear_roll(edit self, landed: Roll) {
-  claim takes_in_roll(old @carried, landed, @carried)
+// Takes in a station's answer to her call.
+pub fn Boat.hear_notices(edit self, notices: [Notice]) {
+  claim takes_in(old @carried, notices, @carried)
 
-  @carried.forget_landed(landed)
+  @carried.learn(notices)
 }
 
 // Takes in all that's heard at one time, from however many boats.
@@ -260,7 +261,7 @@ pub fn Boat.hear(edit self, heard: [News]) {
     }
   }
 
-  claim identical(@carried.landed, old @carried.landed)
+  claim identical(@carried.ledger, old @carried.ledger)
 
   var fresh = List<News>()
   for index, news in heard {

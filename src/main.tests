@@ -123,3 +123,61 @@ test "a station clears a landed trip's note, though an earlier landing report is
     """
   expect_prints(input, printed)
 }
+
+// Kalpa has closed only Amal's second trip when Cora calls there, on her way to Mutwal.
+test "a later trip's landing doesn't clear an earlier trip's note" with scenarios {
+  input = """
+    chart 16 8
+    range boats 1 shore 1
+    station Kalpa 1,1
+    station Mutwal 16,1
+    beach Sandspit 8,1
+    boat Amal from Sandspit speed 4 memory 0
+    boat Cora from Sandspit speed 5 memory 1
+    boat Dina from Kalpa speed 5 memory 1
+    00:00 lost Kalpa Mutwal until 20:00
+    04:00 Amal leaves for Sandspit by 07:00
+    05:00 Amal at 8,4
+    05:00 Amal distress taking water
+    06:00 Amal lands Sandspit
+    06:30 Amal leaves for Sandspit by 09:00
+    07:30 Amal lands Sandspit
+    04:00 Cora leaves for Mutwal by 18:00
+    05:00 Cora at 8,4
+    05:10 lost Amal Cora until 20:00
+    00:00 lost Cora Dina until 20:00
+    06:00 Cora at 6,7
+    10:00 Cora at 6,7
+    12:00 Cora at 1,1
+    15:00 Cora lands Mutwal
+    06:30 Dina leaves for Kalpa by 12:00
+    08:00 Dina at 8,1
+    09:30 Dina lands Kalpa
+    15:30 bulletin
+    """
+  printed = """
+    == 15:30 at Kalpa: 1 in distress, 0 overdue ==
+
+    DISTRESS Amal, trip 1, due at Sandspit by 07:00, 8h30m late
+      Distress   "taking water" at 05:00 in square 8,4
+                 carried by Cora; reached Kalpa at 11:45
+      Last news  landed at Sandspit at 07:30 in square 8,1
+                 carried by Dina; reached Kalpa at 09:17
+      Remark     that was on trip 2, but trip 1 has no landing report
+      Search     begin by asking at Sandspit
+      Area       128 squares, after 8h00m at up to 4 knots, and more beyond the chart
+                 rows 1-8: columns 1-16
+
+    == 15:30 at Mutwal: 1 in distress, 0 overdue ==
+
+    DISTRESS Amal, trip 1, due at Sandspit by 07:00, 8h30m late
+      Last news  "taking water" at 05:00 in square 8,4
+                 carried by Cora; reached Mutwal at 14:48
+      Search     begin in square 8,4 and work outward
+      Area       128 squares, after 10h30m at up to 4 knots, and more beyond the chart
+                 rows 1-8: columns 1-16
+
+
+    """
+  expect_prints(input, printed)
+}

@@ -1,19 +1,19 @@
 // The limited memory in which a boat carries other boats' news.
-import ./report { News, Report, Trip, is_as_urgent, makes_obsolete, renews, resolves }
-import ./roll { Roll }
+import ./ledger { Ledger, Notice, is_extended_by }
+import ./report { News, Report, is_as_urgent, makes_obsolete, renews, resolves }
 
 pub type Memory {
   pub readonly capacity: Size,
   pub readonly held: List<News>,
-  pub readonly landed: Roll = Roll {},
+  pub readonly ledger: Ledger,
 }
   claim @held.size <= @capacity
-  claim is_tidy(@held, @landed)
+  claim is_tidy(@held, @ledger)
 
 // No room is wasted, so a memory is only ever full of news that still matters.
-spec fn is_tidy(held: [News], landed: Roll) -> Bool {
+spec fn is_tidy(held: [News], ledger: Ledger) -> Bool {
   every news in held {
-    not is_cleared_by(landed, news.report)
+    not ledger.clears(news.report)
       and copies(held, news.report) == 1
       and not is_superseded(news.report, held)
   }
@@ -21,34 +21,28 @@ spec fn is_tidy(held: [News], landed: Roll) -> Bool {
 
 pub fn Memory.new(capacity: Size) -> Memory {
   claim result.capacity == capacity and result.held.is_empty()
-  claim every trip: Trip { not result.landed.has(trip) }
+  claim every report: Report { not result.ledger.clears(report) }
 
-  Memory { capacity, held: [] }
+  Memory { capacity, held: [], ledger: Ledger() }
 }
 
-// Whether this report, or one that stands in for it, is already held. A landing report is
-// still worth carrying once it's on the roll, since some station may be cut off from the rest.
+// Whether this report, or one that stands in for it, is already held, or the ledger clears it.
 pub fn Memory.knows(self, report: Report) -> Bool {
   claim result == is_redundant(report, self)
 
-  is_known(report, @held, @landed)
+  is_known(report, @held, @ledger)
 }
 
-fn is_known(report: Report, held: [News], landed: Roll) -> Bool {
-  held.any(news => news.report == report or news.report.supersedes(report))
-    or (report.kind is not :landing(_) and landed.has(report.trip))
+fn is_known(report: Report, held: [News], ledger: Ledger) -> Bool {
+  held.any(news => news.report == report or news.report.supersedes(report)) or ledger.clears(report)
 }
 
 pub spec fn is_redundant(report: Report, memory: Memory) -> Bool {
-  is_covered(report, memory.held, memory.landed)
+  is_covered(report, memory.held, memory.ledger)
 }
 
-spec fn is_covered(report: Report, held: [News], landed: Roll) -> Bool {
-  is_cleared_by(landed, report) or includes(held, report) or is_superseded(report, held)
-}
-
-pub spec fn is_cleared_by(landed: Roll, report: Report) -> Bool {
-  report.kind is :check_in | :distress(_) | :all_clear and landed.has(report.trip)
+spec fn is_covered(report: Report, held: [News], ledger: Ledger) -> Bool {
+  ledger.clears(report) or includes(held, report) or is_superseded(report, held)
 }
 
 // The memory holds this distress note, a later one from that trip or what resolved it. Or else the
@@ -58,7 +52,7 @@ pub spec fn accounts_for(memory: Memory, distress: Report) -> Bool {
     kept.report.kind is :distress(_) and kept.report.fix.at >= distress.fix.at
   }
 
-  is_full_of_distress or memory.landed.has(distress.trip) or any kept in memory.held {
+  is_full_of_distress or memory.ledger.clears(distress) or any kept in memory.held {
     renews(kept.report, distress) or resolves(kept.report, distress)
   }
 }
@@ -105,24 +99,24 @@ pub fn Memory.keep(edit self, heard: [News]) {
     (old @held).has(kept) or (heard.has(kept) and not is_redundant(kept.report, old self))
   }
 
-  claim @capacity == old @capacity and identical(@landed, old @landed)
+  claim @capacity == old @capacity and identical(@ledger, old @ledger)
 
-  merge(edit @held, heard, @landed)
+  merge(edit @held, heard, @ledger)
   drop_least_urgent(edit @held, @capacity)
 }
 
 // Leaves one copy of each report that still matters, however many that is.
-fn merge(edit held: List<News>, heard: [News], landed: Roll) {
-  proved require is_tidy(held, landed)
+fn merge(edit held: List<News>, heard: [News], ledger: Ledger) {
+  proved require is_tidy(held, ledger)
 
-  claim is_tidy(held, landed)
-  claim is_merge(old held, heard, landed, held)
+  claim is_tidy(held, ledger)
+  claim is_merge(old held, heard, ledger, held)
 
   for index, news in heard {
-    invariant is_tidy(held, landed)
-    invariant is_merge(old held, heard[..index], landed, held)
+    invariant is_tidy(held, ledger)
+    invariant is_merge(old held, heard[..index], ledger, held)
 
-    if is_known(news.report, held, landed) { continue }
+    if is_known(news.report, held, ledger) { continue }
     held.retain(earlier => not news.report.supersedes(earlier.report))
     prove every kept in held { copies(held, kept.report) == 1 }
     prove copies(held, news.report) == 0
@@ -131,13 +125,13 @@ fn merge(edit held: List<News>, heard: [News], landed: Roll) {
 }
 
 // All the news is there or has a stand-in, nothing is made up, and a repeat changes nothing.
-spec fn is_merge(before: [News], heard: [News], landed: Roll, after: [News]) -> Bool {
+spec fn is_merge(before: [News], heard: [News], ledger: Ledger, after: [News]) -> Bool {
   (every earlier in before { after.has(earlier) or is_superseded(earlier.report, after) })
-    and (every news in heard { is_covered(news.report, after, landed) })
+    and (every news in heard { is_covered(news.report, after, ledger) })
     and (every kept in after {
-      before.has(kept) or (heard.has(kept) and not is_covered(kept.report, before, landed))
+      before.has(kept) or (heard.has(kept) and not is_covered(kept.report, before, ledger))
     })
-    and (if every news in heard { is_covered(news.report, before, landed) } { after == before })
+    and (if every news in heard { is_covered(news.report, before, ledger) } { after == before })
     and if every news in heard { news.report.kind is not :distress(_) } {
       count_distress(after) <= count_distress(before)
     }
@@ -192,21 +186,18 @@ pub spec fn stands(distress: Report, known: [News]) -> Bool {
   }
 }
 
-// Takes in a station's roll, and drops the positions and distress notes of the trips on it.
-pub fn Memory.forget_landed(edit self, landed: Roll) {
-  claim takes_in_roll(old self, landed, self)
+// Enters the notices in the ledger, and drops the news that it then clears.
+pub fn Memory.learn(edit self, notices: [Notice]) {
+  claim takes_in(old self, notices, self)
 
-  @landed.merge(landed)
-  @held.retain(news => news.report.kind is :landing(_) or not landed.has(news.report.trip))
+  @ledger.add(notices)
+  @held.retain(news => not @ledger.clears(news.report))
 }
 
-// Landing reports stay, and so does all the news of trips that aren't on the roll.
-pub spec fn takes_in_roll(before: Memory, landed: Roll, after: Memory) -> Bool {
+pub spec fn takes_in(before: Memory, notices: [Notice], after: Memory) -> Bool {
   after.capacity == before.capacity
-    and after.held == before.held.filter(news => not is_cleared_by(landed, news.report))
-    and every trip: Trip {
-      after.landed.has(trip) == (before.landed.has(trip) or landed.has(trip))
-    }
+    and is_extended_by(before.ledger, notices, after.ledger)
+    and after.held == before.held.filter(news => not after.ledger.clears(news.report))
 }
 
 pub spec fn is_outranked(report: Report, memory: Memory) -> Bool {

@@ -86,23 +86,23 @@ test "of news that's heard together, the first copy counts, and is the first to 
 
 test "a radio with no memory carries nothing" { expect held_after(0, [leak]).is_empty() }
 
-test "a roll clears a landed trip's distress note for good, but not the next trip's" {
+test "a notice clears a landed trip's distress note for good, but not the next trip's" {
   fire = sample(1, 900, :distress("fire"), trip: 2)
   var memory = Memory(2)
   memory.keep([leak])
   memory.keep([fire])
-  memory.forget_landed(Roll { trips_landed: Map.of_pairs([(leak.report.trip.boat, 1)]) })
-  memory.forget_landed(Roll {})
+  memory.learn([:landed(leak.report.trip)])
+  memory.learn([])
   memory.keep([leak])
   expect memory.held == [fire]
 }
 
-test "a landing report is carried though its trip is on the roll, whichever came first" {
+test "a landing report is carried though its trip is known to have landed, whichever came first" {
   landing = sample(1, 20, :landing(report.BeachId(0)))
-  is_roll_first = each(false, true)
+  is_notice_first = each(false, true)
   var memory = Memory(2)
-  if not is_roll_first { memory.keep([landing]) }
-  memory.forget_landed(Roll { trips_landed: Map.of_pairs([(landing.report.trip.boat, 1)]) })
-  if is_roll_first { memory.keep([landing]) }
+  if not is_notice_first { memory.keep([landing]) }
+  memory.learn([:landed(landing.report.trip)])
+  if is_notice_first { memory.keep([landing]) }
   expect memory.held == [landing]
 }

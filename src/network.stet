@@ -123,7 +123,8 @@ fn Network.call_station(edit self, index: Size, station: BeachId, now: Minute) {
     @deliver(station, Delivery { report: news.report, carriers: news.carriers, station, at: now })
   }
 
-  @boats[index].hear_roll(@stations[station].landed)
+  notices = @stations[station].brief(@boats[index].id)
+  @boats[index].hear_notices(notices)
 }
 
 // A boat hears all of its neighbors before it chooses what to keep.

@@ -95,7 +95,7 @@ test "a landing at a beach with no station counts only once someone carries it t
   expect alerts_at(text, east, "19:00").is_empty()
 }
 
-test "a station that's cut off gets a landing report from a boat that has heard the roll" {
+test "a station that's cut off gets a landing report from a boat that knows another has it" {
   text = meeting + """
     12:00 lost West East until 23:00
     12:00 lost West Cape until 23:00
@@ -158,17 +158,18 @@ test "all that a crew enters in one minute counts, in order" {
   expect alert.trip.number == 2 and alert.distress?.report.kind == :distress("fire")
 }
 
-test "a boat hears only the roll of the station that it calls" {
+test "a boat is told of a landing only by the station that it calls" {
   text = meeting + """
     boat Cora from West speed 5 memory 2
     12:00 lost West East until 16:00
     12:00 lost West Cape until 16:00
     """
+  position = samples.sample(Int(bela), 0, :check_in).report
   var network = Network(parser.parse(text))
   network.run_through(16 * 60 - 1)
-  expect network.boats.map(boat => boat.carried.landed.count(bela)) == [0, 1, 0]
+  expect network.boats.map(boat => boat.carried.ledger.clears(position)) == [false, true, false]
   network.run_through(16 * 60 + 1)
-  expect network.boats.map(boat => boat.carried.landed.count(bela)) == [0, 1, 1]
+  expect network.boats.map(boat => boat.carried.ledger.clears(position)) == [false, true, true]
 }
 
 // Devi meets Amal and Bela in distress, and then Cora, who has Bela's all-clear and a note of her

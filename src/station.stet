@@ -3,8 +3,8 @@ part station_guarantees
 
 import ./area { Area }
 import ./clock { Minute }
+import ./ledger { Notice }
 import ./report { BeachId, BoatId, Plan, Report, Trip, renews, resolves }
-import ./roll { Roll }
 
 // A report, and how it came ashore. Stations pass these to each other unchanged.
 pub data Delivery { report: Report, carriers: List<BoatId>, station: BeachId, at: Minute }
@@ -14,26 +14,30 @@ pub data Delivery { report: Report, carriers: List<BoatId>, station: BeachId, at
 pub data TripFile { latest: Delivery, alarm: Delivery? = none, is_closed: Bool = false }
 
 // Closed files are kept, so that a check-in that arrives late can't reopen its trip.
-// `received` is all that it has been told, and `passed_on` is the part that was news to it. Only
-// claims read those two, and they aren't stored.
+// `changes` names a trip each time that its notice may have changed, and `changes_told` is how far
+// down that list each boat has been told. `received` is all that the station has been told,
+// `passed_on` is the part that was news to it, and `told` is every notice that it has given each
+// boat. Only claims read those three, and they aren't stored.
 pub type Station {
   pub readonly files: Map<Trip, TripFile>,
-  pub readonly landed: Roll = Roll {},
+  changes: List<Trip> = [],
+  changes_told: Map<BoatId, Size> = Map(),
   pub readonly received: ProofOnly<List<Delivery>> = proof_only([]),
   pub readonly passed_on: ProofOnly<List<Delivery>> = proof_only([]),
+  told: ProofOnly<List<(BoatId, Notice)>> = proof_only([]),
 }
   // The files have the best of all that was received, and nothing that wasn't passed on.
   claim every delivery in @received { adds_nothing(delivery, @files) }
   claim every delivery in @passed_on { @received.has(delivery) }
   claim every trip, file in @files { is_made_from(file, trip, @passed_on) }
-  // A trip is on the roll only if its own landing report has closed it.
-  claim every trip: Trip {
-    if @landed.has(trip) { @files.get(trip) is some(file) and file.is_closed }
+  // A boat has been given each trip's present notice, or else will be when she next calls.
+  claim every boat: BoatId {
+    next = @changes_told.get(boat) else 0
+    next <= @changes.size and every trip, file in @files {
+      if file.notice() is some(notice) { @told.has((boat, notice)) or @changes[next..].has(trip) }
+    }
   }
-  // The roll stops only at a trip whose landing report is missing.
-  claim every trip: Trip {
-    if trip.number == @landed.count(trip.boat) + 1 { @files.get(trip)?.is_closed != true }
-  }
+  claim every method except [brief] { @told == old @told }
   claim every trip, file in @files { file.latest.report.trip == trip }
   claim every trip, file in @files {
     if file.alarm is some(alarm) {
@@ -72,6 +76,10 @@ pub fn TripFile.distress(self) -> Delivery? {
 
   alarm = try @alarm
   if alarm.report.is_distress() { alarm } else { none }
+}
+
+fn TripFile.notice(self) -> Notice? {
+  if @is_closed { :landed(@latest.report.trip) } else { none }
 }
 
 // Returns whether the file changed.
@@ -158,19 +166,32 @@ pub fn Station.receive(edit self, delivery: Delivery) -> Bool {
   is_news = is_new_trip or has_changed
   @received = proof_only(@received + [delivery])
   if is_news { @passed_on = proof_only(@passed_on + [delivery]) }
-  if delivery.report.kind is :landing(_) { extend_roll(edit @landed, @files, trip.boat) }
+  if is_news and delivery.report.kind is :landing(_) { @changes.push(trip) }
   is_news
 }
 
-fn extend_roll(edit landed: Roll, files: Map<Trip, TripFile>, boat: BoatId) {
-  loop {
-    invariant every other: BoatId {
-      other == boat or landed.count(other) == (old landed).count(other)
-    }
+// Answers a boat's call. She remembers what she's told, so this leaves out the trips that haven't
+// changed since her last call. Repeating them would make each call slower as the season went on.
+pub fn Station.brief(edit self, boat: BoatId) -> List<Notice> {
+  // By now she has been told how every trip stands, and nothing that isn't so.
+  claim every notice: Notice {
+    if is_current(notice, self) { @told.has((boat, notice)) }
+  }
 
-    next = Trip { boat, number: landed.count(boat) + 1 }
-    if files.get(next)?.is_closed != true { return }
-    landed.trips_landed[boat] = next.number
+  claim every notice in result { is_current(notice, self) }
+  claim @told == old @told + result.map(notice => (boat, notice))
+  claim identical(@files, old @files)
+  claim @received == old @received and @passed_on == old @passed_on
+
+  next = replace(edit @changes_told.get_or_insert(boat, 0), @changes.size)
+  notices = @changes[next..].filter_map(trip => @files[trip].notice())
+  @told = proof_only(@told + notices.map(notice => (boat, notice)))
+  notices
+}
+
+spec fn is_current(notice: Notice, station: Station) -> Bool {
+  match notice {
+    :landed(trip) => has_closed(station, trip)
   }
 }
 

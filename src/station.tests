@@ -95,11 +95,14 @@ test "of two copies that come in one minute, only the first is passed on" {
   expect station.files[news.report.trip].latest.carriers == [BoatId(3)]
 }
 
-test "the roll stops at a trip whose landing report is missing" {
-  var station = having_heard([sample(1, 10, landing), sample(1, 30, landing, trip: 3)])
-  expect station.landed.count(BoatId(1)) == 1
-  _ = station.receive(delivered(sample(1, 20, landing, trip: 2)))
-  expect station.landed.count(BoatId(1)) == 3
+test "each boat is told once of each closed trip, whatever landing reports are missing" {
+  (second, third) = (sample(1, 20, landing, trip: 2), sample(1, 30, landing, trip: 3))
+  var station = having_heard([sample(1, 10, :check_in), third])
+  expect station.brief(BoatId(7)) == [:landed(third.report.trip)]
+  expect station.brief(BoatId(7)).is_empty()
+  for news in [second, third] { _ = station.receive(delivered(news)) }
+  expect station.brief(BoatId(7)) == [:landed(second.report.trip)]
+  expect station.brief(BoatId(8)) == [:landed(third.report.trip), :landed(second.report.trip)]
 }
 
 type Few = Int where 0 <= it <= 2
