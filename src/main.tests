@@ -181,3 +181,85 @@ test "a later trip's landing doesn't clear an earlier trip's note" with scenario
     """
   expect_prints(input, printed)
 }
+
+// Cora has no room for Bela's all-clear, and then meets Dina, who still has Bela's note.
+test "a stale copy of a note that was called off doesn't push out one that stands" with scenarios {
+  input = """
+    chart 16 8
+    range boats 1 shore 1
+    station Kalpa 1,1
+    beach Sandspit 16,1
+    boat Amal from Sandspit speed 4 memory 0
+    boat Bela from Sandspit speed 4 memory 0
+    boat Cora from Kalpa speed 5 memory 1
+    boat Dina from Sandspit speed 5 memory 1
+    04:00 Amal leaves for Sandspit by 18:00
+    07:00 Amal at 10,8
+    07:00 Amal distress sinking
+    06:00 Bela leaves for Sandspit by 18:00
+    07:30 Bela at 12,4
+    07:30 Bela distress net in the propeller
+    08:30 Bela all-clear
+    06:00 Dina leaves for Sandspit by 18:00
+    07:30 Dina at 12,4
+    07:40 Dina at 12,4
+    09:00 Dina at 6,3
+    06:00 Cora leaves for Kalpa by 18:00
+    07:30 Cora at 3,8
+    09:00 Cora at 10,8
+    10:00 Cora at 12,4
+    11:30 Cora at 6,3
+    13:00 Cora lands Kalpa
+    13:30 bulletin
+    """
+  printed = """
+    == 13:30 at Kalpa: 1 in distress, 0 overdue ==
+
+    DISTRESS Amal, trip 1, due at Sandspit by 18:00
+      Last news  "sinking" at 07:00 in square 10,8
+                 carried by Cora; reached Kalpa at 12:44
+      Search     begin in square 10,8 and work outward
+      Area       128 squares, after 6h30m at up to 4 knots, and more beyond the chart
+                 rows 1-8: columns 1-16
+
+
+    """
+  expect_prints(input, printed)
+}
+
+// Cora never hears Bela's all-clear from Bela, but Kalpa has it.
+test "a station's word of an all-clear frees the room that the note took" with scenarios {
+  input = """
+    chart 16 8
+    range boats 1 shore 1
+    station Kalpa 1,1
+    beach Sandspit 16,1
+    boat Amal from Sandspit speed 4 memory 0
+    boat Bela from Kalpa speed 4 memory 0
+    boat Cora from Kalpa speed 5 memory 1
+    05:00 Bela leaves for Kalpa by 20:00
+    05:15 Bela at 2,1
+    05:15 Bela distress fouled anchor
+    05:30 lost Bela Cora until 20:00
+    06:00 Bela all-clear
+    04:00 Amal leaves for Sandspit by 10:00
+    07:00 Amal at 8,7
+    06:30 Cora leaves for Kalpa by 12:00
+    08:30 Cora at 8,7
+    10:30 Cora lands Kalpa
+    11:00 bulletin
+    """
+  printed = """
+    == 11:00 at Kalpa: 0 in distress, 1 overdue ==
+
+    OVERDUE Amal, trip 1, due at Sandspit by 10:00, 1h00m late
+      Last news  checked in at 08:42 in square 8,7
+                 carried by Cora; reached Kalpa at 10:17
+      Search     begin in square 8,7 and work toward Sandspit (16,1)
+      Area       128 squares, after 2h18m at up to 4 knots, and more beyond the chart
+                 rows 1-8: columns 1-16
+
+
+    """
+  expect_prints(input, printed)
+}
