@@ -221,16 +221,27 @@ fn any_action(boat: Boat, now: Minute, edit rng: random.Rng) -> Action {
 }
 
 // A slow model of what one boat has learned. A station tells her all that it knows on every call.
-type Learned { landed: Set<Trip> = Set() }
+type Learned { landed: Set<Trip> = Set(), all_clears: Set<Report> = Set() }
 
 fn Learned.call(edit self, station: Station) {
   for trip, file in station.files {
-    if file.is_closed { @landed.add(trip) }
+    if file.is_closed {
+      @landed.add(trip)
+    } else if file.alarm is some(alarm) {
+      @hear(alarm.report)
+    }
   }
 }
 
+fn Learned.hear(edit self, report: Report) {
+  if report.kind is :landing(_) { @landed.add(report.trip) }
+  if report.kind is :all_clear { @all_clears.add(report) }
+}
+
 fn Learned.refuses(self, report: Report) -> Bool {
-  report.kind is not :landing(_) and @landed.has(report.trip)
+  is_called_off = report.is_distress()
+    and @all_clears.any(later => later.trip == report.trip and later.serial > report.serial)
+  is_called_off or (report.kind is not :landing(_) and @landed.has(report.trip))
 }
 
 // The boat has the most urgent of the reports that still matter, and as many as it has room for.
@@ -282,7 +293,11 @@ test "after a call or a swap, a boat has the most urgent of all that still matte
     }
 
     network.swap_news(passings)
-    for index, boat in network.boats { expect_most_urgent(boat, known[index], learned[index]) }
+    for index, boat in network.boats {
+      for report in known[index] { learned[index].hear(report) }
+      expect_most_urgent(boat, known[index], learned[index])
+    }
+
     if rng.chance(0.1) { network.share_ashore() }
   }
 }
