@@ -3,10 +3,8 @@ import ./area { Fix }
 import ./chart { Knots }
 import ./clock { Minute }
 import ./ledger { Notice }
-import ./memory {
-  Memory, includes, is_outranked, is_redundant, is_resolved, is_superseded, stands, takes_in,
-}
-import ./report { BeachId, BoatId, Kind, News, Plan, Report, Trip, makes_obsolete }
+import ./memory { Memory, includes, is_outranked, is_redundant, is_superseded, stands, takes_in }
+import ./report { BeachId, BoatId, Kind, News, Plan, Report, Trip, ends, makes_obsolete }
 
 // What a crew enters in its radio.
 pub type Action =
@@ -17,7 +15,8 @@ pub type Action =
   | land(BeachId)
 
 // A boat's own reports are its logbook, and take no room from the news that it carries for others.
-// `written` is every report that it has ever written. Only claims read it, and it isn't stored.
+// `written` is every report that it has ever written, and `heard` is all that boats have told it.
+// Only claims read those two, and they aren't stored.
 pub type Boat {
   pub readonly id: BoatId,
   pub readonly carried: Memory,
@@ -27,6 +26,7 @@ pub type Boat {
   landings: List<Report> = [],
   landings_told: Map<BeachId, Size> = Map(),
   written: ProofOnly<List<Report>> = proof_only([]),
+  heard: ProofOnly<List<News>> = proof_only([]),
 }
   // Serial numbers count the reports, so a later report always has a higher one.
   claim @serial == @written.size
@@ -44,12 +44,23 @@ pub type Boat {
     }
   }
   claim every news in @carried.held { news.report.trip.boat != @id }
-  // Whatever a boat does, it loses no other crew's distress note. `hear` has its own claims.
-  claim every method except [hear] {
-    every note in old @carried.held {
-      if note.report.kind is :distress(_) { memory.accounts_for(@carried, note.report) }
+  claim every kept in @carried.held {
+    every report: Report {
+      if ends(kept.report, report) { @carried.ledger.clears(report) }
     }
   }
+  // Whatever a boat does or hears, it loses no other crew's distress note. A later note from that
+  // trip takes its place, and is ranked by its own time, even if a faulty clock made that earlier.
+  claim every method {
+    every note in old @carried.held {
+      if note.report.kind is :distress(_) {
+        memory.accounts_for(@carried, note.report) or any later in @heard {
+          is_backdated(later.report, note.report) and memory.accounts_for(@carried, later.report)
+        }
+      }
+    }
+  }
+  claim every method except [hear] { @heard == old @heard }
   claim every method {
     @id == old @id and @speed == old @speed and @carried.capacity == old @carried.capacity
   }
@@ -58,6 +69,10 @@ pub type Boat {
     @written == old @written and @voyage == old @voyage
   }
   claim every method except [call_station] { identical(@landings_told, old @landings_told) }
+
+spec fn is_backdated(later: Report, note: Report) -> Bool {
+  later.kind is :distress(_) and makes_obsolete(later, note) and later.fix.at < note.fix.at
+}
 
 // The trip that's under way, with those of its reports that haven't been superseded.
 type Voyage { plan: Plan, troubles: List<Text> = [], reports: List<Report> = [] }
@@ -215,11 +230,17 @@ pub fn Boat.hear_notices(edit self, notices: [Notice]) {
 pub fn Boat.hear(edit self, heard: [News]) {
   spec known = old @carried.held + heard
 
-  // Routine news never displaces a distress note, unless it resolves that very note.
+  // She remembers every landing and all-clear, whether or not she carries it, and nothing else.
+  claim every report: Report {
+    @carried.ledger.clears(report)
+      == ((old @carried).ledger.clears(report) or is_ended(report, heard))
+  }
+
+  // Routine news never displaces a distress note, unless it calls off that very note.
   claim if every news in heard { news.report.kind is not :distress(_) } {
     every note in old @carried.held {
       if note.report.kind is :distress(_) {
-        @carried.held.has(note) or is_resolved(note.report, heard)
+        @carried.held.has(note) or is_ended(note.report, heard)
       }
     }
   }
@@ -234,12 +255,13 @@ pub fn Boat.hear(edit self, heard: [News]) {
     }
   }
 
-  claim every kept in @carried.held { not is_superseded(kept.report, known) }
+  claim memory.holds_nothing_superseded(@carried, known)
 
   // News that still matters is refused or dropped only by a full memory, as its least urgent.
   claim every news in heard {
     is_of_no_use(news.report, old self)
       or is_superseded(news.report, heard)
+      or is_ended(news.report, heard)
       or includes(@carried.held, news.report)
       or is_outranked(news.report, @carried)
   }
@@ -247,6 +269,7 @@ pub fn Boat.hear(edit self, heard: [News]) {
   claim every earlier in old @carried.held {
     @carried.held.has(earlier)
       or is_superseded(earlier.report, heard)
+      or is_ended(earlier.report, heard)
       or is_outranked(earlier.report, @carried)
   }
 
@@ -261,7 +284,7 @@ pub fn Boat.hear(edit self, heard: [News]) {
     }
   }
 
-  claim identical(@carried.ledger, old @carried.ledger)
+  claim @heard == old @heard + heard
 
   var fresh = List<News>()
   for index, news in heard {
@@ -280,7 +303,13 @@ pub fn Boat.hear(edit self, heard: [News]) {
     }
   }
 
+  @carried.learn(heard.filter_map(news => ledger.notice_in(news.report)))
   @carried.keep(fresh)
+  @heard = proof_only(@heard + heard)
+}
+
+spec fn is_ended(report: Report, heard: [News]) -> Bool {
+  any news in heard { ends(news.report, report) }
 }
 
 spec fn is_of_no_use(report: Report, boat: Boat) -> Bool {

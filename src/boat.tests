@@ -118,3 +118,29 @@ test "a boat passes on its last landing, its own distress note and those it hold
   boat.check_in(fix(9000))
   expect kinds(boat) == [:landing(home), :distress("fire; smoke"), :check_in, :distress("leak")]
 }
+
+const leak = samples.sample(1, 20, :distress("leak"))
+
+test "a landing or an all-clear is remembered without room, and isn't passed on" {
+  resolution = samples.sample(1, 30, each(:all_clear, :landing(home)))
+  fire = samples.sample(3, 10, :distress("fire"))
+  var boat = sailing(2, capacity: 1)
+  for news in [fire, resolution, leak] { boat.hear([news]) }
+  expect kinds(boat) == [:check_in, :distress("fire")]
+}
+
+test "an all-clear is remembered though a later note stands in for it" {
+  var boat = sailing(2, capacity: 1)
+  boat.hear([samples.sample(1, 40, :distress("smoke"))])
+  boat.hear([samples.sample(1, 30, :all_clear)])
+  expect boat.carried.ledger.clears(leak.report)
+  expect kinds(boat) == [:check_in, :distress("smoke")]
+}
+
+test "a note that's refused as called off doesn't push out an earlier all-clear" {
+  var boat = sailing(2)
+  boat.hear([samples.sample(1, 10, :all_clear)])
+  boat.hear_notices([:all_clear(leak.report.trip, 30)])
+  boat.hear([leak])
+  expect kinds(boat) == [:check_in, :all_clear]
+}

@@ -3,10 +3,19 @@
 // notes would go from boat to boat for good, until they filled every memory.
 import ./report { Report, Trip }
 
-// What a station says of one trip.
-pub type Notice = | landed(Trip)
+// What a boat learns of one trip, from a station or from a report that she hears.
+pub type Notice = landed(Trip) | all_clear(Trip, serial: Int)
 
-pub type Ledger { landed: Set<Trip> = Set() }
+pub fn notice_in(report: Report) -> Notice? {
+  match report.kind {
+    :landing(_) => :landed(report.trip)
+    :all_clear => :all_clear(report.trip, report.serial)
+    :check_in | :distress(_) => none
+  }
+}
+
+// `all_clears` has the serial number of each trip's latest.
+pub type Ledger { landed: Set<Trip> = Set(), all_clears: Map<Trip, Int> = Map() }
 
 pub fn Ledger.new() -> Ledger {
   claim every report: Report { not result.clears(report) }
@@ -17,7 +26,9 @@ pub fn Ledger.new() -> Ledger {
 // Whether the report is no longer worth carrying. A landing report always is, since some station
 // may be cut off from the rest.
 pub fn Ledger.clears(self, report: Report) -> Bool {
-  report.kind is not :landing(_) and @landed.has(report.trip)
+  is_called_off =
+    report.is_distress() and @all_clears.get(report.trip) is some(serial) and serial > report.serial
+  is_called_off or (report.kind is not :landing(_) and @landed.has(report.trip))
 }
 
 pub fn Ledger.add(edit self, notices: [Notice]) {
@@ -26,8 +37,15 @@ pub fn Ledger.add(edit self, notices: [Notice]) {
   for notice in notices {
     match notice {
       :landed(trip) => @landed.add(trip)
+      :all_clear(trip, serial) => keep_latest(edit @all_clears, trip, serial)
     }
   }
+}
+
+// Notices can come in any order, since a boat or a station may be behind the rest.
+fn keep_latest(edit serials: Map<Trip, Int>, trip: Trip, serial: Int) {
+  edit latest = serials.get_or_insert(trip, serial)
+  latest = max(latest, serial)
 }
 
 // It knows what it knew before and what the notices say, and no more.
@@ -42,5 +60,8 @@ pub spec fn is_extended_by(before: Ledger, notices: [Notice], after: Ledger) -> 
 pub spec fn rules_out(notice: Notice, report: Report) -> Bool {
   match notice {
     :landed(trip) => report.trip == trip and report.kind is :check_in | :distress(_) | :all_clear
+    :all_clear(trip, serial) => {
+      report.trip == trip and report.kind is :distress(_) and report.serial < serial
+    }
   }
 }

@@ -45,16 +45,12 @@ spec fn is_covered(report: Report, held: [News], ledger: Ledger) -> Bool {
   ledger.clears(report) or includes(held, report) or is_superseded(report, held)
 }
 
-// The memory holds this distress note, a later one from that trip or what resolved it. Or else the
-// trip has landed, or all the room is taken by distress notes that are no older.
+// The memory holds this distress note or a later one from that trip. Or else the note is known to
+// be called off, or all the room is taken by distress notes that are no older.
 pub spec fn accounts_for(memory: Memory, distress: Report) -> Bool {
-  is_full_of_distress = memory.held.size == memory.capacity and every kept in memory.held {
-    kept.report.kind is :distress(_) and kept.report.fix.at >= distress.fix.at
-  }
-
-  is_full_of_distress or memory.ledger.clears(distress) or any kept in memory.held {
-    renews(kept.report, distress) or resolves(kept.report, distress)
-  }
+  is_outranked(distress, memory)
+    or memory.ledger.clears(distress)
+    or any kept in memory.held { renews(kept.report, distress) }
 }
 
 // Keeps the news in place of whatever it supersedes, and then drops the least urgent of what
@@ -77,11 +73,14 @@ pub fn Memory.keep(edit self, heard: [News]) {
     }
   }
 
-  claim every kept in @held { not is_superseded(kept.report, known) }
+  claim holds_nothing_superseded(self, known)
 
   // News that still matters is dropped only from a full memory, and only if it's the least urgent.
   claim every earlier in old @held {
-    @held.has(earlier) or is_superseded(earlier.report, heard) or is_outranked(earlier.report, self)
+    @held.has(earlier) or is_outranked(earlier.report, self) or any news in heard {
+      makes_obsolete(news.report, earlier.report)
+        and (@held.has(news) or is_outranked(news.report, self))
+    }
   }
 
   claim every news in heard {
@@ -173,6 +172,17 @@ pub spec fn includes(known: [News], report: Report) -> Bool {
 
 pub spec fn is_superseded(report: Report, known: [News]) -> Bool {
   any later in known { makes_obsolete(later.report, report) }
+}
+
+// A note that's refused as called off supersedes nothing, so an all-clear from before it may stay.
+pub spec fn holds_nothing_superseded(memory: Memory, known: [News]) -> Bool {
+  every kept in memory.held {
+    every later in known {
+      if makes_obsolete(later.report, kept.report) {
+        kept.report.kind is :all_clear and memory.ledger.clears(later.report)
+      }
+    }
+  }
 }
 
 pub spec fn is_resolved(distress: Report, known: [News]) -> Bool {

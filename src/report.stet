@@ -54,6 +54,15 @@ pub spec fn resolves(report: Report, distress: Report) -> Bool {
     and report.serial > distress.serial
 }
 
+// A landing ends all of its trip's other reports, and an all-clear the notes that came before it.
+pub spec fn ends(report: Report, other: Report) -> Bool {
+  report.trip == other.trip and match report.kind {
+    :landing(_) => other.kind is not :landing(_)
+    :all_clear => other.kind is :distress(_) and other.serial < report.serial
+    :check_in | :distress(_) => false
+  }
+}
+
 // The same distress note, or a later one from that trip.
 pub spec fn renews(report: Report, distress: Report) -> Bool {
   report.kind is :distress(_) and report.trip == distress.trip and report.serial >= distress.serial

@@ -79,7 +79,8 @@ pub fn TripFile.distress(self) -> Delivery? {
 }
 
 fn TripFile.notice(self) -> Notice? {
-  if @is_closed { :landed(@latest.report.trip) } else { none }
+  if @is_closed { return :landed(@latest.report.trip) }
+  ledger.notice_in((try @alarm).report)
 }
 
 // Returns whether the file changed.
@@ -166,7 +167,7 @@ pub fn Station.receive(edit self, delivery: Delivery) -> Bool {
   is_news = is_new_trip or has_changed
   @received = proof_only(@received + [delivery])
   if is_news { @passed_on = proof_only(@passed_on + [delivery]) }
-  if is_news and delivery.report.kind is :landing(_) { @changes.push(trip) }
+  if is_news and delivery.report.kind is not :check_in { @changes.push(trip) }
   is_news
 }
 
@@ -192,6 +193,17 @@ pub fn Station.brief(edit self, boat: BoatId) -> List<Notice> {
 spec fn is_current(notice: Notice, station: Station) -> Bool {
   match notice {
     :landed(trip) => has_closed(station, trip)
+    :all_clear(trip, serial) => open_alarm(station, trip) is some(alarm)
+      and alarm.kind is :all_clear
+      and alarm.serial == serial
+  }
+}
+
+spec fn open_alarm(station: Station, trip: Trip) -> Report? {
+  if station.files.get(trip) is some(file) and not file.is_closed {
+    file.alarm?.report
+  } else {
+    none
   }
 }
 
