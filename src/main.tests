@@ -263,3 +263,139 @@ test "a station's word of an all-clear frees the room that the note took" with s
     """
   expect_prints(input, printed)
 }
+
+test "a note that's already ashore gives way to an older one that isn't" with scenarios {
+  input = """
+    chart 16 8
+    range boats 1 shore 1
+    station Kalpa 1,1
+    boat Amal from Kalpa speed 4 memory 0
+    boat Bela from Kalpa speed 4 memory 0
+    boat Cora from Kalpa speed 5 memory 1
+    05:00 Amal leaves for Kalpa by 18:00
+    07:30 Amal at 8,6
+    07:30 Amal distress sinking
+    07:45 Bela leaves for Kalpa by 18:00
+    08:00 Bela at 2,1
+    08:00 Bela distress engine failed
+    08:30 Cora leaves for Kalpa by 18:00
+    10:30 Cora at 8,6
+    12:30 Cora at 8,6
+    14:30 Cora lands Kalpa
+    15:00 bulletin
+    """
+  printed = """
+    == 15:00 at Kalpa: 2 in distress, 0 overdue ==
+
+    DISTRESS Amal, trip 1, due at Kalpa by 18:00
+      Last news  "sinking" at 07:30 in square 8,6
+                 carried by Cora; reached Kalpa at 14:17
+      Search     begin in square 8,6 and work outward
+      Area       128 squares, after 7h30m at up to 4 knots, and more beyond the chart
+                 rows 1-8: columns 1-16
+
+    DISTRESS Bela, trip 1, due at Kalpa by 18:00
+      Distress   "engine failed" at 08:00 in square 2,1
+                 heard directly; reached Kalpa at 08:00
+      Last news  checked in at 15:00 in square 2,1
+                 heard directly; reached Kalpa at 15:00
+      Search     begin in square 2,1 and work outward
+      Area       6 squares, after 0h00m at up to 4 knots
+                 rows 1-2: columns 1-3
+
+
+    """
+  expect_prints(input, printed)
+}
+
+test "a new note isn't taken to be ashore or called off because an earlier one was" with scenarios {
+  input = """
+    chart 16 8
+    range boats 1 shore 1
+    station Kalpa 1,1
+    boat Amal from Kalpa speed 4 memory 0
+    boat Bela from Kalpa speed 4 memory 0
+    boat Cora from Kalpa speed 5 memory 1
+    04:00 Amal leaves for Kalpa by 18:00
+    04:15 Amal at 2,1
+    04:15 Amal distress small leak
+    05:00 Amal at 2,1
+    05:00 Amal all-clear
+    07:30 Amal at 8,6
+    07:30 Amal distress sinking
+    07:45 Bela leaves for Kalpa by 19:00
+    08:00 Bela at 2,1
+    08:00 Bela distress engine failed
+    08:30 Cora leaves for Kalpa by 18:00
+    10:30 Cora at 8,6
+    12:30 Cora lands Kalpa
+    13:00 bulletin
+    """
+  printed = """
+    == 13:00 at Kalpa: 2 in distress, 0 overdue ==
+
+    DISTRESS Amal, trip 1, due at Kalpa by 18:00
+      Last news  "sinking" at 07:30 in square 8,6
+                 carried by Cora; reached Kalpa at 12:17
+      Search     begin in square 8,6 and work outward
+      Area       128 squares, after 5h30m at up to 4 knots, and more beyond the chart
+                 rows 1-8: columns 1-16
+
+    DISTRESS Bela, trip 1, due at Kalpa by 19:00
+      Distress   "engine failed" at 08:00 in square 2,1
+                 heard directly; reached Kalpa at 08:00
+      Last news  checked in at 13:00 in square 2,1
+                 heard directly; reached Kalpa at 13:00
+      Search     begin in square 2,1 and work outward
+      Area       6 squares, after 0h00m at up to 4 knots
+                 rows 1-2: columns 1-3
+
+
+    """
+  expect_prints(input, printed)
+}
+
+test "a second note isn't taken to be ashore because the first is" with scenarios {
+  input = """
+    chart 16 8
+    range boats 1 shore 1
+    station Kalpa 1,1
+    boat Amal from Kalpa speed 4 memory 0
+    boat Bela from Kalpa speed 4 memory 0
+    boat Cora from Kalpa speed 5 memory 1
+    04:00 Amal leaves for Kalpa by 18:00
+    04:15 Amal at 2,1
+    04:15 Amal distress no rudder
+    07:30 Amal at 8,6
+    07:30 Amal distress man overboard
+    07:45 Bela leaves for Kalpa by 19:00
+    08:00 Bela at 2,1
+    08:00 Bela distress engine failed
+    08:30 Cora leaves for Kalpa by 18:00
+    10:30 Cora at 8,6
+    12:30 Cora lands Kalpa
+    13:00 bulletin
+    """
+  printed = """
+    == 13:00 at Kalpa: 2 in distress, 0 overdue ==
+
+    DISTRESS Amal, trip 1, due at Kalpa by 18:00
+      Last news  "no rudder; man overboard" at 07:30 in square 8,6
+                 carried by Cora; reached Kalpa at 12:17
+      Search     begin in square 8,6 and work outward
+      Area       128 squares, after 5h30m at up to 4 knots, and more beyond the chart
+                 rows 1-8: columns 1-16
+
+    DISTRESS Bela, trip 1, due at Kalpa by 19:00
+      Distress   "engine failed" at 08:00 in square 2,1
+                 heard directly; reached Kalpa at 08:00
+      Last news  checked in at 13:00 in square 2,1
+                 heard directly; reached Kalpa at 13:00
+      Search     begin in square 2,1 and work outward
+      Area       6 squares, after 0h00m at up to 4 knots
+                 rows 1-2: columns 1-3
+
+
+    """
+  expect_prints(input, printed)
+}
