@@ -221,14 +221,18 @@ fn any_action(boat: Boat, now: Minute, edit rng: random.Rng) -> Action {
 }
 
 // A slow model of what one boat has learned. A station tells her all that it knows on every call.
-type Learned { landed: Set<Trip> = Set(), all_clears: Set<Report> = Set() }
+type Learned {
+  landed: Set<Trip> = Set(),
+  all_clears: Set<Report> = Set(),
+  notes_ashore: Set<Report> = Set(),
+}
 
 fn Learned.call(edit self, station: Station) {
   for trip, file in station.files {
     if file.is_closed {
       @landed.add(trip)
     } else if file.alarm is some(alarm) {
-      @hear(alarm.report)
+      if alarm.report.is_distress() { @notes_ashore.add(alarm.report) } else { @hear(alarm.report) }
     }
   }
 }
@@ -244,6 +248,13 @@ fn Learned.refuses(self, report: Report) -> Bool {
   is_called_off or (report.kind is not :landing(_) and @landed.has(report.trip))
 }
 
+// Routine news is 0, a note that she knows to be ashore is 1, and any other note is 2.
+fn Learned.group(self, report: Report) -> Int {
+  if not report.is_distress() { return 0 }
+  is_ashore = @notes_ashore.any(told => told.trip == report.trip and told.serial >= report.serial)
+  if is_ashore { 1 } else { 2 }
+}
+
 // The boat has the most urgent of the reports that still matter, and as many as it has room for.
 fn expect_most_urgent(boat: Boat, known: [Report], learned: Learned) {
   taken = known.filter(report => report.trip.boat != boat.id and not learned.refuses(report))
@@ -251,7 +262,8 @@ fn expect_most_urgent(boat: Boat, known: [Report], learned: Learned) {
   kept = Set.of(boat.carried.held.map(news => news.report))
   expect live.has_all(kept) and kept.size == min(live.size, boat.carried.capacity)
   for dropped in live.difference(kept) {
-    expect kept.all(report => report.urgency() >= dropped.urgency())
+    rank = (learned.group(dropped), dropped.urgency())
+    expect kept.all(report => (learned.group(report), report.urgency()) >= rank)
   }
 }
 
