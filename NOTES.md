@@ -2,7 +2,6 @@
 
 ## Open questions about the spec
 - **What resolves a distress note?** Here, only a later all-clear or landing report from the same trip. A later check-in doesn't, and nor does the passing of time.
-- **What if a memory is full of distress notes, and another arrives?** The newest are kept, since the older ones have had more chances to get ashore. But the newer one may be ashore already: a carrier that holds it then refuses a sinking boat's older note, even alongside her. Should stations tell boats which notes they have, so that those give way first?
 - **What if a boat is heard on a new trip, but its last landing report never arrived?** The spec lets nothing else close the old trip, so it stays on the overdue list, with a remark. Its area is drawn from the boat's latest report on any trip. One boat can then be listed, and counted, twice, and an old trip's distress note stands though the boat has sailed again.
 - **Can a radio lose its counts, as by a restart?** It's assumed not to, and the simulated ones never do. A station would take a reused serial number for old news, and a reused trip number for a closed trip.
 - **Does a boat's own news count against its limited memory?** No, so a full memory can't silence its own crew.
@@ -16,6 +15,7 @@
 6. Stations that have shared their news agree, however late, repeated or out of order it came.
 7. The boats named as carrying my last news really did carry it, in that order.
 8. A carrier treats my note as called off only if I called it off, or landed, on that same trip.
+9. Until the carrier knows it to be ashore, my note never gives way to one that she knows to be ashore.
 
 ## Other rules
 - A boat is overdue from the minute after its latest known plan, with no grace. Distress is listed at once. A trip that no station has heard of isn't listed.
@@ -26,9 +26,10 @@
 - If a faulty radio gives a distress note and another report one serial number, a station believes the distress note.
 - A boat at sea notes its position each minute, and a report makes at most one radio hop each minute. Radios stay on ashore, so a landing at a beach with no station can be carried from there.
 - A boat that calls a station tells it of all its own landings since it last called there. A passing boat is told only of the last.
-- A station takes a calling boat's news, and then tells her of every trip that it has closed, whatever earlier landing reports are missing. For each other trip, it tells her of its all-clear, unless it has a later distress note.
+- A station takes a calling boat's news, and then tells her of every trip that it has closed, whatever earlier landing reports are missing. For each other trip, it tells her of its latest distress note or all-clear, if it has one.
 - A boat remembers what stations tell her, and every landing and all-clear that she hears from a boat, even one that she has no room to carry. This takes none of her room, and she doesn't pass it on.
 - Once she knows of a trip's landing, she drops and refuses all of that trip's reports but the landing. Once she knows of an all-clear, she drops and refuses that trip's earlier distress notes. A later note is taken as usual. What she refuses supersedes nothing.
+- She knows a note to be ashore if a station has told her of that note, or of a later note from the same trip. Such a note gives way to any distress note that she doesn't know to be ashore, however old. It still outranks all routine news, since another station may be cut off. Within each of the two groups the newest are kept.
 - Stations share news at once, go around a broken link if they can, and catch up when it's mended. The first copy of a report to get ashore names the carriers.
 - The area assumes that the boat may have been anywhere in the square it reported, so it always has the neighboring squares. The stated speed has to cover drift too, and the return plan doesn't shrink the area.
 - A search begins at the last position: outward for distress, on the listed trip or the boat's latest, and otherwise toward the planned beach. If the last news is a landing, it begins by asking at that beach.

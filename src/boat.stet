@@ -4,7 +4,7 @@ import ./chart { Knots }
 import ./clock { Minute }
 import ./ledger { Notice }
 import ./memory { Memory, includes, is_outranked, is_redundant, is_superseded, stands, takes_in }
-import ./report { BeachId, BoatId, Kind, News, Plan, Report, Trip, ends, makes_obsolete }
+import ./report { BeachId, BoatId, Kind, News, Plan, Report, Trip, ends, makes_obsolete, renews }
 
 // What a crew enters in its radio.
 pub type Action =
@@ -236,6 +236,10 @@ pub fn Boat.hear(edit self, heard: [News]) {
       == ((old @carried).ledger.clears(report) or is_ended(report, heard))
   }
 
+  claim every report: Report {
+    @carried.ledger.has_ashore(report) == (old @carried).ledger.has_ashore(report)
+  }
+
   // Routine news never displaces a distress note, unless it calls off that very note.
   claim if every news in heard { news.report.kind is not :distress(_) } {
     every note in old @carried.held {
@@ -252,6 +256,14 @@ pub fn Boat.hear(edit self, heard: [News]) {
         and note.report.trip.boat != @id
         and stands(note.report, known) {
       memory.accounts_for(@carried, note.report)
+    }
+  }
+
+  // A note that may not be ashore never gives way to one that she knows is, or knows is called off.
+  claim every note in known {
+    if is_unanswered(note.report, self) and stands(note.report, known) {
+      (any kept in @carried.held { renews(kept.report, note.report) })
+        or every kept in @carried.held { is_unanswered(kept.report, self) }
     }
   }
 
@@ -306,6 +318,14 @@ pub fn Boat.hear(edit self, heard: [News]) {
   @carried.learn(heard.filter_map(news => ledger.notice_in(news.report)))
   @carried.keep(fresh)
   @heard = proof_only(@heard + heard)
+}
+
+// Another crew's distress note, which as far as the boat knows is neither ashore nor called off.
+spec fn is_unanswered(report: Report, boat: Boat) -> Bool {
+  report.kind is :distress(_)
+    and report.trip.boat != boat.id
+    and not boat.carried.ledger.has_ashore(report)
+    and not boat.carried.ledger.clears(report)
 }
 
 spec fn is_ended(report: Report, heard: [News]) -> Bool {

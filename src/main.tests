@@ -399,3 +399,50 @@ test "a second note isn't taken to be ashore because the first is" with scenario
     """
   expect_prints(input, printed)
 }
+
+test "a note that's ashore is still carried to a station that's cut off" with scenarios {
+  input = """
+    chart 16 8
+    range boats 1 shore 1
+    station Kalpa 1,1
+    station Mutwal 16,1
+    boat Amal from Kalpa speed 4 memory 0
+    boat Bela from Kalpa speed 4 memory 0
+    boat Cora from Kalpa speed 5 memory 1
+    00:00 lost Kalpa Mutwal until 20:00
+    05:00 Amal leaves for Kalpa by 18:00
+    05:15 Amal at 2,1
+    05:15 Amal distress engine failed
+    05:00 Bela leaves for Kalpa by 18:00
+    07:00 Bela at 8,3
+    07:30 Bela plans Kalpa by 19:00
+    06:00 Cora leaves for Mutwal by 12:00
+    08:00 Cora at 8,3
+    10:00 Cora lands Mutwal
+    10:30 bulletin
+    """
+  printed = """
+    == 10:30 at Kalpa: 1 in distress, 0 overdue ==
+
+    DISTRESS Amal, trip 1, due at Kalpa by 18:00
+      Distress   "engine failed" at 05:15 in square 2,1
+                 heard directly; reached Kalpa at 05:15
+      Last news  checked in at 10:30 in square 2,1
+                 heard directly; reached Kalpa at 10:30
+      Search     begin in square 2,1 and work outward
+      Area       6 squares, after 0h00m at up to 4 knots
+                 rows 1-2: columns 1-3
+
+    == 10:30 at Mutwal: 1 in distress, 0 overdue ==
+
+    DISTRESS Amal, trip 1, due at Kalpa by 18:00
+      Last news  "engine failed" at 05:15 in square 2,1
+                 carried by Cora; reached Mutwal at 09:46
+      Search     begin in square 2,1 and work outward
+      Area       128 squares, after 5h15m at up to 4 knots, and more beyond the chart
+                 rows 1-8: columns 1-16
+
+
+    """
+  expect_prints(input, printed)
+}

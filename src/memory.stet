@@ -1,6 +1,6 @@
 // The limited memory in which a boat carries other boats' news.
-import ./ledger { Ledger, Notice, is_extended_by }
-import ./report { News, Report, is_as_urgent, makes_obsolete, renews, resolves }
+import ./ledger { Ledger, Notice, is_extended_by, ranks_as_high }
+import ./report { News, Report, makes_obsolete, renews, resolves }
 
 pub type Memory {
   pub readonly capacity: Size,
@@ -21,7 +21,7 @@ spec fn is_tidy(held: [News], ledger: Ledger) -> Bool {
 
 pub fn Memory.new(capacity: Size) -> Memory {
   claim result.capacity == capacity and result.held.is_empty()
-  claim every report: Report { not result.ledger.clears(report) }
+  claim identical(result.ledger, Ledger())
 
   Memory { capacity, held: [], ledger: Ledger() }
 }
@@ -46,7 +46,7 @@ spec fn is_covered(report: Report, held: [News], ledger: Ledger) -> Bool {
 }
 
 // The memory holds this distress note or a later one from that trip. Or else the note is known to
-// be called off, or all the room is taken by distress notes that are no older.
+// be called off, or all the room is taken by distress notes that rank as high.
 pub spec fn accounts_for(memory: Memory, distress: Report) -> Bool {
   is_outranked(distress, memory)
     or memory.ledger.clears(distress)
@@ -101,7 +101,7 @@ pub fn Memory.keep(edit self, heard: [News]) {
   claim @capacity == old @capacity and identical(@ledger, old @ledger)
 
   merge(edit @held, heard, @ledger)
-  drop_least_urgent(edit @held, @capacity)
+  drop_least_urgent(edit @held, @capacity, @ledger)
 }
 
 // Leaves one copy of each report that still matters, however many that is.
@@ -136,24 +136,25 @@ spec fn is_merge(before: [News], heard: [News], ledger: Ledger, after: [News]) -
     }
 }
 
-fn drop_least_urgent(edit held: List<News>, capacity: Size) {
+fn drop_least_urgent(edit held: List<News>, capacity: Size, ledger: Ledger) {
   claim held.size == min((old held).size, capacity)
-  claim is_most_urgent_part(held, old held, capacity)
+  claim is_most_urgent_part(held, old held, capacity, ledger)
 
-  while held.size > capacity and held.find_min_by(kept => kept.report.urgency()) is some(least) {
-    invariant is_most_urgent_part(held, old held, capacity)
+  while held.size > capacity
+      and held.find_min_by(kept => ledger.urgency(kept.report)) is some(least) {
+    invariant is_most_urgent_part(held, old held, capacity, ledger)
 
     _ = held.remove(least)
   }
 }
 
 // What's left out is no more urgent than what's kept, so if the distress notes fit, they all stay.
-spec fn is_most_urgent_part(part: [News], whole: [News], capacity: Int) -> Bool {
+spec fn is_most_urgent_part(part: [News], whole: [News], capacity: Int, ledger: Ledger) -> Bool {
   (if whole.size <= capacity { part == whole })
     and (every kept in part { whole.has(kept) })
     and (every report: Report { copies(part, report) <= copies(whole, report) })
     and (every news in whole {
-      part.has(news) or every kept in part { is_as_urgent(kept.report, news.report) }
+      part.has(news) or every kept in part { ranks_as_high(kept.report, news.report, ledger) }
     })
     and if count_distress(whole) <= capacity {
       count_distress(part) <= capacity and every note in whole {
@@ -212,5 +213,5 @@ pub spec fn takes_in(before: Memory, notices: [Notice], after: Memory) -> Bool {
 
 pub spec fn is_outranked(report: Report, memory: Memory) -> Bool {
   memory.held.size == memory.capacity
-    and every kept in memory.held { is_as_urgent(kept.report, report) }
+    and every kept in memory.held { ranks_as_high(kept.report, report, memory.ledger) }
 }

@@ -106,3 +106,21 @@ test "a landing report is carried though its trip is known to have landed, which
   if is_notice_first { memory.keep([landing]) }
   expect memory.held == [landing]
 }
+
+test "a note is ashore if a station has it or a later one, whichever station spoke last" {
+  told = each(19, 20, 21)
+  fire = sample(2, 20, :distress("fire"))
+  notices = [told, 5].map(serial => Notice.note_ashore(fire.report.trip, serial))
+  var memory = Memory(1)
+  memory.learn(each(notices, notices.reversed()))
+  for news in each([leak, fire], [fire, leak]) { memory.keep([news]) }
+  expect memory.held == [if told >= 20 { leak } else { fire }]
+}
+
+test "of notes that are ashore the newest is kept, and it outranks routine news" {
+  fire = sample(2, 20, :distress("fire"))
+  var memory = Memory(1)
+  memory.learn([:note_ashore(leak.report.trip, 10), :note_ashore(fire.report.trip, 20)])
+  for news in [leak, fire, leak, sample(3, 9000, :all_clear)] { memory.keep([news]) }
+  expect memory.held == [fire]
+}

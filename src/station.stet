@@ -80,7 +80,8 @@ pub fn TripFile.distress(self) -> Delivery? {
 
 fn TripFile.notice(self) -> Notice? {
   if @is_closed { return :landed(@latest.report.trip) }
-  ledger.notice_in((try @alarm).report)
+  alarm = (try @alarm).report
+  if alarm.is_distress() { :note_ashore(alarm.trip, alarm.serial) } else { ledger.notice_in(alarm) }
 }
 
 // Returns whether the file changed.
@@ -195,6 +196,9 @@ spec fn is_current(notice: Notice, station: Station) -> Bool {
     :landed(trip) => has_closed(station, trip)
     :all_clear(trip, serial) => open_alarm(station, trip) is some(alarm)
       and alarm.kind is :all_clear
+      and alarm.serial == serial
+    :note_ashore(trip, serial) => open_alarm(station, trip) is some(alarm)
+      and alarm.kind is :distress(_)
       and alarm.serial == serial
   }
 }

@@ -105,6 +105,19 @@ test "each boat is told once of each closed trip, whatever landing reports are m
   expect station.brief(BoatId(8)) == [:landed(third.report.trip), :landed(second.report.trip)]
 }
 
+test "a boat is told only how an open trip stands now" {
+  leak = sample(1, 10, :distress("leak"))
+  trip = leak.report.trip
+  var station = having_heard([leak])
+  expect station.brief(BoatId(7)) == [:note_ashore(trip, 10)]
+  _ = station.receive(delivered(sample(1, 20, :all_clear)))
+  expect station.brief(BoatId(7)) == [:all_clear(trip, 20)]
+  _ = station.receive(delivered(sample(1, 30, :distress("fire"))))
+  expect Set.of(station.brief(BoatId(8))) == Set.of([Notice.note_ashore(trip, 30)])
+  _ = station.receive(delivered(sample(1, 40, :check_in)))
+  expect station.brief(BoatId(8)).is_empty()
+}
+
 type Few = Int where 0 <= it <= 2
 
 test "stations agree, however late, repeated or out of order the news came" (
