@@ -2,7 +2,7 @@
 import ./area { Fix }
 import ./chart { Knots }
 import ./clock { Minute }
-import ./ledger { Notice }
+import ./ledger { Ledger, Notice }
 import ./memory { Memory, includes, is_outranked, is_redundant, is_superseded, stands, takes_in }
 import ./report { BeachId, BoatId, Kind, News, Plan, Report, Trip, ends, makes_obsolete, renews }
 
@@ -44,6 +44,7 @@ pub type Boat {
     }
   }
   claim every news in @carried.held { news.report.trip.boat != @id }
+  // Any landing or all-clear that it carries is in its ledger too.
   claim every kept in @carried.held {
     every report: Report {
       if ends(kept.report, report) { @carried.ledger.clears(report) }
@@ -81,6 +82,7 @@ pub fn Boat.new(id: BoatId, speed: Knots, capacity: Size) -> Boat {
   claim result.id == id and result.speed == speed
   claim result.voyage is none and result.written.is_empty() and result.landings_told.is_empty()
   claim result.carried.capacity == capacity and result.carried.held.is_empty()
+  claim identical(result.carried.ledger, Ledger()) and result.heard.is_empty()
 
   Boat { id, speed, carried: Memory(capacity) }
 }
@@ -316,8 +318,64 @@ pub fn Boat.hear(edit self, heard: [News]) {
   }
 
   @carried.learn(heard.filter_map(news => ledger.notice_in(news.report)))
+  spec learned = @carried
+  prove every report: Report {
+    learned.ledger.clears(report)
+      == ((old @carried).ledger.clears(report) or is_ended(report, heard))
+  }
+
+  prove every earlier in old @carried.held {
+    learned.held.has(earlier) == (not is_ended(earlier.report, heard))
+  }
+
+  prove every earlier in learned.held { (old @carried.held).has(earlier) }
+  prove every news in learned.held + fresh { includes(known, news.report) }
+  prove every note in known {
+    if note.report.kind is :distress(_)
+        and note.report.trip.boat != @id
+        and stands(note.report, known) {
+      learned.ledger.clears(note.report) or includes(learned.held + fresh, note.report)
+    }
+  }
+
+  prove every note in known {
+    if stands(note.report, known) { stands(note.report, learned.held + fresh) }
+  }
+
+  prove every news in fresh {
+    if is_redundant(news.report, learned) { is_ended(news.report, heard) }
+  }
+
+  prove if every news in heard { is_of_no_use(news.report, old self) } {
+    every earlier in old @carried.held { not is_ended(earlier.report, heard) }
+  }
+
+  prove if every news in heard { is_of_no_use(news.report, old self) } {
+    learned.held == old @carried.held and fresh.is_empty()
+  }
+
   @carried.keep(fresh)
   @heard = proof_only(@heard + heard)
+
+  prove every note in learned.held {
+    if note.report.kind is :distress(_) {
+      memory.accounts_for(@carried, note.report) or any later in fresh {
+        later.report.kind is :distress(_)
+          and makes_obsolete(later.report, note.report)
+          and is_outranked(later.report, @carried)
+      }
+    }
+  }
+
+  prove every note in learned.held {
+    if note.report.kind is :distress(_) {
+      memory.accounts_for(@carried, note.report) or any later in fresh {
+        is_backdated(later.report, note.report) and is_outranked(later.report, @carried)
+      }
+    }
+  }
+
+  prove every news in fresh { includes(@heard, news.report) }
 }
 
 // Another crew's distress note, which as far as the boat knows is neither ashore nor called off.

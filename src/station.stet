@@ -49,7 +49,7 @@ pub type Station {
 pub data Alert { trip: Trip, plan: Plan, distress: Delivery?, last_news: Delivery, area: Area }
 
 pub fn Station.new() -> Station {
-  claim result.files.is_empty() and result.received.is_empty()
+  claim result.files.is_empty() and result.received.is_empty() and result.told.is_empty()
 
   Station { files: Map() }
 }
