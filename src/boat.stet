@@ -318,6 +318,8 @@ pub fn Boat.hear(edit self, heard: [News]) {
   }
 
   @carried.learn(heard.filter_map(news => ledger.notice_in(news.report)))
+
+  // Learning drops just what the news ends, so what `keep` claims holds for the whole call.
   spec learned = @carried
   prove every report: Report {
     learned.ledger.clears(report)
@@ -357,6 +359,7 @@ pub fn Boat.hear(edit self, heard: [News]) {
   @carried.keep(fresh)
   @heard = proof_only(@heard + heard)
 
+  // What outranks a later note also outranks the one that it replaced, unless it was backdated.
   prove every note in learned.held {
     if note.report.kind is :distress(_) {
       memory.accounts_for(@carried, note.report) or any later in fresh {
