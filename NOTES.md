@@ -1,10 +1,7 @@
 # Notes
 
 ## Open questions about the spec
-- **What resolves a distress note?** Here, only a later all-clear or landing report from the same trip. A later check-in doesn't, and nor does the passing of time.
-- **What if a boat is heard on a new trip, but its last landing report never arrived?** The spec lets nothing else close the old trip, so it stays on the overdue list, with a remark. Its area is drawn from the boat's latest report on any trip. One boat can then be listed, and counted, twice, and an old trip's distress note stands though the boat has sailed again.
-- **Can a radio lose its counts, as by a restart?** It's assumed not to, and the simulated ones never do. A station would take a reused serial number for old news, and a reused trip number for a closed trip.
-- **Does a boat's own news count against its limited memory?** No, so a full memory can't silence its own crew.
+None.
 
 ## Rules that must always hold
 1. My trip is closed only by my landing report from that same trip.
@@ -18,6 +15,10 @@
 9. Until the carrier knows it to be ashore, my note never gives way to one that she knows to be ashore.
 
 ## Other rules
+- Only a later all-clear or landing from the same trip resolves a distress note. A later check-in doesn't, and nor does the passing of time.
+- A later trip doesn't close an earlier one or resolve its note, even if the boat is then listed and counted twice. The old trip is listed with a remark, and its area is drawn from the boat's latest report on any trip.
+- A boat's own news is outside her limited memory, so a full memory can't silence her own crew.
+- Radios never lose their counts or reuse a number.
 - A boat is overdue from the minute after its latest known plan, with no grace. Distress is listed at once. A trip that no station has heard of isn't listed.
 - The list has distress first, and then the boats that were due the longest ago. Stations with the same list share one.
 - After distress, fresher news is more urgent. A landing or an all-clear counts as six hours fresher than it is, and a check-in with a revised plan as three. Of equally urgent reports, the one held longest is dropped first.
@@ -35,4 +36,5 @@
 - A search begins at the last position: outward for distress, on the listed trip or the boat's latest, and otherwise toward the planned beach. If the last news is a landing, it begins by asking at that beach.
 - A scenario may sail a boat faster than its stated speed, to show it leaving its area. Invented ones never do.
 - A chart of more than 40 squares on a side is drawn with several squares to a mark, which is set if any of them is in the area. An area that fills the chart isn't drawn, and a line says so.
+- A season's running time grows in step with its length, also when a landing report is missing throughout.
 - To keep distances exact in 64 bits, a chart has at most 21,600 squares on a side, a speed is 1 to 200 whole knots, and a scenario lasts at most 10,000 days.

@@ -39,15 +39,20 @@ A square is one nautical mile, written `COLUMN,ROW` from `1,1` in the northwest,
 | `06:00 lost Amal Kalpa until 08:00` | Two boats or stations can't reach each other. |
 | `18:00 bulletin` | Prints the lists as they stand then. There has to be one. |
 
+## Limits
+
+Radios are taken never to lose their counts or reuse a number, and the simulated ones never do. If one did, as after a restart, stations and boats could take its new reports for old news, or its new trip for one that had landed.
+
 ## What's proved
 
 These hold for any reports, arriving in any order. They're about the boats and the stations, and not the simulated network between them.
 
 - **What a boat writes.** Each thing that a crew enters, and each check-in at sea, makes one report of the matching kind. It has the present trip and plan, the position that the radio was given, the stated speed and the next serial number. Nothing else writes a report.
 - **What a boat passes on.** It tells boats and stations all that it carries, its last landing, and its other reports that it hasn't superseded. So it repeats its distress note until it writes another, an all-clear or a landing. A station is also told of every landing since the last call there. Nothing is made up or altered.
-- **Distress at sea.** Routine news never pushes a distress note out of a carrier's memory, or keeps one out, unless it's that trip's own later all-clear or landing. A boat takes in and keeps another crew's note unless it holds or has just heard a later note, all-clear or landing from that trip, the trip is on its roll of landed trips, or all its room is taken by distress notes that are no older. None of those is a note that it has just heard called off, but one may have been called off without its knowing, or be ashore already.
-- **Memory.** It never keeps more than its capacity, or a report twice, or one that another there supersedes. Apart from repeats, superseded reports and those that a roll clears, a boat refuses or drops others' news only when it's full, and then only the least urgent. The claims state what supersedes what, and the head starts in NOTES.md, apart from the code.
-- **The roll.** A station's roll has just each boat's closed trips, up to the first that isn't closed. It clears those trips' reports from a memory, except for the landings, and nothing else.
+- **Distress at sea.** Routine news never pushes a distress note out of a carrier's memory, or keeps one out, unless it's that trip's own landing or later all-clear. A boat takes in and keeps another crew's note unless she holds or has just heard a later note or all-clear from that trip, she knows it to be called off, or all her room is taken by distress notes that rank as high. Those that she doesn't know to be ashore rank above those that she does, and then the newest come first. So until she knows a note to be ashore, it never gives way to one that she knows to be ashore. She holds no note that she knows to be called off, but one may be called off, or be ashore, without her knowing.
+- **Memory.** It never keeps more than its capacity, or a report twice, or one that another there supersedes. Apart from repeats, superseded reports and those that a landing or an all-clear has ended, a boat refuses or drops others' news only when it's full, and then only the least urgent. The claims state what supersedes what, and the head starts in NOTES.md, apart from the code.
+- **What a station tells a boat.** Once it has answered her call, it has told her, then or on an earlier call, of every trip that it has closed, and of each other trip's latest distress note or all-clear. An answer has nothing else.
+- **What a boat remembers.** She never forgets what a station told her, or a landing or an all-clear that she heard, whatever room she has. She then drops and refuses all of a landed trip's reports but the landing, and the notes from before an all-clear on the same trip. She treats no other note as called off. She takes a note to be ashore when, and only when, a station has told her of it or of a later one from that trip.
 - **Carriers.** A boat that takes in news adds itself to the end of its carriers. If it's named there already, the list is cut back to it.
 - **Closing a trip.** A station closes a trip when, and only when, it receives a landing report from that trip. Nothing reopens it.
 - **Distress ashore.** A station that has received a distress note lists that trip in distress until it receives a later all-clear or landing from it.
@@ -57,11 +62,12 @@ These hold for any reports, arriving in any order. They're about the boats and t
 
 ## What's only tested
 
-- The simulated network: who is in range, that each boat is given its true position, that what's said or passed on arrives, and that a boat is handed a whole minute's news at once. On invented fleets, every listed boat is inside its area, the named carriers really met in that order, linked stations agree, and with ample memory the lists match a separate model.
+- The simulated network: who is in range, that each boat is given its true position, that what's said or passed on arrives, that a station takes a boat's news before it answers her, and that a boat is handed a whole minute's news at once. On invented fleets, every listed boat is inside its area, the named carriers really met in that order, linked stations agree, and with ample memory the lists match a separate model.
 - The words of a distress note, and that a boat stops repeating its own superseded reports.
 - That an area is no larger than it has to be, and whether it runs off the chart.
 - Ties: which of two equally urgent reports is dropped, and that stations put boats due in the same minute in the same order.
 - Where a search should begin.
+- That calls don't get slower as a season goes on, however many landing reports are missing.
 - Reading and inventing scenarios, and the printed words, rows and maps.
 
 ## What's checked as it runs
@@ -70,4 +76,4 @@ The proofs cover calls that return, and don't rule out a panic. The program stop
 
 ## The code
 
-The nodes' rules are in src/: `boat`, `memory` and `station`, with `report`, `roll` and `area`. `station_guarantees` has what's proved over a station's whole life. They know nothing of the simulation, which is `scenario`, `track` and `network`. The rest reads, invents and prints.
+The nodes' rules are in src/: `boat`, `memory` and `station`, with `report`, `ledger` and `area`. `station_guarantees` has what's proved over a station's whole life. They know nothing of the simulation, which is `scenario`, `track` and `network`. The rest reads, invents and prints.
