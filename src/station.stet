@@ -14,12 +14,16 @@ pub data Delivery { report: Report, carriers: List<BoatId>, station: BeachId, at
 pub data TripFile { latest: Delivery, alarm: Delivery? = none, is_closed: Bool = false }
 
 // Closed files are kept, so that a check-in that arrives late can't reopen its trip.
+// So that a bulletin needn't read them all, `unsettled` has the trips that may need a search, and
+// `latest_trips` has the one with each boat's latest news.
 // `changes` names a trip each time that its notice may have changed, and `changes_told` is how far
 // down that list each boat has been told. `received` is all that the station has been told,
 // `passed_on` is the part that was news to it, and `told` is every notice that it has given each
 // boat. Only claims read those three, and they aren't stored.
 pub type Station {
   pub readonly files: Map<Trip, TripFile>,
+  unsettled: Set<Trip> = Set(),
+  latest_trips: Map<BoatId, Trip> = Map(),
   changes: List<Trip> = [],
   changes_told: Map<BoatId, Size> = Map(),
   pub readonly received: ProofOnly<List<Delivery>> = proof_only([]),
@@ -30,6 +34,9 @@ pub type Station {
   claim every delivery in @received { adds_nothing(delivery, @files) }
   claim every delivery in @passed_on { @received.has(delivery) }
   claim every trip, file in @files { is_made_from(file, trip, @passed_on) }
+  claim every trip, file in @files { file.is_settled() or @unsettled.has(trip) }
+  claim every trip in @unsettled { @files.has(trip) }
+  claim has_latest_trips(@latest_trips, @files)
   // A boat has been given each trip's present notice, or else will be when she next calls.
   claim every boat: BoatId {
     next = @changes_told.get(boat) else 0
@@ -44,6 +51,16 @@ pub type Station {
       alarm.report.trip == trip and alarm.report.kind is not :check_in
     }
   }
+
+spec fn has_latest_trips(latest_trips: Map<BoatId, Trip>, files: Map<Trip, TripFile>) -> Bool {
+  opaque
+
+  (every trip, _ in files { latest_trips.has(trip.boat) }) and every boat, latest in latest_trips {
+    latest.boat == boat and files.get(latest) is some(last) and every trip, file in files {
+      if trip.boat == boat { rank(file.latest) <= rank(last.latest) }
+    }
+  }
+}
 
 // One entry in the overdue list. `last_news` may be from a later trip of the same boat.
 pub data Alert { trip: Trip, plan: Plan, distress: Delivery?, last_news: Delivery, area: Area }
@@ -77,6 +94,8 @@ pub fn TripFile.distress(self) -> Delivery? {
   alarm = try @alarm
   if alarm.report.is_distress() { alarm } else { none }
 }
+
+fn TripFile.is_settled(self) -> Bool { @is_closed and @distress() is none }
 
 fn TripFile.notice(self) -> Notice? {
   if @is_closed { return :landed(@latest.report.trip) }
@@ -165,11 +184,18 @@ pub fn Station.receive(edit self, delivery: Delivery) -> Bool {
   trip = delivery.report.trip
   is_new_trip = not @files.has(trip)
   has_changed = @files.get_or_insert(trip, TripFile { latest: delivery }).add(delivery)
-  is_news = is_new_trip or has_changed
   @received = proof_only(@received + [delivery])
-  if is_news { @passed_on = proof_only(@passed_on + [delivery]) }
-  if is_news and delivery.report.kind is not :check_in { @changes.push(trip) }
-  is_news
+  if not is_new_trip and not has_changed { return false }
+
+  @passed_on = proof_only(@passed_on + [delivery])
+  if is_new_trip or delivery.report.kind is not :check_in {
+    @changes.push(trip)
+    if @files[trip].is_settled() { @unsettled.swap_remove(trip) } else { @unsettled.add(trip) }
+  }
+
+  edit latest = @latest_trips.get_or_insert(trip.boat, trip)
+  if latest != trip and delivery.improves_on(@files[latest].latest) { latest = trip }
+  true
 }
 
 // Answers a boat's call. She remembers what she's told, so this leaves out the trips that haven't
@@ -223,12 +249,8 @@ fn Station.last_news(self, file: TripFile) -> Delivery {
   claim result == file.latest or @files.get(result.report.trip)?.latest == result
   claim is_latest_of_boat(self, result)
 
-  var last = file.latest
-  for trip, other in @files {
-    if trip.boat == last.report.trip.boat and other.latest.improves_on(last) { last = other.latest }
-  }
-
-  last
+  last = @files[@latest_trips[file.latest.report.trip.boat]].latest
+  if last.improves_on(file.latest) { last } else { file.latest }
 }
 
 fn Station.alert(self, file: TripFile, now: Minute) -> Alert? {
@@ -253,6 +275,8 @@ pub spec fn may_precede(first: Alert, second: Alert) -> Bool {
 
 // The overdue list: crews in distress first, and then those who were due the longest ago.
 pub fn Station.alerts(self, now: Minute) -> List<Alert> {
+  claim never panics
+
   // Everyone who is late or in distress is listed, and nobody else is.
   claim every trip, file in @files {
     if needs_search(file, now) {
@@ -288,8 +312,18 @@ pub fn Station.alerts(self, now: Minute) -> List<Alert> {
   }
 
   var alerts = List<Alert>()
-  for _, file in @files {
-    if @alert(file, now) is some(alert) { alerts.push(alert) }
+  for trip in @unsettled {
+    invariant every done in @unsettled {
+      if not _rest.has(done) and needs_search(@files[done], now) {
+        any alert in alerts { alert.trip == done }
+      }
+    }
+
+    invariant every other: Trip {
+      alerts.count(alert => alert.trip == other) <= if _rest.has(other) { 0 } else { 1 }
+    }
+
+    if @alert(@files[trip], now) is some(alert) { alerts.push(alert) }
   }
 
   alerts.sort_by(alert => {
