@@ -9,10 +9,12 @@ None.
 3. If my reports are accurate and I keep within my stated speed, my true square is inside the marked area.
 4. A station that has heard of my trip lists me when I'm late or in distress, and not otherwise.
 5. My radio never carries more than its memory holds, and what it drops is the least urgent.
-6. Stations that have shared their news agree, however late, repeated or out of order it came.
-7. The boats named as carrying my last news really did carry it, in that order.
+6. Stations that have shared their news agree, about runners' visits too, however late, repeated or out of order it came.
+7. The boats and the runner named as carrying my last news really did carry it, in that order.
 8. A carrier treats my note as called off only if I called it off, or landed, on that same trip.
 9. Until the carrier knows it to be ashore, my note never gives way to one that she knows to be ashore.
+10. A bulletin says that I wasn't ashore at a beach only if I really wasn't, at the time it gives.
+11. A runner's not finding me never closes my trip, calls off my distress or shrinks my area.
 
 ## Other rules
 - Only a later all-clear or landing from the same trip resolves a distress note. A later check-in doesn't, and nor does the passing of time.
@@ -20,7 +22,7 @@ None.
 - A boat's own news is outside her limited memory, so a full memory can't silence her own crew.
 - Radios never lose their counts or reuse a number.
 - A boat is overdue from the minute after its latest known plan, with no grace. Distress is listed at once. A trip that no station has heard of isn't listed.
-- The list has distress first, and then the boats that were due the longest ago. Stations with the same list share one.
+- The list has distress first, and then the boats that were due the longest ago. Stations with the same list, Asked lines included, share one.
 - After distress, fresher news is more urgent. A landing or an all-clear counts as six hours fresher than it is, and a check-in with a revised plan as three. Of equally urgent reports, the one held longest is dropped first.
 - A boat hears all its neighbors in a minute before it chooses what to keep. So a note that any of them shows to be called off takes no room.
 - A trip's later check-in supersedes its earlier one, and its landing supersedes all its other reports. A second distress note supersedes the first, and repeats its words.
@@ -31,10 +33,20 @@ None.
 - A boat remembers what stations tell her, and every landing and all-clear that she hears from a boat, even one that she has no room to carry. This takes none of her room, and she doesn't pass it on.
 - Once she knows of a trip's landing, she drops and refuses all of that trip's reports but the landing. Once she knows of an all-clear, she drops and refuses that trip's earlier distress notes. A later note is taken as usual. What she refuses supersedes nothing.
 - She knows a note to be ashore if a station has told her of that note, or of a later note from the same trip. Such a note gives way to any distress note that she doesn't know to be ashore, however old. It still outranks all routine news, since another station may be cut off. Within each of the two groups the newest are kept.
-- Stations share news at once, go around a broken link if they can, and catch up when it's mended. The first copy of a report to get ashore names the carriers.
+- Stations share news at once, go around a broken link if they can, and catch up when it's mended. The first copy of a report to reach a station names the carriers.
 - The area assumes that the boat may have been anywhere in the square it reported, so it always has the neighboring squares. The stated speed has to cover drift too, and the return plan doesn't shrink the area.
-- A search begins at the last position: outward for distress, on the listed trip or the boat's latest, and otherwise toward the planned beach. If the last news is a landing, it begins by asking at that beach.
+- A search begins at the last position: outward for distress, on the listed trip or the boat's latest, and otherwise toward the planned beach. If the last news is a landing, it begins by asking at that beach, or outward from its square once the entry has an Asked line.
+- An entry's beach is where its last news was a landing, or else the beach in its last news's plan.
+- At the end of each minute, after stations have shared their news, a runner who is home sets out if any entry on his own station's list has his beach. He always finishes a round, and may set out again in the minute that he's back. His beach may be his own station's.
+- A runner asks every boat that takes part and is ashore at his beach, even one that hasn't sailed yet. She's ashore where she last landed, or else where she's from, and not at another beach in the same square. In the minute that she lands she's there, and in the minute that she leaves she isn't.
+- He copies all that she carries and all her own landing reports, and has room for everything. Of two copies of a report, he keeps the one from the boat declared first.
+- No lost contact stops a runner. He meets nobody on the way, tells the boats nothing and changes nothing in their radios. His visit isn't a call to a station.
+- When he's back, his station receives it all, with him as the last carrier, and knows when he asked. Stations share visits as they share reports, and keep each beach's latest.
+- Within a minute, runners ask and come back after the crews' entries and the calls to stations, before boats swap news, and in the order declared.
+- An entry has an Asked line if the latest known visit to its beach is later than its last news was written.
+- After a list's entries, and before any UNLISTED lines, is a line for each runner who is out from one of that list's stations, in the order declared. It gives the time that he's due back, even if that's after the last day that a scenario can have.
+- Invented scenarios have no runners.
 - A scenario may sail a boat faster than its stated speed, to show it leaving its area. Invented ones never do.
 - A chart of more than 40 squares on a side is drawn with several squares to a mark, which is set if any of them is in the area. An area that fills the chart isn't drawn, and a line says so.
-- A season's running time grows in step with its length, also when a landing report is missing throughout.
+- A season's running time grows in step with its length, also when a landing report is missing throughout, or a runner goes back and forth throughout for a boat that never comes.
 - To keep distances exact in 64 bits, a chart has at most 21,600 squares on a side, a speed is 1 to 200 whole knots, and a scenario lasts at most 10,000 days.
