@@ -29,6 +29,7 @@ A square is one nautical mile, written `COLUMN,ROW` from `1,1` in the northwest,
 | `beach Sandspit 18,1` | A beach without one. |
 | `boat Amal from Kalpa speed 4 memory 3` | Its stated speed in knots, and how many reports it can carry for others. |
 | `boat Bela from Kalpa speed 5 opts out` | A crew that sends and carries nothing. |
+| `runner Bike from Kalpa to Sandspit minutes 20` | Goes from a station to ask at any beach. Each way takes from 1 to 1440 minutes. No timed line may name him. |
 | `05:00 Amal leaves for Kalpa by 16:00` | Begins a trip, with its return plan. |
 | `09:00 Amal at 14,9` | Where it really is. It sails straight between such points, and stays at the last. |
 | `09:30 Amal plans Sandspit by 14:00` | Revises the plan. |

@@ -446,3 +446,18 @@ test "a note that's ashore is still carried to a station that's cut off" with sc
     """
   expect_prints(input, printed)
 }
+
+test "a runner has to start from a station, and can't be named in a timed line" with scenarios {
+  coast = "chart 24 6\nrange boats 1 shore 2\nstation Kalpa 2,1\nbeach Sandspit 18,1\n"
+  (lines, mistake) = each(
+    ("runner Bike from Sandspit to Kalpa minutes 20", "line 5: there's no station named Sandspit"),
+    (
+      "runner Bike from Kalpa to Sandspit minutes 20\n10:00 lost Bike until 11:00",
+      "line 6: there's no boat or station named Bike",
+    ),
+  )
+  with_tool(() => {
+    expect run_command("run", input: "{coast}{lines}\n12:00 bulletin\n")
+      == CommandResult { exit_code: 1, stderr: "lastnews: {mistake}\n" }
+  })
+}

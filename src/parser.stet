@@ -4,7 +4,8 @@ import ./boat { Action }
 import ./chart { Chart, Coordinate, Knots, Square }
 import ./clock { Minute }
 import ./report { BeachId, BoatId }
-import ./scenario { Beach, Crew, Entry, Node, Outage, Ranges, Scenario }
+import ./runner { Route }
+import ./scenario { Beach, Crew, Entry, NamedRunner, Node, Outage, Ranges, Scenario }
 import ./track { Track }
 
 pub data Invalid { line_number: Int, reason: Text }
@@ -68,6 +69,16 @@ fn declare(edit story: Scenario, words: [Str]) {
       memory: parse_memory(words[6..]),
       track: Track(story.beach(find_beach(story, home)).square),
     })
+    ["runner", name, "from", station, "to", beach, "minutes", minutes] => {
+      story.runners.push(NamedRunner {
+        name: new_name(story, name),
+        route: Route {
+          station: find_station(story, station),
+          beach: find_beach(story, beach),
+          minutes: parse_number(minutes, runner.max_minutes_each_way, "minutes"),
+        },
+      })
+    }
     else => fail Mistake { reason: "expected {form_of(words[0])}" }
   }
 }
@@ -77,7 +88,8 @@ table form_of(first_word: Str) -> Str {
   "station" => "'station NAME COLUMN,ROW'"
   "beach"   => "'beach NAME COLUMN,ROW'"
   "boat"    => "'boat NAME from BEACH speed KNOTS memory REPORTS'"
-  else      => "range, station, beach, boat or a time"
+  "runner"  => "'runner NAME from STATION to BEACH minutes MINUTES'"
+  else      => "range, station, beach, boat, runner or a time"
 }
 
 fn add_event(edit story: Scenario, at: Minute, words: [Str]) {
@@ -163,8 +175,9 @@ fn parse_action(story: Scenario, at: Minute, words: [Str]) -> Action {
 }
 
 fn new_name(story: Scenario, name: Str) -> Text {
-  is_taken =
-    story.beaches.any(beach => beach.name == name) or story.crews.any(crew => crew.name == name)
+  is_taken = story.beaches.any(beach => beach.name == name)
+    or story.crews.any(crew => crew.name == name)
+    or story.runners.any(declared => declared.name == name)
   if is_taken or name == "lost" { fail Mistake { reason: "the name {name} is taken" } }
   name
 }
@@ -172,6 +185,11 @@ fn new_name(story: Scenario, name: Str) -> Text {
 fn find_beach(story: Scenario, name: Str) -> BeachId {
   found = story.beaches.find_where(beach => beach.name == name)
   BeachId(found else fail Mistake { reason: "there's no beach named {name}" })
+}
+
+fn find_station(story: Scenario, name: Str) -> BeachId {
+  found = story.beaches.find_where(beach => beach.name == name and beach.has_station)
+  BeachId(found else fail Mistake { reason: "there's no station named {name}" })
 }
 
 fn find_boat(story: Scenario, name: Str) -> BoatId {

@@ -5,6 +5,7 @@ const coast = """
   range boats 1 shore 3
   station Kalpa 2,1
   beach Spit 18,1
+  runner Bike from Kalpa to Spit minutes 1440
   boat Amal from Kalpa speed 4 memory 3
   boat Bela from Spit speed 5 opts out
   05:00 Amal leaves for Kalpa by 12:00
@@ -35,6 +36,12 @@ test "every kind of line is read" {
     :all_clear,
     :land(BeachId(1)),
   ]
+  expect story.runners == [
+    NamedRunner {
+      name: "Bike",
+      route: Route { station: BeachId(0), beach: BeachId(1), minutes: 1440 },
+    },
+  ]
   expect story.outages == [
     Outage { from: 360, until: 420, node: :boat(BoatId(0)), other: none },
     Outage { from: 360, until: 480, node: :station(BeachId(0)), other: :boat(BoatId(0)) },
@@ -60,6 +67,20 @@ const mistakes: List<(Text, Text)> = [
   ("beach Cove", "expected 'beach NAME COLUMN,ROW'"),
   ("boat Cora from Spit speed 201 memory 1", "expected from 1 to 200 knots, not 201"),
   ("boat Cora from Spit speed 4 memory -1", "expected 'memory REPORTS' or 'opts out'"),
+  ("runner Van from Spit to Kalpa minutes 5", "there's no station named Spit"),
+  ("runner Van from Kalpa to Amal minutes 5", "there's no beach named Amal"),
+  ("runner Van from Kalpa to Spit minutes 0", "expected from 1 to 1440 minutes, not 0"),
+  ("runner Van from Kalpa to Spit minutes 1441", "expected from 1 to 1440 minutes, not 1441"),
+  ("runner Van from Kalpa to Spit", "expected 'runner NAME from STATION to BEACH minutes MINUTES'"),
+  ("runner Bike from Kalpa to Spit minutes 5", "the name Bike is taken"),
+  ("runner Amal from Kalpa to Spit minutes 5", "the name Amal is taken"),
+  ("runner Spit from Kalpa to Spit minutes 5", "the name Spit is taken"),
+  ("boat Bike from Spit speed 4 memory 1", "the name Bike is taken"),
+  ("beach Bike 3,1", "the name Bike is taken"),
+  ("08:00 Bike leaves for Spit by 12:00", "there's no boat named Bike"),
+  ("08:00 Amal lands Bike", "there's no beach named Bike"),
+  ("08:00 lost Bike until 09:00", "there's no boat or station named Bike"),
+  ("08:00 lost Amal Bike until 09:00", "there's no boat or station named Bike"),
   ("beach Cove 3,1", "a scenario needs a chart, a station and a line such as '18:00 bulletin'"),
 ]
 
@@ -72,7 +93,7 @@ test "a mistake is refused with its line and its reason" {
       invalid
     }
 
-    expect refusal == Invalid { line_number: 11, reason }
+    expect refusal == Invalid { line_number: 12, reason }
   }
 }
 

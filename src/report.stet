@@ -5,6 +5,7 @@ import ./clock { Minute }
 
 pub type BoatId = distinct Int
 pub type BeachId = distinct Int
+pub type RunnerId = distinct Int
 
 // A boat numbers its own trips from 1.
 pub data Trip { boat: BoatId, number: Int }

@@ -2,7 +2,8 @@
 import ./boat { Action }
 import ./chart { Chart, Coordinate, Knots, Square }
 import ./clock { Minute }
-import ./report { BeachId, BoatId }
+import ./report { BeachId, BoatId, RunnerId }
+import ./runner { Route }
 import ./track { Track }
 
 pub data Beach { name: Text, square: Square, has_station: Bool }
@@ -10,6 +11,8 @@ pub data Entry { at: Minute, action: Action }
 
 // `memory` is none if the crew has opted out, and so neither sends nor carries anything.
 pub data Crew { name: Text, speed: Knots, memory: Size?, track: Track, entries: List<Entry> = [] }
+
+pub data NamedRunner { name: Text, route: Route }
 
 pub type Node = boat(BoatId) | station(BeachId)
 
@@ -19,18 +22,20 @@ pub data Outage { from: Minute, until: Minute, node: Node, other: Node? }
 // How many miles a boat's radio reaches, to another boat and to a station's mast.
 pub data Ranges { boats: Coordinate, shore: Coordinate }
 
-// An id is a position in `beaches` or `crews`.
+// An id is a position in `beaches`, `crews` or `runners`.
 pub data Scenario {
   sea: Chart,
   ranges: Ranges = Ranges { boats: 2, shore: 4 },
   beaches: List<Beach> = [],
   crews: List<Crew> = [],
+  runners: List<NamedRunner> = [],
   outages: List<Outage> = [],
   bulletins: List<Minute> = [],
 }
 
 pub fn Scenario.beach(self, id: BeachId) -> read Beach { @beaches[Int(id)] }
 pub fn Scenario.crew(self, id: BoatId) -> edit Crew { @crews[Int(id)] }
+pub fn Scenario.runner(self, id: RunnerId) -> read NamedRunner { @runners[Int(id)] }
 
 // A crew's entries are in order of time.
 pub fn Crew.entries_through(self, now: Minute) -> [Entry] {
