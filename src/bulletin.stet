@@ -56,6 +56,10 @@ fn Bulletin.entry(self, alert: Alert, list: [Alert]) -> Text {
     )
   }
 
+  if alert.asked_at is some(at) {
+    text += field("Asked", "not ashore at {@story.beach(last.beach()).name} at {clock.format(at)}")
+  }
+
   text += field("Search", @advice(alert, list))
   text += field("Area", @extent(alert))
   if @shows_truth { text += field("Truth", truth.about(alert, @story, @now)) }
@@ -103,12 +107,16 @@ fn Bulletin.news(self, label: Str, delivery: Delivery) -> Text {
 // A boat that isn't known to be in trouble was probably making for the beach in its plan.
 fn Bulletin.advice(self, alert: Alert, list: [Alert]) -> Text {
   last = alert.last_news.report
-  if last.kind is :landing(beach) { return "begin by asking at {@story.beach(beach).name}" }
+  outward = "begin in square {last.fix.square} and work outward"
+  if last.kind is :landing(beach) {
+    if alert.asked_at is not none { return outward }
+    return "begin by asking at {@story.beach(beach).name}"
+  }
 
   // If the last news is from a later trip, that trip's distress is in another entry.
   is_in_trouble = alert.distress is not none
     or list.any(other => other.trip == last.trip and other.distress is not none)
-  if is_in_trouble { return "begin in square {last.fix.square} and work outward" }
+  if is_in_trouble { return outward }
   bound_for = @story.beach(last.plan.beach)
   "begin in square {last.fix.square} and work toward {bound_for.name} ({bound_for.square})"
 }

@@ -5,6 +5,7 @@ import ./network { Network }
 import ./parser
 import ./report { BoatId, Kind, Plan, Report, Trip }
 import ./samples { sample }
+import ./visits { Visit }
 
 fn first_bulletin(text: Str) -> Text {
   story = parser.parse(text)
@@ -136,6 +137,51 @@ test "every carrier is named in order, and the search is toward the latest trip'
     "  Remark     that was on trip 2, but trip 1 has no landing report",
     "  Search     begin in square 5,5 and work toward Spit (21,1)",
   ]
+}
+
+// Amal's first trip is overdue, and her last news is from her second, at 15:00.
+fn told_of_visit(last: Kind, visit: Visit) -> Station {
+  var station = Station()
+  for news in [sample(0, 300, :check_in), sample(0, 900, last, trip: 2, due: 1200)] {
+    _ = station.receive(Delivery {
+      report: news.report,
+      carriers: [],
+      station: BeachId(0),
+      at: 960,
+    })
+  }
+
+  _ = station.receive_visit(visit)
+  station
+}
+
+test "a visit is shown above the advice, which it changes only if that was to ask there" {
+  (last, beach, name, advice) = each(
+    (Kind.check_in, BeachId(0), "Kalpa", "toward Kalpa (1,1)"),
+    (Kind.landing(BeachId(1)), BeachId(1), "Spit", "outward"),
+  )
+  station = told_of_visit(last, Visit { beach, at: 1000 })
+  story = parser.parse(departure + "18:00 bulletin")
+  printed = Bulletin { story, now: 1080 }.write(Map.of_pairs([(BeachId(0), station)]))
+  expect printed.lines()[5..8] == [
+    "  Remark     that was on trip 2, but trip 1 has no landing report",
+    "  Asked      not ashore at {name} at 16:40",
+    "  Search     begin in square 5,5 and work {advice}",
+  ]
+}
+
+test "stations share a list if their Asked lines match, whatever other visits they know of" {
+  (one, other, lists) = each(((0, 1000), (0, 1001), 2), ((0, 899), (1, 1000), 1))
+  stations = [one, other].map(((beach, at)) => {
+    told_of_visit(:check_in, Visit { beach: BeachId(beach), at })
+  })
+
+  story = parser.parse(departure + "station Cape 30,1\n18:00 bulletin")
+  printed = Bulletin { story, now: 1080 }.write(Map.of_pairs([
+    (BeachId(0), stations[0]),
+    (BeachId(2), stations[1]),
+  ]))
+  expect printed.count("== 18:00 at ") == lists
 }
 
 // Reads an entry's map as a searcher would. The chart is small enough for one mark to a square.

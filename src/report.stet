@@ -23,6 +23,17 @@ pub data News { report: Report, carriers: List<BoatId> = [] }
 
 pub fn Report.is_distress(self) -> Bool { @kind is :distress(_) }
 
+// Where to ask after the boat, if this is her last news.
+pub fn Report.beach(self) -> BeachId {
+  claim points_to(self, result)
+
+  if @kind is :landing(beach) { beach } else { @plan.beach }
+}
+
+pub spec fn points_to(report: Report, beach: BeachId) -> Bool {
+  report.kind == :landing(beach) or (report.kind is not :landing(_) and report.plan.beach == beach)
+}
+
 // Whether a later report of one kind stands in for an earlier one from the same trip.
 table stands_in_for(later: Kind, earlier: Kind) -> Bool {
   _                          | :landing(_)                => false

@@ -4,7 +4,8 @@ part station_guarantees
 import ./area { Area }
 import ./clock { Minute }
 import ./ledger { Notice }
-import ./report { BeachId, BoatId, Plan, Report, Trip, renews, resolves }
+import ./report { BeachId, BoatId, Plan, Report, Trip, points_to, renews, resolves }
+import ./visits { Visit, Visits }
 
 // A report, and how it came ashore. Stations pass these to each other unchanged.
 pub data Delivery { report: Report, carriers: List<BoatId>, station: BeachId, at: Minute }
@@ -22,6 +23,7 @@ pub data TripFile { latest: Delivery, alarm: Delivery? = none, is_closed: Bool =
 // boat. Only claims read those three, and they aren't stored.
 pub type Station {
   pub readonly files: Map<Trip, TripFile>,
+  pub readonly visits: Visits = Visits(),
   unsettled: Set<Trip> = Set(),
   latest_trips: Map<BoatId, Trip> = Map(),
   changes: List<Trip> = [],
@@ -45,6 +47,7 @@ pub type Station {
     }
   }
   claim every method except [brief] { @told == old @told }
+  claim every method except [receive_visit] { identical(@visits, old @visits) }
   claim every trip, file in @files { file.latest.report.trip == trip }
   claim every trip, file in @files {
     if file.alarm is some(alarm) {
@@ -62,11 +65,20 @@ spec fn has_latest_trips(latest_trips: Map<BoatId, Trip>, files: Map<Trip, TripF
   }
 }
 
-// One entry in the overdue list. `last_news` may be from a later trip of the same boat.
-pub data Alert { trip: Trip, plan: Plan, distress: Delivery?, last_news: Delivery, area: Area }
+// One entry in the overdue list. `last_news` may be from a later trip of the same boat. `asked_at`
+// is when a runner last asked at that news's beach, if he has since it was written.
+pub data Alert {
+  trip: Trip,
+  plan: Plan,
+  distress: Delivery?,
+  last_news: Delivery,
+  asked_at: Minute?,
+  area: Area,
+}
 
 pub fn Station.new() -> Station {
   claim result.files.is_empty() and result.received.is_empty() and result.told.is_empty()
+  claim result.visits.received.is_empty()
 
   Station { files: Map() }
 }
@@ -198,6 +210,20 @@ pub fn Station.receive(edit self, delivery: Delivery) -> Bool {
   true
 }
 
+// Notes a visit by its own runner or another station's, and returns whether that was news. What he
+// brought has to be received first, since a boat that's still listed is taken not to have been
+// there.
+pub fn Station.receive_visit(edit self, visit: Visit) -> Bool {
+  claim @visits.received == old @visits.received + [visit]
+  claim @visits.passed_on
+    == if result { old @visits.passed_on + [visit] } else { old @visits.passed_on }
+
+  // Nothing that's known of any trip changes.
+  claim identical(self, Station { ..old self, visits: @visits })
+
+  @visits.add(visit)
+}
+
 // Answers a boat's call. She remembers what she's told, so this leaves out the trips that haven't
 // changed since her last call. Repeating them would make each call slower as the season went on.
 pub fn Station.brief(edit self, boat: BoatId) -> List<Notice> {
@@ -260,7 +286,8 @@ fn Station.alert(self, file: TripFile, now: Minute) -> Alert? {
   if distress is none and not is_overdue { return none }
   last_news = @last_news(file)
   marked = area.reachable(last_news.report.fix, last_news.report.speed, now)
-  Alert { trip, plan, distress, last_news, area: marked }
+  asked_at = @visits.latest_after(last_news.report.beach(), last_news.report.fix.at)
+  Alert { trip, plan, distress, last_news, asked_at, area: marked }
 }
 
 pub spec fn needs_search(file: TripFile, now: Int) -> Bool {
@@ -271,6 +298,14 @@ pub spec fn needs_search(file: TripFile, now: Int) -> Bool {
 pub spec fn may_precede(first: Alert, second: Alert) -> Bool {
   if (first.distress is none) != (second.distress is none) { return second.distress is none }
   first.plan.due <= second.plan.due
+}
+
+spec fn shows_latest_visit(alert: Alert, visits: Visits) -> Bool {
+  last = alert.last_news.report
+  (every beach, at in visits.latest {
+    if points_to(last, beach) and at > last.fix.at { alert.asked_at == at }
+  })
+    and if alert.asked_at is some(at) { at > last.fix.at and visits.latest.get(last.beach()) == at }
 }
 
 // The overdue list: crews in distress first, and then those who were due the longest ago.
@@ -310,6 +345,9 @@ pub fn Station.alerts(self, now: Minute) -> List<Alert> {
     last = alert.last_news.report
     last.trip.boat == alert.trip.boat and alert.area == area.reachable(last.fix, last.speed, now)
   }
+
+  // An alert has the latest visit to its beach when, and only when, that came after its last news.
+  claim every alert in result { shows_latest_visit(alert, @visits) }
 
   var alerts = List<Alert>()
   for trip in @unsettled {

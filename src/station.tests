@@ -118,6 +118,26 @@ test "a boat is told only how an open trip stands now" {
   expect station.brief(BoatId(8)).is_empty()
 }
 
+test "a station keeps each beach's latest visit, and passes on only what's news" {
+  var station = Station()
+  visits = [(0, 50), (0, 50), (0, 40), (1, 40), (0, 60)]
+  expect visits.map(((beach, at)) => station.receive_visit(Visit { beach: BeachId(beach), at }))
+    == [true, false, false, true, true]
+  expect station.visits.latest == Map.of_pairs([(BeachId(0), 60), (BeachId(1), 40)])
+}
+
+// Every sample's plan is for beach 0, and the landing is at beach 1.
+test "an alert has a visit only to its last news's beach, and only from after that was written" {
+  (last, its_beach) = each((Kind.check_in, 0), (landing, 1))
+  var station = having_heard([sample(1, 10, :distress("leak")), sample(1, 20, last, trip: 2)])
+  unasked = station.alerts(100)[0]
+  _ = station.receive_visit(Visit { beach: BeachId(1 - its_beach), at: 90 })
+  _ = station.receive_visit(Visit { beach: BeachId(its_beach), at: 20 })
+  expect station.alerts(100) == [unasked] and unasked.asked_at is none
+  _ = station.receive_visit(Visit { beach: BeachId(its_beach), at: 21 })
+  expect station.alerts(100) == [Alert { ..unasked, asked_at: 21 }]
+}
+
 type Few = Int where 0 <= it <= 2
 
 test "stations agree, however late, repeated or out of order the news came" (

@@ -2,7 +2,8 @@
 part of station
 
 pub spec fn has_shared(from: Station, to: Station) -> Bool {
-  every delivery in from.passed_on { to.received.has(delivery) }
+  (every delivery in from.passed_on { to.received.has(delivery) })
+    and every visit in from.visits.passed_on { to.visits.received.has(visit) }
 }
 
 // Two deliveries of a boat's news tie if they have one serial number, and came ashore at one
@@ -21,6 +22,10 @@ pub proof fn stations_agree(one: Station, other: Station, now: Minute) {
   require has_shared(one, other), has_shared(other, one), have_no_ties(one, other)
 
   claim every trip: Trip { one.files.get(trip) == other.files.get(trip) }
+  claim every beach: BeachId {
+    one.visits.latest.get(beach) == other.visits.latest.get(beach)
+  }
+
   claim every alert in one.alerts(now) { other.alerts(now).has(alert) }
 
   prove every trip: Trip { one.files.get(trip) == other.files.get(trip) }
@@ -31,6 +36,10 @@ pub proof fn stations_agree(one: Station, other: Station, now: Minute) {
 
 proof fn same_files_give_same_alert(one: Station, other: Station, now: Minute, alert: Alert) {
   require every trip: Trip { one.files.get(trip) == other.files.get(trip) }
+  require every beach: BeachId {
+    one.visits.latest.get(beach) == other.visits.latest.get(beach)
+  }
+
   require have_no_ties(one, other), one.alerts(now).has(alert)
 
   claim other.alerts(now).has(alert)
