@@ -6,6 +6,7 @@ import ./clock { Minute }
 import ./ledger { Notice }
 import ./report { BeachId, BoatId, Plan, Report, Trip, points_to, renews, resolves }
 import ./visits { Visit, Visits }
+import ./watchlist { Watchlist }
 
 // A report, and how it came ashore. Stations pass these to each other unchanged.
 pub data Delivery { report: Report, carriers: List<BoatId>, station: BeachId, at: Minute }
@@ -24,7 +25,7 @@ pub data TripFile { latest: Delivery, alarm: Delivery? = none, is_closed: Bool =
 pub type Station {
   pub readonly files: Map<Trip, TripFile>,
   pub readonly visits: Visits = Visits(),
-  unsettled: Set<Trip> = Set(),
+  unsettled: Watchlist = Watchlist(),
   latest_trips: Map<BoatId, Trip> = Map(),
   changes: List<Trip> = [],
   changes_told: Map<BoatId, Size> = Map(),
@@ -36,8 +37,8 @@ pub type Station {
   claim every delivery in @received { adds_nothing(delivery, @files) }
   claim every delivery in @passed_on { @received.has(delivery) }
   claim every trip, file in @files { is_made_from(file, trip, @passed_on) }
-  claim every trip, file in @files { file.is_settled() or @unsettled.has(trip) }
-  claim every trip in @unsettled { @files.has(trip) }
+  claim every trip, file in @files { @unsettled.listed_from.get(trip) == file.listed_from() }
+  claim every trip, _ in @unsettled.listed_from { @files.has(trip) }
   claim has_latest_trips(@latest_trips, @files)
   // A boat has been given each trip's present notice, or else will be when she next calls.
   claim every boat: BoatId {
@@ -107,7 +108,11 @@ pub fn TripFile.distress(self) -> Delivery? {
   if alarm.report.is_distress() { alarm } else { none }
 }
 
-fn TripFile.is_settled(self) -> Bool { @is_closed and @distress() is none }
+// The first minute at which the trip is listed, unless more news comes.
+fn TripFile.listed_from(self) -> Int? {
+  if @distress() is not none { return 0 }
+  if @is_closed { none } else { @latest.report.plan.due + 1 }
+}
 
 fn TripFile.notice(self) -> Notice? {
   if @is_closed { return :landed(@latest.report.trip) }
@@ -200,10 +205,8 @@ pub fn Station.receive(edit self, delivery: Delivery) -> Bool {
   if not is_new_trip and not has_changed { return false }
 
   @passed_on = proof_only(@passed_on + [delivery])
-  if is_new_trip or delivery.report.kind is not :check_in {
-    @changes.push(trip)
-    if @files[trip].is_settled() { @unsettled.swap_remove(trip) } else { @unsettled.add(trip) }
-  }
+  if is_new_trip or delivery.report.kind is not :check_in { @changes.push(trip) }
+  @unsettled.set(trip, @files[trip].listed_from())
 
   edit latest = @latest_trips.get_or_insert(trip.boat, trip)
   if latest != trip and delivery.improves_on(@files[latest].latest) { latest = trip }
@@ -280,14 +283,12 @@ fn Station.last_news(self, file: TripFile) -> Delivery {
 }
 
 fn Station.alert(self, file: TripFile, now: Minute) -> Alert? {
+  if now < try file.listed_from() { return none }
   Report { trip, plan, .. } = file.latest.report
-  distress = file.distress()
-  is_overdue = not file.is_closed and now > plan.due
-  if distress is none and not is_overdue { return none }
   last_news = @last_news(file)
   marked = area.reachable(last_news.report.fix, last_news.report.speed, now)
   asked_at = @visits.latest_after(last_news.report.beach(), last_news.report.fix.at)
-  Alert { trip, plan, distress, last_news, asked_at, area: marked }
+  Alert { trip, plan, distress: file.distress(), last_news, asked_at, area: marked }
 }
 
 pub spec fn needs_search(file: TripFile, now: Int) -> Bool {
@@ -350,8 +351,8 @@ pub fn Station.alerts(self, now: Minute) -> List<Alert> {
   claim every alert in result { shows_latest_visit(alert, @visits) }
 
   var alerts = List<Alert>()
-  for trip in @unsettled {
-    invariant every done in @unsettled {
+  for trip, _ in @unsettled.listed_from {
+    invariant every done, _ in @unsettled.listed_from {
       if not _rest.has(done) and needs_search(@files[done], now) {
         any alert in alerts { alert.trip == done }
       }
@@ -369,4 +370,21 @@ pub fn Station.alerts(self, now: Minute) -> List<Alert> {
   })
 
   alerts
+}
+
+// Whether any entry on the list has this beach. A boat's entries all have her last news, so one
+// will do for each boat.
+pub fn Station.has_entry_for(self, beach: BeachId, now: Minute) -> Bool {
+  claim if result {
+    any alert in @alerts(now) { points_to(alert.last_news.report, beach) }
+  }
+
+  claim if not result and have_no_ties(self, self) {
+    every alert in @alerts(now) { not points_to(alert.last_news.report, beach) }
+  }
+
+  @latest_trips.any((boat, _) => {
+    @unsettled.listed_trip(boat, now) is some(trip)
+      and @last_news(@files[trip]).report.beach() == beach
+  })
 }

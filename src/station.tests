@@ -156,3 +156,24 @@ test "stations agree, however late, repeated or out of order the news came" (
   expect having_received(jumbled).files == having_received(deliveries).files
   expect having_received(jumbled).alerts(900) == having_received(deliveries).alerts(900)
 }
+
+test "a station has an entry for a beach just when its list does" (seed: Int) {
+  var rng = random.new(seed), station = Station()
+  for _ in 0..30 {
+    kinds: List<Kind> = [:check_in, :distress("leak"), :all_clear, :landing(BeachId(rng.below(3)))]
+    (trip, kind) = (rng.below(4), kinds[rng.below(kinds.size)])
+    var news = sample(rng.below(2), 10 * trip + rng.below(10), kind, trip)
+    news.report.plan = Plan { beach: BeachId(rng.below(3)), due: rng.below(5) }
+    _ = station.receive(delivered(news))
+    for now in 0..=5 {
+      beaches = station.alerts(now).map(alert => {
+        last = alert.last_news.report
+        if last.kind is :landing(beach) { beach } else { last.plan.beach }
+      })
+
+      for id in 0..3 {
+        expect station.has_entry_for(BeachId(id), now) == beaches.has(BeachId(id))
+      }
+    }
+  }
+}
