@@ -23,7 +23,7 @@ pub type Boat {
   pub readonly speed: Knots,
   serial: Int = 0,
   voyage: Voyage? = none,
-  landings: List<Report> = [],
+  pub readonly landings: List<Report> = [],
   landings_told: Map<BeachId, Size> = Map(),
   written: ProofOnly<List<Report>> = proof_only([]),
   heard: ProofOnly<List<News>> = proof_only([]),

@@ -96,7 +96,9 @@ fn Bulletin.news(self, label: Str, delivery: Delivery) -> Text {
     :landing(beach) => "landed at {@story.beach(beach).name}"
   }
 
-  carriers = delivery.carriers.map(id => @story.crew(id).name).join(", then ")
+  var names = delivery.carriers.map(id => @story.crew(id).name)
+  if delivery.runner is some(id) { names.push(@story.runner(id).name) }
+  carriers = names.join(", then ")
   how: Text = if carriers.is_empty() { "heard directly" } else { "carried by {carriers}" }
   field(label, "{what} at {clock.format(fix.at)} in square {fix.square}") + field(
     "",

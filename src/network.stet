@@ -1,26 +1,31 @@
 // The simulated network. It decides who can hear whom each minute, and leaves what they say and
-// keep to the boats and the stations.
+// keep to the boats, the stations and the runners.
 import ./area { Fix }
 import ./boat { Boat }
 import ./chart { Coordinate, Point }
 import ./clock { Minute }
-import ./report { BeachId, BoatId }
+import ./report { BeachId, BoatId, RunnerId }
+import ./runner { Runner }
 import ./scenario { Node, Outage, Scenario }
 import ./station { Delivery, Station }
 import ./track
+import ./visits { Visit }
 
 // `boats` has only those whose crews take part.
 pub type Network {
   story: Scenario,
   pub readonly boats: List<Boat>,
   pub readonly stations: Map<BeachId, Station>,
+  pub readonly runners: List<Runner>,
   links: List<ShoreLink>,
   blackout: Blackout,
   next_minute: Int = 0,
 }
 
-// What one station has yet to tell another. It waits for as long as the link is down.
-type ShoreLink { from: BeachId, to: BeachId, waiting: List<Delivery> = [] }
+// What one station has yet to tell another. It waits for as long as the link is down, and keeps
+// its order, so that no station hears of a runner's visit before it has what he found.
+type ShoreLink { from: BeachId, to: BeachId, waiting: List<Message> = [] }
+type Message = report(Delivery) | visit(Visit)
 
 // Who is in touch during one minute. A boat is given by its position in the network's `boats`.
 type Contacts { passings: List<(Size, Size)> = [], calls: List<(Size, BeachId)> = [] }
@@ -68,7 +73,8 @@ pub fn Network.new(story: Scenario) -> Network {
     }
   }
 
-  Network { story, boats, stations, links, blackout: Blackout(story.outages) }
+  runners = List.filled_by(story.runners.size, id => Runner(RunnerId(id), story.runners[id].route))
+  Network { story, boats, stations, runners, links, blackout: Blackout(story.outages) }
 }
 
 // Runs every minute that hasn't been run yet, up to and including `end`.
@@ -92,8 +98,10 @@ fn Network.run_minute(edit self, now: Minute) {
   }
 
   for (index, station) in contacts.calls { @call_station(index, station, now) }
+  for index in 0..@runners.size { @advance_runner(index, now) }
   @swap_news(contacts.passings)
   @share_ashore()
+  @send_runners(now)
 }
 
 fn Network.find_contacts(self, points: [Point]) -> Contacts {
@@ -120,11 +128,37 @@ fn Network.find_contacts(self, points: [Point]) -> Contacts {
 
 fn Network.call_station(edit self, index: Size, station: BeachId, now: Minute) {
   for news in @boats[index].call_station(station) {
-    @deliver(station, Delivery { report: news.report, carriers: news.carriers, station, at: now })
+    delivery = Delivery { report: news.report, carriers: news.carriers, station, at: now }
+    @deliver(station, :report(delivery))
   }
 
   notices = @stations[station].brief(@boats[index].id)
   @boats[index].hear_notices(notices)
+}
+
+// He goes in person, so no lost contact stops him.
+fn Network.advance_runner(edit self, index: Size, now: Minute) {
+  edit runner = @runners[index]
+  round = runner.round else return
+  route = runner.route
+  if now == round.asks_at {
+    for boat in @boats {
+      if @story.crew(boat.id).beach_at(now) == route.beach { runner.ask(boat) }
+    }
+  } else if now == round.back_at {
+    (deliveries, visit) = runner.come_back(now)
+    for delivery in deliveries { @deliver(route.station, :report(delivery)) }
+    @deliver(route.station, :visit(visit))
+  }
+}
+
+fn Network.send_runners(edit self, now: Minute) {
+  for edit runner in @runners {
+    route = runner.route
+    if runner.round is none and @stations[route.station].has_entry_for(route.beach, now) {
+      runner.set_out(now)
+    }
+  }
 }
 
 // A boat hears all of its neighbors before it chooses what to keep.
@@ -141,10 +175,15 @@ fn Network.swap_news(edit self, passings: [(Size, Size)]) {
   }
 }
 
-fn Network.deliver(edit self, station: BeachId, delivery: Delivery) {
-  if not @stations[station].receive(delivery) { return }
+fn Network.deliver(edit self, station: BeachId, message: Message) {
+  is_news = match message {
+    :report(delivery) => @stations[station].receive(delivery)
+    :visit(visit) => @stations[station].receive_visit(visit)
+  }
+
+  if not is_news { return }
   for edit link in @links {
-    if link.from == station { link.waiting.push(delivery) }
+    if link.from == station { link.waiting.push(message) }
   }
 }
 
@@ -152,7 +191,7 @@ fn Network.deliver(edit self, station: BeachId, delivery: Delivery) {
 // on only what was new to it.
 fn Network.share_ashore(edit self) {
   while @links.find_where(link => link.is_ready(@blackout)) is some(index) {
-    for delivery in replace(edit @links[index].waiting, []) { @deliver(@links[index].to, delivery) }
+    for message in replace(edit @links[index].waiting, []) { @deliver(@links[index].to, message) }
   }
 }
 

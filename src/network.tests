@@ -207,6 +207,60 @@ test "a note that's called off in the same swap doesn't push out one that stands
     == [:distress("sinking"), :distress("out of fuel")]
 }
 
+// Amal is overdue at Spit from 10:01, when Bike sets out. He asks at 10:21, and is back at 10:41.
+const errand = """
+  chart 30 12
+  range boats 1 shore 2
+  station West 1,1
+  station East 21,1
+  beach Spit 11,1
+  beach Creek 11,1
+  runner Bike from West to Spit minutes 20
+  boat Amal from West speed 5 memory 2
+  05:00 Amal leaves for Spit by 10:00
+  09:00 Amal at 11,1
+  15:00 bulletin
+
+  """
+
+test "a runner finds a boat that's ashore at his beach, whatever contacts are lost" {
+  text = errand + each(
+    "10:21 Amal lands Spit",
+    "10:00 Amal lands Spit\n10:22 Amal leaves for West by 20:00",
+    "10:00 Amal lands Spit\n09:00 lost Amal until 20:00\n09:00 lost West until 20:00",
+  )
+  expect alerts_at(text, west, "10:40").map(alert => alert.asked_at) == [none]
+  expect alerts_at(text, west, "10:41").is_empty()
+}
+
+test "a boat isn't ashore at a beach just for being in its square" {
+  text = errand + each(
+    "",
+    "10:00 Amal lands Creek",
+    "10:22 Amal lands Spit",
+    "10:00 Amal lands Spit\n10:21 Amal leaves for West by 20:00",
+  )
+  expect alerts_at(text, each(west, east), "10:41").map(alert => alert.asked_at) == [10 * 60 + 21]
+}
+
+// Cora lies at Spit, and hears Amal's landing.
+test "of two copies of a report, a runner brings the one from the boat declared first" {
+  cora = "boat Cora from Spit speed 5 memory 2\n"
+  (text, carriers): (Text, List<BoatId>) =
+    each((errand + cora, []), (errand.replace("boat Amal", "{cora}boat Amal"), [BoatId(0)]))
+  var network = Network(parser.parse(text + "10:00 Amal lands Spit"))
+  network.run_through(10 * 60 + 41)
+  [file] = network.stations[east].files.values() else panic("there's one trip")
+  expect file.is_closed and file.latest.carriers == carriers and file.latest.runner == RunnerId(0)
+}
+
+test "a runner asks a boat that hasn't sailed yet, but not one that opts out" {
+  (memory, carriers): (Str, List<BoatId>) = each(("opts out", []), ("memory 2", [BoatId(1)]))
+  text = errand + "boat Cora from Spit speed 5 {memory}\n"
+  [alert] = alerts_at(text, west, "10:41") else panic("one boat is overdue")
+  expect alert.asked_at == 10 * 60 + 21 and alert.last_news.carriers == carriers
+}
+
 // Crews get into and out of trouble far more often here than on invented trips.
 fn any_action(boat: Boat, now: Minute, edit rng: random.Rng) -> Action {
   if not boat.is_at_sea() { return :leave(west, now) }

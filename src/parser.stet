@@ -67,6 +67,7 @@ fn declare(edit story: Scenario, words: [Str]) {
       name: new_name(story, name),
       speed: parse_speed(knots),
       memory: parse_memory(words[6..]),
+      home: find_beach(story, home),
       track: Track(story.beach(find_beach(story, home)).square),
     })
     ["runner", name, "from", station, "to", beach, "minutes", minutes] => {

@@ -1,8 +1,101 @@
 // The rules that a runner follows: when he's where, and what he brings back to his station.
-import ./report { BeachId }
+import ./boat { Boat }
+import ./clock { Minute }
+import ./report { BeachId, BoatId, News, RunnerId }
+import ./station { Delivery }
+import ./visits { Visit }
 
 pub const max_minutes_each_way = 1440
 
 pub type MinutesEachWay = Int where 1 <= it <= max_minutes_each_way
 
 pub data Route { station: BeachId, beach: BeachId, minutes: MinutesEachWay }
+
+// `landings_copied` is how many of each boat's landing reports he has copied. His station has those
+// already, and copying them again would make each round slower as the season went on.
+pub type Runner {
+  pub readonly id: RunnerId,
+  pub readonly route: Route,
+  pub readonly round: Round? = none,
+  bag: List<News> = [],
+  landings_copied: Map<BoatId, Size> = Map(),
+}
+  claim every method except [ask] { identical(@landings_copied, old @landings_copied) }
+  claim every method { @id == old @id and @route == old @route }
+
+// A round may end after the last minute that a scenario can have.
+pub data Round { left_at: Minute, asks_at: Size, back_at: Size }
+
+pub fn Runner.new(id: RunnerId, route: Route) -> Runner {
+  claim result.id == id and result.route == route and result.round is none
+  claim result.bag.is_empty() and result.landings_copied.is_empty()
+
+  Runner { id, route }
+}
+
+pub fn Runner.set_out(edit self, now: Minute) {
+  require @round is none
+
+  claim @round is some(round)
+    and round.left_at == now
+    and round.asks_at - round.left_at == @route.minutes
+    and round.back_at - round.asks_at == @route.minutes
+  claim @bag == old @bag
+
+  @round = Round { left_at: now, asks_at: now + @route.minutes, back_at: now + 2 * @route.minutes }
+}
+
+// Asks one boat that's ashore at his beach.
+pub fn Runner.ask(edit self, boat: Boat) {
+  // He adds all that she carries, and each of her landing reports that he hasn't copied before.
+  claim @bag.size >= (old @bag).size and @bag[..(old @bag).size] == old @bag
+  claim every news in boat.carried.held { @bag.has(news) }
+  claim every index, landing in boat.landings {
+    index < ((old @landings_copied).get(boat.id) else 0) or @bag.has(News { report: landing })
+  }
+
+  claim every other: BoatId {
+    @landings_copied.get(other)
+      == if other == boat.id { boat.landings.size } else { (old @landings_copied).get(other) }
+  }
+
+  // Nothing is made up or altered.
+  claim every news in @bag {
+    (old @bag).has(news)
+      or boat.carried.held.has(news)
+      or (boat.landings.has(news.report) and news.carriers.is_empty())
+  }
+
+  claim @round == old @round
+
+  copied = replace(edit @landings_copied.get_or_insert(boat.id, 0), boat.landings.size)
+  @bag += boat.landings[copied..].map(report => News { report }) + boat.carried.held
+}
+
+// Returns all that he copied, in order, and when he asked. Of two copies of a report, a station
+// keeps the first.
+pub fn Runner.come_back(edit self, now: Minute) -> (List<Delivery>, Visit) {
+  require @round?.back_at == now
+
+  claim result.0.size == (old @bag).size
+  claim every index, news in old @bag {
+    Delivery { report, carriers, runner, station, at } = result.0[index]
+    News { report, carriers } == news and runner == @id and station == @route.station and at == now
+  }
+
+  claim result.1.beach == @route.beach and (old @round)?.asks_at == result.1.at
+  claim @round is none and @bag.is_empty()
+
+  round = @round.take() else panic("he's out")
+  deliveries = replace(edit @bag, []).map(news => {
+    Delivery {
+      report: news.report,
+      carriers: news.carriers,
+      runner: @id,
+      station: @route.station,
+      at: now,
+    }
+  })
+
+  (deliveries, Visit { beach: @route.beach, at: round.asks_at })
+}

@@ -10,7 +10,14 @@ pub data Beach { name: Text, square: Square, has_station: Bool }
 pub data Entry { at: Minute, action: Action }
 
 // `memory` is none if the crew has opted out, and so neither sends nor carries anything.
-pub data Crew { name: Text, speed: Knots, memory: Size?, track: Track, entries: List<Entry> = [] }
+pub data Crew {
+  name: Text,
+  home: BeachId,
+  speed: Knots,
+  memory: Size?,
+  track: Track,
+  entries: List<Entry> = [],
+}
 
 pub data NamedRunner { name: Text, route: Route }
 
@@ -45,4 +52,10 @@ pub fn Crew.entries_through(self, now: Minute) -> [Entry] {
 pub fn Crew.entries_at(self, now: Minute) -> [Entry] {
   so_far = @entries_through(now)
   so_far[so_far.partition_point(entry => entry.at < now)..]
+}
+
+// Where the boat is ashore after that minute's entries, or none if she's at sea.
+pub fn Crew.beach_at(self, now: Minute) -> BeachId? {
+  last = @entries_through(now).last() else return @home
+  if last.action is :land(beach) { beach } else { none }
 }

@@ -4,12 +4,19 @@ part station_guarantees
 import ./area { Area }
 import ./clock { Minute }
 import ./ledger { Notice }
-import ./report { BeachId, BoatId, Plan, Report, Trip, points_to, renews, resolves }
+import ./report { BeachId, BoatId, Plan, Report, RunnerId, Trip, points_to, renews, resolves }
 import ./visits { Visit, Visits }
 import ./watchlist { Watchlist }
 
-// A report, and how it came ashore. Stations pass these to each other unchanged.
-pub data Delivery { report: Report, carriers: List<BoatId>, station: BeachId, at: Minute }
+// A report, and how it came ashore. Stations pass these to each other unchanged. A runner who
+// brought it comes after the boats that carried it.
+pub data Delivery {
+  report: Report,
+  carriers: List<BoatId>,
+  runner: RunnerId? = none,
+  station: BeachId,
+  at: Minute,
+}
 
 // What's known of one trip. `alarm` is the latest report that isn't a check-in, so it says whether
 // the crew is in distress, and no check-in can overwrite it.
