@@ -4,6 +4,7 @@ import ./chart { Chart }
 import ./clock { Minute }
 import ./drawing
 import ./report { BeachId }
+import ./runner { Runner }
 import ./scenario { Scenario }
 import ./station { Alert, Delivery, Station }
 import ./truth
@@ -16,16 +17,19 @@ pub data Bulletin {
 }
 
 // Stations whose lists are the same share one, so any that have been cut off stand out.
-pub fn Bulletin.write(self, stations: Map<BeachId, Station>) -> Text {
-  var names_by_list = Map<List<Alert>, List<Text>>()
+pub fn Bulletin.write(self, stations: Map<BeachId, Station>, runners: [Runner] = []) -> Text {
+  var stations_by_list = Map<List<Alert>, List<BeachId>>()
   for id, station in stations {
-    names_by_list.get_or_insert(station.alerts(@now), []).push(@story.beach(id).name)
+    stations_by_list.get_or_insert(station.alerts(@now), []).push(id)
   }
 
   var text = ""
-  for alerts, names in names_by_list {
+  for alerts, ids in stations_by_list {
+    names = ids.map(id => @story.beach(id).name)
     text += "== {clock.format(@now)} at {names.join(", ")}: {summary(alerts)} ==\n\n"
     for alert in alerts { text += @entry(alert, alerts) + "\n" }
+    errands = @errands(runners, ids)
+    if not errands.is_empty() { text += errands + "\n" }
     if @shows_truth {
       missed = truth.missed_by(alerts, @story, @now)
       if not missed.is_empty() { text += missed + "\n" }
@@ -39,6 +43,20 @@ fn summary(alerts: [Alert]) -> Text {
   if alerts.is_empty() { return "no boat is known to be overdue" }
   in_distress = alerts.count(alert => alert.distress is not none)
   "{in_distress} in distress, {alerts.size - in_distress} overdue"
+}
+
+// A line for each runner who is out from one of these stations.
+fn Bulletin.errands(self, runners: [Runner], stations: [BeachId]) -> Text {
+  var text = ""
+  for runner in runners {
+    if runner.round is some(round) and stations.has(runner.route.station) {
+      (from, to) = (@story.beach(runner.route.station).name, @story.beach(runner.route.beach).name)
+      text += "RUNNER {@story.runner(runner.id).name} left {from} for {to} "
+      text += "at {clock.format(round.left_at)}, back at {clock.format(round.back_at)}\n"
+    }
+  }
+
+  text
 }
 
 fn Bulletin.entry(self, alert: Alert, list: [Alert]) -> Text {

@@ -11,7 +11,7 @@ fn first_bulletin(text: Str) -> Text {
   story = parser.parse(text)
   var network = Network(story)
   network.run_through(story.bulletins[0])
-  Bulletin { story, now: story.bulletins[0] }.write(network.stations)
+  Bulletin { story, now: story.bulletins[0] }.write(network.stations, network.runners)
 }
 
 const departure = """
@@ -182,6 +182,34 @@ test "stations share a list if their Asked lines match, whatever other visits th
     (BeachId(2), stations[1]),
   ]))
   expect printed.count("== 18:00 at ") == lists
+}
+
+test "runners are listed in the order declared, under their own station's list" {
+  text = departure + """
+    station Cape 30,1
+    runner Van from Cape to Kalpa minutes 30
+    runner Bike from Kalpa to Kalpa minutes 10
+    runner Idle from Kalpa to Spit minutes 10
+    05:30 Amal at 9,9
+    14:05 bulletin
+    """
+  van = "RUNNER Van left Cape for Kalpa at 14:01, back at 15:01\n"
+  bike = "RUNNER Bike left Kalpa for Kalpa at 14:01, back at 14:21\n"
+  expect first_bulletin(text).ends_with("marked\n\n{van}{bike}\n")
+
+  cut_off = first_bulletin(text + "\n05:05 lost Cape until 20:00")
+  expect cut_off.contains("marked\n\n{bike}\n== 14:05 at Cape")
+  expect cut_off.ends_with("marked\n\n{van}\n")
+}
+
+test "a runner can set out in the last minute that a scenario has" {
+  story =
+    parser.parse(departure + "runner Bike from Kalpa to Spit minutes 1440\n23:59+9999 bulletin")
+  var runners = Network(story).runners
+  now = story.bulletins[0]
+  runners[0].set_out(now)
+  expect Bulletin { story, now }.write(Map.of_pairs([(BeachId(0), Station())]), runners)
+    .ends_with("RUNNER Bike left Kalpa for Spit at 23:59+9999, back at 23:59+10001\n\n")
 }
 
 // Reads an entry's map as a searcher would. The chart is small enough for one mark to a square.

@@ -19,7 +19,8 @@ pub fn parse(text: Str) -> Minute? {
   Minute.of(day * minutes_per_day + hour * minutes_per_hour + minute)
 }
 
-pub fn format(time: Minute) -> Text {
+// The time may be after the last day, as a runner's return can be.
+pub fn format(time: Size) -> Text {
   day = time / minutes_per_day
   hour = time % minutes_per_day / minutes_per_hour
   time_of_day = "{hour.zero_pad(2)}:{(time % minutes_per_hour).zero_pad(2)}"

@@ -34,7 +34,7 @@ fn run(options: Run) {
   for now in story.bulletins.sorted() {
     network.run_through(now)
     edition = Bulletin { story, now, lists_rows: options.rows, shows_truth: options.truth }
-    print(edition.write(network.stations))
+    print(edition.write(network.stations, network.runners))
   }
 }
 

@@ -69,9 +69,9 @@ test "the truth shows a boat that broke its stated speed, and one that opted out
   })
 }
 
-fn expect_prints(input: Str, printed: Str) {
+fn expect_prints(input: Str, printed: Str, command: Str = "run --rows") {
   with_tool(() => {
-    expect run_command("run --rows", input: input) == CommandResult { stdout: printed }
+    expect run_command(command, input: input) == CommandResult { stdout: printed }
   })
 }
 
@@ -460,4 +460,132 @@ test "a runner has to start from a station, and can't be named in a timed line" 
     expect run_command("run", input: "{coast}{lines}\n12:00 bulletin\n")
       == CommandResult { exit_code: 1, stderr: "lastnews: {mistake}\n" }
   })
+}
+
+test "a runner brings back a late boat's landing report" with scenarios {
+  input = """
+    chart 24 6
+    range boats 1 shore 2
+    station Kalpa 2,1
+    beach Sandspit 18,1
+    runner Bike from Kalpa to Sandspit minutes 20
+    boat Bela from Kalpa speed 4 memory 2
+    08:00 Bela leaves for Sandspit by 13:30
+    13:00 Bela lands Sandspit
+    13:30 bulletin
+    13:31 bulletin
+    14:10 bulletin
+    14:11 bulletin
+    """
+  printed = """
+    == 13:30 at Kalpa: no boat is known to be overdue ==
+
+    == 13:31 at Kalpa: 0 in distress, 1 overdue ==
+
+    OVERDUE Bela, trip 1, due at Sandspit by 13:30, 0h01m late
+      Last news  checked in at 08:37 in square 4,1
+                 heard directly; reached Kalpa at 08:37
+      Search     begin in square 4,1 and work toward Sandspit (18,1)
+      Area       144 squares, after 4h54m at up to 4 knots, and more beyond the chart
+                 rows 1-6: columns 1-24
+
+    RUNNER Bike left Kalpa for Sandspit at 13:31, back at 14:11
+
+    == 14:10 at Kalpa: 0 in distress, 1 overdue ==
+
+    OVERDUE Bela, trip 1, due at Sandspit by 13:30, 0h40m late
+      Last news  checked in at 08:37 in square 4,1
+                 heard directly; reached Kalpa at 08:37
+      Search     begin in square 4,1 and work toward Sandspit (18,1)
+      Area       144 squares, after 5h33m at up to 4 knots, and more beyond the chart
+                 rows 1-6: columns 1-24
+
+    RUNNER Bike left Kalpa for Sandspit at 13:31, back at 14:11
+
+    == 14:11 at Kalpa: no boat is known to be overdue ==
+
+
+    """
+  expect_prints(input, printed)
+}
+
+test "a runner who just misses a boat says so, and goes again" with scenarios {
+  input = """
+    chart 24 6
+    range boats 1 shore 2
+    station Kalpa 2,1
+    beach Sandspit 18,1
+    runner Bike from Kalpa to Sandspit minutes 20
+    boat Amal from Kalpa speed 4 memory 2
+    boat Bela from Kalpa speed 4 opts out
+    # Amal lands one minute after the first visit. Bela takes no part.
+    08:00 Amal leaves for Sandspit by 13:30
+    13:52 Amal lands Sandspit
+    08:00 Bela leaves for Kalpa by 12:00
+    09:00 Bela at 3,4
+    14:11 bulletin
+    14:51 bulletin
+    """
+  printed = """
+    == 14:11 at Kalpa: 0 in distress, 1 overdue ==
+
+    OVERDUE Amal, trip 1, due at Sandspit by 13:30, 0h41m late
+      Last news  checked in at 08:44 in square 4,1
+                 heard directly; reached Kalpa at 08:44
+      Asked      not ashore at Sandspit at 13:51
+      Search     begin in square 4,1 and work toward Sandspit (18,1)
+      Area       144 squares, after 5h27m at up to 4 knots, and more beyond the chart
+      Truth      ashore in square 18,1, inside the area
+                 rows 1-6: columns 1-24
+
+    RUNNER Bike left Kalpa for Sandspit at 14:11, back at 14:51
+
+    UNLISTED Bela is late in square 3,4
+
+    == 14:51 at Kalpa: no boat is known to be overdue ==
+
+    UNLISTED Bela is late in square 3,4
+
+
+    """
+  expect_prints(input, printed, command: "run --rows --truth")
+}
+
+test "a runner brings back a distress note from a boat whose radio is dead" with scenarios {
+  input = """
+    chart 24 6
+    range boats 1 shore 2
+    station Kalpa 2,1
+    beach Sandspit 18,1
+    runner Bike from Kalpa to Sandspit minutes 20
+    boat Amal from Sandspit speed 1 memory 2
+    boat Cora from Kalpa speed 6 memory 2
+    # Cora lands in the minute of the visit, with Amal's note and a dead radio.
+    08:00 Amal leaves for Sandspit by 18:00
+    11:00 Amal at 18,4
+    11:00 Amal distress engine failed
+    09:00 Cora leaves for Sandspit by 12:30
+    12:00 Cora at 18,4
+    12:51 Cora lands Sandspit
+    12:30 lost Cora until 20:00
+    13:11 bulletin
+    """
+  printed = """
+    == 13:11 at Kalpa: 1 in distress, 0 overdue ==
+
+    DISTRESS Amal, trip 1, due at Sandspit by 18:00
+      Distress   "engine failed" at 11:00 in square 18,4
+                 carried by Cora, then Bike; reached Kalpa at 13:11
+      Last news  checked in at 12:17 in square 18,4
+                 carried by Cora, then Bike; reached Kalpa at 13:11
+      Asked      not ashore at Sandspit at 12:51
+      Search     begin in square 18,4 and work outward
+      Area       9 squares, after 0h54m at up to 1 knot
+                 rows 3-5: columns 17-19
+
+    RUNNER Bike left Kalpa for Sandspit at 13:11, back at 13:51
+
+
+    """
+  expect_prints(input, printed)
 }
