@@ -5,7 +5,8 @@ import ./invent
 import ./network { Network }
 import ./parser
 import ./report { BeachId, BoatId, Report }
-import ./scenario { Crew, Node, Scenario }
+import ./runner { Route }
+import ./scenario { Crew, NamedRunner, Node, Scenario }
 import ./station { Delivery }
 import ./track
 
@@ -19,6 +20,17 @@ fn fleet(seed: Int, boats: FleetSize, memory: Size) -> Scenario {
   var story = parser.parse(invent.scenario_text(seed, boats, days))
   for edit crew in story.crews { crew.memory = memory }
   story
+}
+
+// One of them is much slower than another who goes to the same beach.
+fn with_runners(story: Scenario) -> Scenario {
+  routes = [(0, 1, 20), (2, 1, 150), (3, 0, 45), (2, 2, 5)]
+  runners = routes.map(((station, beach, each_way)) => NamedRunner {
+    name: "Runner{each_way}",
+    route: Route { station: BeachId(station), beach: BeachId(beach), minutes: each_way },
+  })
+
+  Scenario { ..story, runners }
 }
 
 fn place(story: Scenario, node: Node, now: Minute) -> Point {
@@ -44,13 +56,22 @@ fn can_tell(story: Scenario, from: Node, to: Node, now: Minute) -> Bool {
   })
 }
 
-// Whether each holder met the next in turn, and the last was at the station when it says.
+// Whether each holder met the next in turn, and the last was at the station when it says, or else
+// ashore where its runner asked.
 fn could_have_come(story: Scenario, delivery: Delivery) -> Bool {
   var holder = delivery.report.trip.boat, now: Int = delivery.report.fix.at
   for carrier in delivery.carriers {
     while now < delivery.at and not can_tell(story, :boat(holder), :boat(carrier), now) { now += 1 }
     holder = carrier
     now += 1
+  }
+
+  if delivery.runner is some(id) {
+    route = story.runner(id).route
+    asked_at = delivery.at - route.minutes
+    return now <= asked_at
+      and story.crew(holder).beach_at(asked_at) == route.beach
+      and delivery.station == route.station
   }
 
   now <= delivery.at and can_tell(story, :boat(holder), :station(delivery.station), delivery.at)
@@ -62,7 +83,19 @@ test "with little memory and lost contacts, what the stations say is true" (
   memory: SmallMemory,
 ) {
   set_time_limit(120s)
-  story = fleet(seed, boats, memory)
+  expect_true_reports(fleet(seed, boats, memory))
+}
+
+test "what the stations say is true with runners too" (
+  seed: Int,
+  boats: FleetSize,
+  memory: SmallMemory,
+) {
+  set_time_limit(120s)
+  expect_true_reports(with_runners(fleet(seed, boats, memory)))
+}
+
+fn expect_true_reports(story: Scenario) {
   var network = Network(story)
   for now in 0..minutes by 45 {
     network.run_through(now)
@@ -95,70 +128,122 @@ test "with little memory and lost contacts, what the stations say is true" (
 }
 
 // With room for everything, news floods. So the model keeps no reports, but only the latest minute
-// of each boat's log that could have reached each node.
-type Flood { heard: Map<Node, List<Int>> }
+// of each boat's log that could have reached each node. After the boats' minutes come those of each
+// beach's latest visit, which flood in the same way.
+type Flood { heard: Map<Node, List<Int>>, errands: List<Errand?> }
+
+type Errand { left_at: Int, heard: List<Int> }
+
+fn nothing_heard(story: Scenario) -> List<Int> {
+  List.filled(story.crews.size + story.beaches.size, -1)
+}
+
+fn hear(edit known: List<Int>, told: [Int]) {
+  for index, edit minute in known { minute = max(minute, told[index]) }
+}
 
 fn Flood.new(story: Scenario) -> Flood {
   var heard = Map<Node, List<Int>>()
-  nothing = List.filled(story.crews.size, -1)
+  nothing = nothing_heard(story)
   for id in 0..story.crews.size { heard[:boat(BoatId(id))] = nothing }
   for id, beach in story.beaches {
     if beach.has_station { heard[:station(BeachId(id))] = nothing }
   }
 
-  Flood { heard }
+  Flood { heard, errands: List.filled(story.runners.size, none) }
 }
 
 // Each minute has one hop by radio, and as many ashore as three stations can need.
 fn Flood.run_minute(edit self, story: Scenario, now: Minute) {
   for id in 0..story.crews.size { @heard[:boat(BoatId(id))][id] = now }
+  @ask_and_come_back(story, now)
   for is_ashore in [false, true, true] {
     speakers = @heard.filter((node, _) => (node is :station(_)) == is_ashore)
     for from, told in speakers {
       for to, edit known in @heard {
-        if not can_tell(story, from, to, now) { continue }
-        for id, edit minute in known { minute = max(minute, told[id]) }
+        if can_tell(story, from, to, now) { hear(edit known, told) }
       }
+    }
+  }
+
+  for index, NamedRunner { route, .. } in story.runners {
+    is_wanted = @list(story, route.station, now).any(row => row.4 == Int(route.beach))
+    if is_wanted and @errands[index] is none {
+      @errands[index] = Errand { left_at: now, heard: nothing_heard(story) }
     }
   }
 }
 
-// The boat, its trip, when it's due and whether it's in distress.
-type Listing = (Int, Int, Int, Bool)
+fn Flood.ask_and_come_back(edit self, story: Scenario, now: Minute) {
+  for index, NamedRunner { route, .. } in story.runners {
+    edit errand = @errands[index] else continue
+    if now == errand.left_at + route.minutes {
+      errand.heard[story.crews.size + Int(route.beach)] = now
+      for id, crew in story.crews {
+        if crew.beach_at(now) == route.beach { hear(edit errand.heard, @heard[:boat(BoatId(id))]) }
+      }
+    } else if now == errand.left_at + 2 * route.minutes {
+      hear(edit @heard[:station(route.station)], errand.heard)
+      @errands[index] = none
+    }
+  }
+}
 
-fn listing(id: Int, crew: Crew, heard_through: Int, now: Minute) -> Listing? {
-  var trips = 0, due = 0, is_out = false, is_in_distress = false
-  for entry in crew.entries.filter(entry => entry.at <= heard_through) {
+// The boat, its trip, when it's due, whether it's in distress, its beach and its Asked line.
+type Listing = (Int, Int, Int, Bool, Int, Int?)
+
+fn Flood.list(self, story: Scenario, station: BeachId, now: Minute) -> List<Listing> {
+  heard = @heard[:station(station)]
+  List.filled_by(story.crews.size, id => listing(story, id, heard, now)).filter_map(row => row)
+}
+
+fn listing(story: Scenario, id: Int, heard: [Int], now: Minute) -> Listing? {
+  var trips = 0, due = 0, beach = 0, is_out = false, is_in_distress = false
+  for entry in story.crews[id].entries.filter(entry => entry.at <= heard[id]) {
     if entry.action is :leave(_, _) { trips += 1 }
-    if entry.action is :leave(_, planned) | :revise(_, planned) { due = planned }
+    if entry.action is :leave(bound_for, planned) | :revise(bound_for, planned) {
+      beach = Int(bound_for)
+      due = planned
+    }
+
     if entry.action is not :revise(_, _) { is_in_distress = entry.action is :distress(_) }
     is_out = entry.action is not :land(_)
   }
 
-  if is_out and (is_in_distress or now > due) { (id, trips, due, is_in_distress) } else { none }
+  if not (is_out and (is_in_distress or now > due)) { return none }
+  visit = heard[story.crews.size + beach]
+  (id, trips, due, is_in_distress, beach, if visit > heard[id] { visit } else { none })
 }
 
 test "with ample memory, the overdue lists match a model" (seed: Int, boats: FleetSize) {
   set_time_limit(120s)
-  story = fleet(seed, boats, 100)
+  expect_lists_of_model(fleet(seed, boats, 100))
+}
+
+test "the lists match the model with runners too" (seed: Int, boats: FleetSize) {
+  set_time_limit(120s)
+  expect_lists_of_model(with_runners(fleet(seed, boats, 100)))
+}
+
+fn expect_lists_of_model(story: Scenario) {
   var network = Network(story), flood = Flood(story)
   for now in 0..minutes {
     network.run_through(now)
     flood.run_minute(story, now)
     if now % 20 != 0 { continue }
     for beach, station in network.stations {
-      var expected = List<Listing>()
-      for id, crew in story.crews {
-        if listing(id, crew, flood.heard[:station(beach)][id], now) is some(row) {
-          expected.push(row)
-        }
-      }
+      listed: List<Listing> = station.alerts(now).map(
+        alert => (
+          Int(alert.trip.boat),
+          alert.trip.number,
+          Int(alert.plan.due),
+          alert.distress is not none,
+          Int(alert.last_news.report.beach()),
+          alert.asked_at.map(at => Int(at)),
+        )
+      )
 
-      listed = station.alerts(now).map(alert => {
-        (Int(alert.trip.boat), alert.trip.number, Int(alert.plan.due), alert.distress is not none)
-      })
-
-      expect listed.sorted() == expected
+      expect listed.sorted_by(row => row.0) == flood.list(story, beach, now)
     }
   }
 }
