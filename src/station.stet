@@ -250,6 +250,16 @@ pub fn Station.brief(edit self, boat: BoatId) -> List<Notice> {
   next = replace(edit @changes_told.get_or_insert(boat, 0), @changes.size)
   notices = @changes[next..].filter_map(trip => @files[trip].notice())
   @told = proof_only(@told + notices.map(notice => (boat, notice)))
+  prove every trip, file in @files {
+    if file.notice() is some(notice) and @changes[next..].has(trip) { notices.has(notice) }
+  }
+
+  prove every notice in notices { @told.has((boat, notice)) }
+  prove every earlier in old @told { @told.has(earlier) }
+  prove every _, file in @files {
+    if file.notice() is some(notice) { @told.has((boat, notice)) }
+  }
+
   notices
 }
 
@@ -382,16 +392,28 @@ pub fn Station.alerts(self, now: Minute) -> List<Alert> {
 // Whether any entry on the list has this beach. A boat's entries all have her last news, so one
 // will do for each boat.
 pub fn Station.has_entry_for(self, beach: BeachId, now: Minute) -> Bool {
-  claim if result {
-    any alert in @alerts(now) { points_to(alert.last_news.report, beach) }
+  claim if have_no_ties(self, self) {
+    result == any alert in @alerts(now) { points_to(alert.last_news.report, beach) }
   }
 
-  claim if not result and have_no_ties(self, self) {
-    every alert in @alerts(now) { not points_to(alert.last_news.report, beach) }
+  for boat, _ in @latest_trips {
+    invariant if have_no_ties(self, self) {
+      every alert in @alerts(now) {
+        _rest.has(alert.trip.boat) or not points_to(alert.last_news.report, beach)
+      }
+    }
+
+    trip = @unsettled.listed_trip(boat, now) else continue
+    last = @last_news(@files[trip])
+    prove any alert in @alerts(now) { alert.trip == trip }
+    prove every alert in @alerts(now) {
+      if alert.trip.boat == boat and have_no_ties(self, self) { alert.last_news == last }
+    } by {
+      last_news_is_unique(self, alert.last_news, last)
+    }
+
+    if last.report.beach() == beach { return true }
   }
 
-  @latest_trips.any((boat, _) => {
-    @unsettled.listed_trip(boat, now) is some(trip)
-      and @last_news(@files[trip]).report.beach() == beach
-  })
+  false
 }

@@ -54,6 +54,18 @@ proof fn same_files_give_same_alert(one: Station, other: Station, now: Minute, a
   }
 }
 
+proof fn last_news_is_unique(station: Station, one: Delivery, other: Delivery) {
+  require station.files.get(one.report.trip)?.latest == one, is_latest_of_boat(station, one)
+  require station.files.get(other.report.trip)?.latest == other, is_latest_of_boat(station, other)
+
+  claim if one.report.trip.boat == other.report.trip.boat and have_no_ties(station, station) {
+    one == other
+  }
+
+  prove station.passed_on.has(one) and station.passed_on.has(other)
+  prove if one.report.trip.boat == other.report.trip.boat { rank(one) == rank(other) }
+}
+
 pub proof fn distress_is_never_overlooked(station: Station, note: Delivery, now: Minute) {
   require station.received.has(note), note.report.kind is :distress(_)
   require every other in station.received { not resolves(other.report, note.report) }
@@ -85,4 +97,34 @@ pub proof fn nobody_searches_for_a_landed_trip(station: Station, landing: Delive
   }
 
   claim every alert in station.alerts(now) { alert.trip != landing.report.trip }
+}
+
+// A runner found the boat ashore at `asked_at`, when she had written `written` reports. So each of
+// those is from a trip whose landing he brought, and she wrote no more before then.
+pub proof fn found_boat_is_never_said_to_be_away(
+  station: Station,
+  boat: BoatId,
+  written: Int,
+  asked_at: Minute,
+  now: Minute,
+) {
+  require every heard in station.received {
+    report = heard.report
+    if report.trip.boat == boat {
+      if report.serial <= written {
+        has_landing_of(station, report)
+      } else {
+        report.fix.at >= asked_at
+      }
+    }
+  }
+
+  claim every alert in station.alerts(now) { alert.trip.boat != boat or alert.asked_at != asked_at }
+}
+
+spec fn has_landing_of(station: Station, report: Report) -> Bool {
+  any landing in station.received {
+    landing.report.kind is :landing(_)
+      and (landing.report == report or resolves(landing.report, report))
+  }
 }
