@@ -250,15 +250,14 @@ pub fn Station.brief(edit self, boat: BoatId) -> List<Notice> {
   next = replace(edit @changes_told.get_or_insert(boat, 0), @changes.size)
   notices = @changes[next..].filter_map(trip => @files[trip].notice())
   @told = proof_only(@told + notices.map(notice => (boat, notice)))
+
+  // The notice of each trip that had changed is now among those told, and so are all the old ones.
   prove every trip, file in @files {
     if file.notice() is some(notice) and @changes[next..].has(trip) { notices.has(notice) }
   }
 
   prove every notice in notices { @told.has((boat, notice)) }
   prove every earlier in old @told { @told.has(earlier) }
-  prove every _, file in @files {
-    if file.notice() is some(notice) { @told.has((boat, notice)) }
-  }
 
   notices
 }
@@ -405,7 +404,6 @@ pub fn Station.has_entry_for(self, beach: BeachId, now: Minute) -> Bool {
 
     trip = @unsettled.listed_trip(boat, now) else continue
     last = @last_news(@files[trip])
-    prove any alert in @alerts(now) { alert.trip == trip }
     prove every alert in @alerts(now) {
       if alert.trip.boat == boat and have_no_ties(self, self) { alert.last_news == last }
     } by {

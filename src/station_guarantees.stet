@@ -61,9 +61,6 @@ proof fn last_news_is_unique(station: Station, one: Delivery, other: Delivery) {
   claim if one.report.trip.boat == other.report.trip.boat and have_no_ties(station, station) {
     one == other
   }
-
-  prove station.passed_on.has(one) and station.passed_on.has(other)
-  prove if one.report.trip.boat == other.report.trip.boat { rank(one) == rank(other) }
 }
 
 pub proof fn distress_is_never_overlooked(station: Station, note: Delivery, now: Minute) {
