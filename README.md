@@ -1,6 +1,6 @@
 # Last News of a Boat
 
-Fishing boats carry each other's check-ins ashore. Landing stations combine them to decide who is overdue, and where a search should begin. `lastnews` has the rules for both kinds of node, and runs them on a simulated network.
+Fishing boats carry each other's check-ins ashore. Landing stations combine them to decide who is overdue, and where a search should begin, and can send a runner to ask at a beach first. `lastnews` has the rules for each kind of node, and runs them on a simulated network.
 
 Build it with `stet build`, and then:
 
@@ -40,13 +40,23 @@ A square is one nautical mile, written `COLUMN,ROW` from `1,1` in the northwest,
 | `06:00 lost Amal Kalpa until 08:00` | Two boats or stations can't reach each other. |
 | `18:00 bulletin` | Prints the lists as they stand then. There has to be one. |
 
+## Runners
+
+A runner who is home sets out whenever his station's list has an entry for his beach. That's the beach where the boat's last news has her landing, or else bound for. He asks the boats that are ashore there, and brings back their landing reports and all that they carry, which often clears the list. If he didn't find her, her entry says so. A line after the entries shows each runner who is out:
+
+      Asked      not ashore at Sandspit at 13:51
+      ...
+    RUNNER Bike left Kalpa for Sandspit at 14:11, back at 14:51
+
+NOTES.md has the rules in full.
+
 ## Limits
 
 Radios are taken never to lose their counts or reuse a number, and the simulated ones never do. If one did, as after a restart, stations and boats could take its new reports for old news, or its new trip for one that had landed.
 
 ## What's proved
 
-These hold for any reports, arriving in any order. They're about the boats and the stations, and not the simulated network between them.
+These hold for any reports, arriving in any order. They're about the boats, the stations and the runners, and not the simulated network between them.
 
 - **What a boat writes.** Each thing that a crew enters, and each check-in at sea, makes one report of the matching kind. It has the present trip and plan, the position that the radio was given, the stated speed and the next serial number. Nothing else writes a report.
 - **What a boat passes on.** It tells boats and stations all that it carries, its last landing, and its other reports that it hasn't superseded. So it repeats its distress note until it writes another, an all-clear or a landing. A station is also told of every landing since the last call there. Nothing is made up or altered.
@@ -59,22 +69,27 @@ These hold for any reports, arriving in any order. They're about the boats and t
 - **Distress ashore.** A station that has received a distress note lists that trip in distress until it receives a later all-clear or landing from it.
 - **The list.** Of the trips that it has heard of, a station lists exactly those that are in distress, or are open and past the time in the latest plan that it received. Each is listed once, with that plan, any standing distress note and the boat's latest report on any trip. Distress comes first, and then those due the longest ago.
 - **The area.** Each area comes from the position and speed in that latest report. If the position was right, and the boat is no further from it than that speed allows, its true square is in the area. Each row's span of columns has exactly the area's squares on the chart.
-- **Agreement.** A station marks for passing on exactly what's news to it. Once two stations have each received all that the other passed on, they have the same files and the same alerts. This assumes that no two different deliveries of a boat's news were passed on with one serial number, station and minute, as a faulty radio could cause.
+- **What a runner brings.** From a boat that he asks, he copies all that she carries and each of her landing reports that he hasn't copied before. He hands it all over unaltered, boat by boat, with himself as the last carrier, and with his beach and the time that he was due there.
+- **Visits.** A station keeps each beach's latest visit. An entry has it when, and only when, it's to that entry's beach and later than its last news was written. Hearing of a visit changes nothing else, so it closes no trip, calls off no distress and shrinks no area.
+- **A boat that was found.** Once a station has the landing reports of all the trips that she began before a visit, no entry of hers has that visit. This takes her clock to be right. That the landings always reach a station before the visit does is only tested.
+- **When a runner is wanted.** A station says that it has an entry for a beach exactly when its list does. This makes the same assumption as Agreement.
+- **Agreement.** A station marks for passing on exactly what's news to it. Once two stations have each received all that the other passed on, they have the same files, the same latest visits and the same alerts. This assumes that no two different deliveries of a boat's news were passed on with one serial number, station and minute, as a faulty radio could cause.
 
 ## What's only tested
 
 - The simulated network: who is in range, that each boat is given its true position, that what's said or passed on arrives, that a station takes a boat's news before it answers her, and that a boat is handed a whole minute's news at once. On invented fleets, every listed boat is inside its area, the named carriers really met in that order, linked stations agree, and with ample memory the lists match a separate model.
+- Runners in the network: when they set out, which boats they ask, their place within a minute, and which of two copies is kept. In random stories with broken links, no station says that a boat wasn't ashore where she was. With runners added, invented fleets pass the same tests as without.
 - The words of a distress note, and that a boat stops repeating its own superseded reports.
 - That an area is no larger than it has to be, and whether it runs off the chart.
 - Ties: which of two equally urgent reports is dropped, and that stations put boats due in the same minute in the same order.
 - Where a search should begin.
-- That calls don't get slower as a season goes on, however many landing reports are missing.
+- That calls don't get slower as a season goes on, however many landing reports are missing, and nor do a runner's rounds or his minutes at home.
 - Reading and inventing scenarios, and the printed words, rows and maps.
 
 ## What's checked as it runs
 
-The proofs cover calls that return, and don't rule out a panic. The program stops if a number leaves its range, an area's center is off the chart, or a boat is made to leave while at sea or to act while ashore. A scenario that asks for one of those is refused as it's read.
+The proofs cover calls that return, and don't rule out a panic. The program stops if a number leaves its range, an area's center is off the chart, a boat is made to leave while at sea or to act while ashore, or a runner to set out while he's out or come back at the wrong time. A scenario that asks for one of those is refused as it's read.
 
 ## The code
 
-The nodes' rules are in src/: `boat`, `memory` and `station`, with `report`, `ledger` and `area`. `station_guarantees` has what's proved over a station's whole life. They know nothing of the simulation, which is `scenario`, `track` and `network`. The rest reads, invents and prints.
+The nodes' rules are in src/: `boat`, `memory`, `station` and `runner`, with `report`, `ledger`, `visits`, `watchlist` and `area`. `station_guarantees` has what's proved over a station's whole life. They know nothing of the simulation, which is `scenario`, `track` and `network`. The rest reads, invents and prints.
