@@ -1,12 +1,12 @@
 # Notes
 
 ## Open questions about the spec
-None.
+- Should a slowed boat's area stay small even once she could have reached a beach? The ticket on slowing says to use the lower speed whenever her last news states it. But she may have landed unheard and begun her next trip at her declared speed, and would then be outside that area, against rule 3. A station can't tell her from a boat that's still adrift. So rule 3 is kept, and from then on her declared speed is used. The cost is that a crippled boat near a beach soon has the area that she'd have had without slowing.
 
 ## Rules that must always hold
 1. My trip is closed only by my landing report from that same trip.
 2. My unresolved distress note is never dropped or refused for routine news, or for a note that the carrier knows to be called off.
-3. If my reports are accurate and I keep within my stated speed, my true square is inside the marked area.
+3. If my reports are accurate and I keep within my stated speed at each moment, my true square is inside the marked area.
 4. A station that has heard of my trip lists me when I'm late or in distress, and not otherwise.
 5. My radio never carries more than its memory holds, and what it drops is the least urgent.
 6. Stations that have shared their news agree, about runners' visits too, however late, repeated or out of order it came.
@@ -15,6 +15,8 @@ None.
 9. Until the carrier knows it to be ashore, my note never gives way to one that she knows to be ashore.
 10. A bulletin says that I wasn't ashore at a beach only if I really wasn't, at the time it gives.
 11. A runner's not finding me never closes my trip, calls off my distress or shrinks my area.
+12. My slowing never closes my trip, calls off my distress or changes when I'm due.
+13. A speed that I state never changes another boat's area.
 
 ## Other rules
 - Only a later all-clear or landing from the same trip resolves a distress note. A later check-in doesn't, and nor does the passing of time.
@@ -35,6 +37,9 @@ None.
 - She knows a note to be ashore if a station has told her of that note, or of a later note from the same trip. Such a note gives way to any distress note that she doesn't know to be ashore, however old. It still outranks all routine news, since another station may be cut off. Within each of the two groups the newest are kept.
 - Stations share news at once, go around a broken link if they can, and catch up when it's mended. The first copy of a report to reach a station names the carriers.
 - The area assumes that the boat may have been anywhere in the square it reported, so it always has the neighboring squares. The stated speed has to cover drift too, and the return plan doesn't shrink the area.
+- A crew at sea may slow to any whole speed from 1 knot to just below their stated speed, and may do so again. It writes an ordinary check-in, and doesn't change where she really sails.
+- Every report from that line to the trip's landing states the lower speed, whatever all-clears or revised plans follow. Earlier reports stay as they were, even in the same minute. Her next trip begins at her declared speed, which every report also gives.
+- An area is drawn at the speed that the boat's last news states, until the minute after that area first has a beach in it, with or without a station. From then on she may have landed and left again, so it's drawn at her declared speed, for the whole time since that news. If the news is a landing, that's from the next minute. The Area line gives the speed that was used.
 - A search begins at the last position: outward for distress, on the listed trip or the boat's latest, and otherwise toward the planned beach. If the last news is a landing, it begins by asking at that beach, or outward from its square once the entry has an Asked line.
 - An entry's beach is where its last news was a landing, or else the beach in its last news's plan.
 - At the end of each minute, after stations have shared their news, a runner who is home sets out if any entry on his own station's list has his beach. He always finishes a round, and may set out again in the minute that he's back. His beach may be his own station's.
@@ -45,7 +50,7 @@ None.
 - Within a minute, runners ask and come back after the crews' entries and the calls to stations, before boats swap news, and in the order declared.
 - An entry has an Asked line if the latest known visit to its beach is later than its last news was written.
 - After a list's entries, and before any UNLISTED lines, is a line for each runner who is out from one of that list's stations, in the order declared. It gives the time that he's due back, even if that's after the last day that a scenario can have.
-- Invented scenarios have no runners.
+- Invented scenarios have no runners, and nobody in them slows.
 - A scenario may sail a boat faster than its stated speed, to show it leaving its area. Invented ones never do.
 - A chart of more than 40 squares on a side is drawn with several squares to a mark, which is set if any of them is in the area. An area that fills the chart isn't drawn, and a line says so.
 - A season's running time grows in step with its length, also when a landing report is missing throughout, or a runner goes back and forth throughout for a boat that never comes.
