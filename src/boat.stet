@@ -140,7 +140,16 @@ fn Boat.write(edit self, take kind: Kind, fix: Fix) {
   edit voyage = @voyage else panic("only a boat at sea writes reports")
   @serial += 1
   trip = Trip { boat: @id, number: @landings.size + 1 }
-  written = Report { trip, serial: @serial, fix, speed: @speed, plan: voyage.plan, kind }
+  written = Report {
+    trip,
+    serial: @serial,
+    fix,
+    speed: @speed,
+    declared_speed: @speed,
+    plan: voyage.plan,
+    kind,
+  }
+
   @written = proof_only(@written + [written])
   if written.kind is :landing(_) {
     @voyage = none
@@ -160,6 +169,7 @@ spec fn writes(before: Boat, after: Boat, fix: Fix) -> Bool {
     and report.trip.number == before.written.count(earlier => earlier.kind is :landing(_)) + 1
     and report.fix == fix
     and report.speed == before.speed
+    and report.declared_speed == before.speed
 }
 
 spec fn records(report: Report, action: Action, earlier_plan: Plan?) -> Bool {

@@ -22,6 +22,7 @@ test "a report has its trip, position and speed, and the next serial number" {
     serial: 3,
     fix: fix(10),
     speed: 9,
+    declared_speed: 9,
     plan: Plan { beach: home, due: 900 },
     kind: :check_in,
   }

@@ -147,7 +147,7 @@ fn Bulletin.extent(self, alert: Alert) -> Text {
     alert.area.spans(@story.sea).sum(row => row.map(span => span.last - span.first + 1) else 0)
   silence = clock.format_duration(@now - last.fix.at)
   var text =
-    "{squares.with_noun("square")}, after {silence} at up to {last.speed.with_noun("knot")}"
+    "{squares.with_noun("square")}, after {silence} at up to {alert.speed.with_noun("knot")}"
   if alert.area.runs_off(@story.sea) { text += ", and more beyond the chart" }
   text
 }

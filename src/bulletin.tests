@@ -78,7 +78,10 @@ fn ends_in_distress(reports: [Report], trip: Trip) -> Bool {
 test "whichever reports get ashore, no search takes a boat in distress to be under way" (
   seed: Int,
 ) {
-  var rng = random.new(seed), station = Station(), trips = [1, 1], ashore = List<Report>()
+  var rng = random.new(seed)
+  var station = Station(samples.beaches)
+  var trips = [1, 1]
+  var ashore = List<Report>()
   for at in 0..20 {
     boat = rng.below(2)
     report = sample(boat, at, kinds[rng.below(kinds.size)], trips[boat]).report
@@ -123,7 +126,7 @@ test "every carrier is named in order, and the search is toward the latest trip'
   }
 
   carriers = [5, 3, 4, 1, 2].map(id => BoatId(id))
-  var station = Station()
+  var station = Station(samples.beaches)
   for report in [earlier, later] {
     _ = station.receive(Delivery { report, carriers, station: BeachId(0), at: 960 })
   }
@@ -141,7 +144,7 @@ test "every carrier is named in order, and the search is toward the latest trip'
 
 // Amal's first trip is overdue, and her last news is from her second, at 15:00.
 fn told_of_visit(last: Kind, visit: Visit) -> Station {
-  var station = Station()
+  var station = Station(samples.beaches)
   for news in [sample(0, 300, :check_in), sample(0, 900, last, trip: 2, due: 1200)] {
     _ = station.receive(Delivery {
       report: news.report,
@@ -208,8 +211,10 @@ test "a runner can set out in the last minute that a scenario has" {
   var runners = Network(story).runners
   now = story.bulletins[0]
   runners[0].set_out(now)
-  expect Bulletin { story, now }.write(Map.of_pairs([(BeachId(0), Station())]), runners)
-    .ends_with("RUNNER Bike left Kalpa for Spit at 23:59+9999, back at 23:59+10001\n\n")
+  expect Bulletin { story, now }.write(
+    Map.of_pairs([(BeachId(0), Station(samples.beaches))]),
+    runners,
+  ).ends_with("RUNNER Bike left Kalpa for Spit at 23:59+9999, back at 23:59+10001\n\n")
 }
 
 // Reads an entry's map as a searcher would. The chart is small enough for one mark to a square.

@@ -63,8 +63,9 @@ pub fn Network.new(story: Scenario) -> Network {
     if crew.memory is some(capacity) { boats.push(Boat(BoatId(id), crew.speed, capacity)) }
   }
 
+  coast = story.beaches.map(beach => beach.square)
   for id, beach in story.beaches {
-    if beach.has_station { stations[BeachId(id)] = Station() }
+    if beach.has_station { stations[BeachId(id)] = Station(coast) }
   }
 
   for from, _ in stations {

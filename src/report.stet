@@ -1,6 +1,6 @@
 // What crews tell each other, and when one report makes another unnecessary.
-import ./area { Fix }
-import ./chart { Knots }
+import ./area { Area, Fix }
+import ./chart { Knots, Square }
 import ./clock { Minute }
 
 pub type BoatId = distinct Int
@@ -15,8 +15,17 @@ pub data Plan { beach: BeachId, due: Minute, is_revised: Bool = false }
 pub type Kind = check_in | distress(Text) | all_clear | landing(BeachId)
 
 // Any report may be the only one to get ashore, so each has all that a search needs. `serial`
-// counts a boat's reports, which orders even those that are written in the same minute.
-pub data Report { trip: Trip, serial: Int, fix: Fix, speed: Knots, plan: Plan, kind: Kind }
+// counts a boat's reports, which orders even those that are written in the same minute. `speed` is
+// what the crew states for the rest of this trip, and `declared_speed` is how her next one begins.
+pub data Report {
+  trip: Trip,
+  serial: Int,
+  fix: Fix,
+  speed: Knots,
+  declared_speed: Knots,
+  plan: Plan,
+  kind: Kind,
+}
 
 // One copy of a report, with the other boats that it has passed through, in order.
 pub data News { report: Report, carriers: List<BoatId> = [] }
@@ -32,6 +41,23 @@ pub fn Report.beach(self) -> BeachId {
 
 pub spec fn points_to(report: Report, beach: BeachId) -> Bool {
   report.kind == :landing(beach) or (report.kind is not :landing(_) and report.plan.beach == beach)
+}
+
+// The speed to draw the boat's area at, if this is her last news. A lower speed only binds her
+// until she lands. So once she could have, she may be out again unheard, at her declared speed.
+pub fn Report.search_speed(self, beaches: [Square], now: Minute) -> Knots {
+  claim result == if could_have_landed(self, beaches, now) { @declared_speed } else { @speed }
+
+  if now <= @fix.at { return @speed }
+  a_minute_ago = area.reachable(@fix, @speed, now - 1)
+  if beaches.any(beach => a_minute_ago.has(beach)) { @declared_speed } else { @speed }
+}
+
+// At some minute from the report's until just before `now`, its stated speed allows a beach.
+pub spec fn could_have_landed(report: Report, beaches: [Square], now: Minute) -> Bool {
+  now > report.fix.at and any beach in beaches {
+    Area { center: report.fix.square, reach: report.speed * (now - 1 - report.fix.at) }.has(beach)
+  }
 }
 
 // Whether a later report of one kind stands in for an earlier one from the same trip.

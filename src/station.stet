@@ -2,6 +2,7 @@
 part station_guarantees
 
 import ./area { Area }
+import ./chart { Knots, Square }
 import ./clock { Minute }
 import ./ledger { Notice }
 import ./report { BeachId, BoatId, Plan, Report, RunnerId, Trip, points_to, renews, resolves }
@@ -22,6 +23,7 @@ pub data Delivery {
 // the crew is in distress, and no check-in can overwrite it.
 pub data TripFile { latest: Delivery, alarm: Delivery? = none, is_closed: Bool = false }
 
+// `beaches` has every square where a boat can land.
 // Closed files are kept, so that a check-in that arrives late can't reopen its trip.
 // So that a bulletin needn't read them all, `unsettled` has the trips that may need a search, and
 // `latest_trips` has the one with each boat's latest news.
@@ -30,6 +32,7 @@ pub data TripFile { latest: Delivery, alarm: Delivery? = none, is_closed: Bool =
 // `passed_on` is the part that was news to it, and `told` is every notice that it has given each
 // boat. Only claims read those three, and they aren't stored.
 pub type Station {
+  pub readonly beaches: List<Square>,
   pub readonly files: Map<Trip, TripFile>,
   pub readonly visits: Visits = Visits(),
   unsettled: Watchlist = Watchlist(),
@@ -54,6 +57,7 @@ pub type Station {
       if file.notice() is some(notice) { @told.has((boat, notice)) or @changes[next..].has(trip) }
     }
   }
+  claim every method { @beaches == old @beaches }
   claim every method except [brief] { @told == old @told }
   claim every method except [receive_visit] { identical(@visits, old @visits) }
   claim every trip, file in @files { file.latest.report.trip == trip }
@@ -74,21 +78,23 @@ spec fn has_latest_trips(latest_trips: Map<BoatId, Trip>, files: Map<Trip, TripF
 }
 
 // One entry in the overdue list. `last_news` may be from a later trip of the same boat. `asked_at`
-// is when a runner last asked at that news's beach, if he has since it was written.
+// is when a runner last asked at that news's beach, if he has since it was written. `speed` is the
+// one that the area is drawn at.
 pub data Alert {
   trip: Trip,
   plan: Plan,
   distress: Delivery?,
   last_news: Delivery,
   asked_at: Minute?,
+  speed: Knots,
   area: Area,
 }
 
-pub fn Station.new() -> Station {
+pub fn Station.new(beaches: [Square]) -> Station {
   claim result.files.is_empty() and result.received.is_empty() and result.told.is_empty()
-  claim result.visits.received.is_empty()
+  claim result.visits.received.is_empty() and result.beaches == beaches
 
-  Station { files: Map() }
+  Station { beaches, files: Map() }
 }
 
 // A later report is better, and so is the first copy of it to get ashore. Ties go by station, so
@@ -302,9 +308,10 @@ fn Station.alert(self, file: TripFile, now: Minute) -> Alert? {
   if now < try file.listed_from() { return none }
   Report { trip, plan, .. } = file.latest.report
   last_news = @last_news(file)
-  marked = area.reachable(last_news.report.fix, last_news.report.speed, now)
+  speed = last_news.report.search_speed(@beaches, now)
+  marked = area.reachable(last_news.report.fix, speed, now)
   asked_at = @visits.latest_after(last_news.report.beach(), last_news.report.fix.at)
-  Alert { trip, plan, distress: file.distress(), last_news, asked_at, area: marked }
+  Alert { trip, plan, distress: file.distress(), last_news, asked_at, speed, area: marked }
 }
 
 pub spec fn needs_search(file: TripFile, now: Int) -> Bool {
@@ -360,7 +367,11 @@ pub fn Station.alerts(self, now: Minute) -> List<Alert> {
 
   claim every alert in result {
     last = alert.last_news.report
-    last.trip.boat == alert.trip.boat and alert.area == area.reachable(last.fix, last.speed, now)
+    last.trip.boat == alert.trip.boat and alert.area == area.reachable(last.fix, alert.speed, now)
+  }
+
+  claim every alert in result {
+    alert.speed == alert.last_news.report.search_speed(@beaches, now)
   }
 
   // An alert has the latest visit to its beach when, and only when, that came after its last news.

@@ -9,7 +9,7 @@ fn delivered(news: News, station: Int = 0, at: Minute = 2000) -> Delivery {
 }
 
 fn having_received(deliveries: [Delivery]) -> Station {
-  var station = Station()
+  var station = Station(samples.beaches)
   for delivery in deliveries { _ = station.receive(delivery) }
   station
 }
@@ -80,7 +80,7 @@ test "distress wins if a faulty radio gives two reports one number" {
 
 test "only what's news is passed on, and the first copy ashore gets the credit" {
   news = sample(1, 10, each(:check_in, :distress("leak"), :all_clear, landing))
-  var station = Station()
+  var station = Station(samples.beaches)
   expect station.receive(delivered(news, at: 50))
   expect not station.receive(delivered(news, at: 50))
   expect not station.receive(delivered(news, station: 1, at: 60))
@@ -89,7 +89,7 @@ test "only what's news is passed on, and the first copy ashore gets the credit" 
 
 test "of two copies that come in one minute, only the first is passed on" {
   news = sample(1, 10, each(:check_in, :distress("leak"), :all_clear, landing))
-  var station = Station()
+  var station = Station(samples.beaches)
   expect station.receive(delivered(News { ..news, carriers: [BoatId(3)] }))
   expect not station.receive(delivered(News { ..news, carriers: [BoatId(2)] }))
   expect station.files[news.report.trip].latest.carriers == [BoatId(3)]
@@ -119,7 +119,7 @@ test "a boat is told only how an open trip stands now" {
 }
 
 test "a station keeps each beach's latest visit, and passes on only what's news" {
-  var station = Station()
+  var station = Station(samples.beaches)
   visits = [(0, 50), (0, 50), (0, 40), (1, 40), (0, 60)]
   expect visits.map(((beach, at)) => station.receive_visit(Visit { beach: BeachId(beach), at }))
     == [true, false, false, true, true]
@@ -136,6 +136,35 @@ test "an alert has a visit only to its last news's beach, and only from after th
   expect station.alerts(100) == [unasked] and unasked.asked_at is none
   _ = station.receive_visit(Visit { beach: BeachId(its_beach), at: 21 })
   expect station.alerts(100) == [Alert { ..unasked, asked_at: 21 }]
+}
+
+fn at_one_knot(news: News) -> News { News { ..news, report: Report { ..news.report, speed: 1 } } }
+
+test "a lower speed is used until the boat could have landed and left again" {
+  station = having_heard([at_one_knot(sample(1, 10, :distress("engine failed")))])
+  (silence, speed) = each((0, 1), (1, 1), (180, 1), (181, 4), (14_000_000, 4))
+  expect station.alerts(10 + silence).map(alert => (alert.speed, alert.area.reach))
+    == [(speed, speed * silence)]
+}
+
+test "a boat that landed after slowing may have left at her declared speed" {
+  var landed = at_one_knot(sample(1, 20, landing, trip: 2))
+  landed.report.fix.square = samples.beaches[1]
+  station = having_heard([sample(1, 10, :distress("leak")), landed])
+  expect station.alerts(20).map(alert => alert.area.reach) == [0]
+  expect station.alerts(21).map(alert => alert.area.reach) == [4]
+}
+
+test "the speed comes from the boat's own last news, whatever order the news came in" {
+  heard: List<News> = [
+    sample(1, 10, :distress("leak")),
+    at_one_knot(sample(1, 20, :check_in)),
+    sample(2, 20, :distress("leak")),
+    at_one_knot(sample(3, 10, :distress("leak"))),
+    sample(3, 20, :check_in, trip: 2),
+  ]
+  station = having_heard(each(heard, heard.reversed()))
+  expect station.alerts(30).map(alert => alert.area.reach) == [10, 40, 40]
 }
 
 type Few = Int where 0 <= it <= 2
@@ -158,7 +187,7 @@ test "stations agree, however late, repeated or out of order the news came" (
 }
 
 test "a station has an entry for a beach just when its list does" (seed: Int) {
-  var rng = random.new(seed), station = Station()
+  var rng = random.new(seed), station = Station(samples.beaches)
   for _ in 0..30 {
     kinds: List<Kind> = [:check_in, :distress("leak"), :all_clear, :landing(BeachId(rng.below(3)))]
     (trip, kind) = (rng.below(4), kinds[rng.below(kinds.size)])

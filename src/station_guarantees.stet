@@ -20,6 +20,7 @@ pub spec fn have_no_ties(one: Station, other: Station) -> Bool {
 // This holds however late, repeated or out of order the news came.
 pub proof fn stations_agree(one: Station, other: Station, now: Minute) {
   require has_shared(one, other), has_shared(other, one), have_no_ties(one, other)
+  require one.beaches == other.beaches
 
   claim every trip: Trip { one.files.get(trip) == other.files.get(trip) }
   claim every beach: BeachId {
@@ -40,7 +41,7 @@ proof fn same_files_give_same_alert(one: Station, other: Station, now: Minute, a
     one.visits.latest.get(beach) == other.visits.latest.get(beach)
   }
 
-  require have_no_ties(one, other), one.alerts(now).has(alert)
+  require one.beaches == other.beaches, have_no_ties(one, other), one.alerts(now).has(alert)
 
   claim other.alerts(now).has(alert)
 
