@@ -35,6 +35,7 @@ A square is one nautical mile, written `COLUMN,ROW` from `1,1` in the northwest,
 | `09:30 Amal plans Sandspit by 14:00` | Revises the plan. |
 | `10:00 Amal distress engine failed` | Writes a distress note. |
 | `11:00 Amal all-clear` | Calls it off. |
+| `11:15 Amal slows to 1` | States a lower speed, in whole knots, for the rest of the trip. |
 | `13:30 Amal lands Sandspit` | Writes the landing report. |
 | `06:00 lost Amal until 08:00` | A boat or station is out of touch with everyone. |
 | `06:00 lost Amal Kalpa until 08:00` | Two boats or stations can't reach each other. |

@@ -12,9 +12,11 @@ pub type Action =
   | revise(beach: BeachId, due: Minute)
   | distress(Text)
   | all_clear
+  | slow(Knots)
   | land(BeachId)
 
 // A boat's own reports are its logbook, and take no room from the news that it carries for others.
+// `speed` is the declared one, at which each trip begins.
 // `written` is every report that it has ever written, and `heard` is all that boats have told it.
 // Only claims read those two, and they aren't stored.
 pub type Boat {
@@ -75,8 +77,8 @@ spec fn is_backdated(later: Report, note: Report) -> Bool {
   later.kind is :distress(_) and makes_obsolete(later, note) and later.fix.at < note.fix.at
 }
 
-// The trip that's under way, with those of its reports that haven't been superseded.
-type Voyage { plan: Plan, troubles: List<Text> = [], reports: List<Report> = [] }
+// The trip that's under way, with its stated speed and the reports that haven't been superseded.
+type Voyage { plan: Plan, speed: Knots, troubles: List<Text> = [], reports: List<Report> = [] }
 
 pub fn Boat.new(id: BoatId, speed: Knots, capacity: Size) -> Boat {
   claim result.id == id and result.speed == speed
@@ -91,14 +93,20 @@ pub fn Boat.is_at_sea(self) -> Bool { @voyage is not none }
 
 pub fn Boat.act(edit self, action: Action, fix: Fix) {
   require @is_at_sea() == (action is not :leave(_, _))
+  require if action is :slow(speed) { @voyage is some(voyage) and speed < voyage.speed }
 
   // It writes one report, which says what the crew entered.
   claim writes(old self, self, fix)
   claim @written.last() is some(report) and records(report, action, old @voyage?.plan)
   claim if action is :land(_) { @voyage is none } else { @voyage?.plan == @written.last()?.plan }
+  claim @written.last()?.speed == stated_speed(action, old self)
+  claim action is :land(_) or @voyage?.speed == @written.last()?.speed
   claim identical(@carried, old @carried)
 
-  if action is :leave(beach, due) { @voyage = Voyage { plan: Plan { beach, due } } }
+  if action is :leave(beach, due) {
+    @voyage = Voyage { plan: Plan { beach, due }, speed: @speed }
+  }
+
   edit voyage = @voyage else panic("the boat is at sea")
   match action {
     :leave(_, _) => @write(:check_in, fix)
@@ -115,6 +123,10 @@ pub fn Boat.act(edit self, action: Action, fix: Fix) {
       voyage.troubles.clear()
       @write(:all_clear, fix)
     }
+    :slow(speed) => {
+      voyage.speed = speed
+      @write(:check_in, fix)
+    }
     :land(beach) => @write(:landing(beach), fix)
   }
 }
@@ -126,11 +138,12 @@ pub fn Boat.check_in(edit self, fix: Fix) {
       and @written.last() is some(report)
       and report.kind is :check_in
       and report.plan == voyage.plan
+      and report.speed == voyage.speed
   } else {
     @written == old @written
   }
 
-  claim @voyage?.plan == old @voyage?.plan
+  claim @voyage?.plan == old @voyage?.plan and @voyage?.speed == old @voyage?.speed
   claim identical(@carried, old @carried)
 
   if @is_at_sea() { @write(:check_in, fix) }
@@ -144,7 +157,7 @@ fn Boat.write(edit self, take kind: Kind, fix: Fix) {
     trip,
     serial: @serial,
     fix,
-    speed: @speed,
+    speed: voyage.speed,
     declared_speed: @speed,
     plan: voyage.plan,
     kind,
@@ -160,7 +173,7 @@ fn Boat.write(edit self, take kind: Kind, fix: Fix) {
   }
 }
 
-// One more report is written, with this position and the boat's stated speed. Its trip is the one
+// One more report is written, with this position and the boat's declared speed. Its trip is the one
 // after those that the boat has landed from.
 spec fn writes(before: Boat, after: Boat, fix: Fix) -> Bool {
   after.written.last() is some(report)
@@ -168,7 +181,6 @@ spec fn writes(before: Boat, after: Boat, fix: Fix) -> Bool {
     and report.trip.boat == before.id
     and report.trip.number == before.written.count(earlier => earlier.kind is :landing(_)) + 1
     and report.fix == fix
-    and report.speed == before.speed
     and report.declared_speed == before.speed
 }
 
@@ -179,7 +191,17 @@ spec fn records(report: Report, action: Action, earlier_plan: Plan?) -> Bool {
     :revise(beach, due) => kind is :check_in and plan == Plan { beach, due, is_revised: true }
     :distress(_) => kind is :distress(_) and plan == earlier_plan
     :all_clear => kind is :all_clear and plan == earlier_plan
+    :slow(_) => kind is :check_in and plan == earlier_plan
     :land(beach) => kind == :landing(beach) and plan == earlier_plan
+  }
+}
+
+// Each trip begins at the declared speed, and only slowing changes it.
+spec fn stated_speed(action: Action, before: Boat) -> Knots? {
+  match action {
+    :leave(_, _) => before.speed
+    :slow(lower) => lower
+    else => before.voyage?.speed
   }
 }
 

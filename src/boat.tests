@@ -49,6 +49,33 @@ test "a distress note outlasts check-ins, and lists every trouble since the last
   expect kinds(boat) == [:check_in, :distress("no fuel")]
 }
 
+fn speeds(boat: Boat) -> List<(Kind, Knots)> {
+  boat.broadcast().map(news => (news.report.kind, news.report.speed))
+}
+
+test "slowing changes the speed in later reports, and leaves a distress note as it was" {
+  var boat = sailing(1)
+  boat.act(:distress("leak"), fix(10))
+  boat.act(:slow(3), fix(10))
+  expect speeds(boat) == [(:distress("leak"), 4), (:check_in, 3)]
+  boat.act(:slow(1), fix(10))
+  boat.act(:distress("fire"), fix(10))
+  expect speeds(boat) == [(:check_in, 1), (:distress("leak; fire"), 1)]
+}
+
+test "only the next trip brings the declared speed back" {
+  var boat = sailing(1)
+  boat.act(:slow(2), fix(10))
+  boat.act(:revise(home, 700), fix(20))
+  boat.act(:all_clear, fix(30))
+  boat.check_in(fix(30))
+  expect speeds(boat) == [(:all_clear, 2), (:check_in, 2)]
+  boat.act(:land(home), fix(40))
+  boat.act(:leave(home, 900), fix(40))
+  expect speeds(boat) == [(:landing(home), 2), (:check_in, 4)]
+  expect boat.broadcast().all(news => news.report.declared_speed == 4)
+}
+
 test "a boat ashore sends its landing report and no positions" {
   var boat = sailing(1)
   boat.act(:land(home), fix(10))

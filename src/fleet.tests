@@ -206,7 +206,10 @@ fn listing(story: Scenario, id: Int, heard: [Int], now: Minute) -> Listing? {
       due = planned
     }
 
-    if entry.action is not :revise(_, _) { is_in_distress = entry.action is :distress(_) }
+    if entry.action is not :revise(_, _) | :slow(_) {
+      is_in_distress = entry.action is :distress(_)
+    }
+
     is_out = entry.action is not :land(_)
   }
 

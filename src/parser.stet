@@ -131,10 +131,11 @@ fn add_to_trip(edit story: Scenario, id: BoatId, at: Minute, words: [Str]) {
   }
 
   action = parse_action(story, at, words)
+  if action is :slow(speed) { check_slower(story.crew(id), speed) }
   waypoint: Square? = match action {
     :leave(_, _) => story.crew(id).track.end().square
     :land(beach) => story.beach(beach).square
-    :revise(_, _) | :distress(_) | :all_clear => none
+    :revise(_, _) | :distress(_) | :all_clear | :slow(_) => none
   }
 
   if waypoint is some(square) { move(edit story.crew(id), Fix { at, square }) }
@@ -152,6 +153,14 @@ fn check_sequence(crew: Crew, at: Minute, is_leaving: Bool) {
   if not is_leaving and not is_at_sea { fail Mistake { reason: "{crew.name} isn't at sea" } }
 }
 
+fn check_slower(crew: Crew, speed: Knots) {
+  last_set = crew.entries.last_where(entry => entry.action is :leave(_, _) | :slow(_))
+  stated = if last_set?.action is some(:slow(lower)) { lower } else { crew.speed }
+  if speed >= stated {
+    fail Mistake { reason: "{crew.name}'s stated speed is already {stated.with_noun("knot")}" }
+  }
+}
+
 // A boat may go faster than it says it can, so that a scenario can show what that does to a search.
 fn move(edit crew: Crew, to: Fix) {
   if to.at == crew.track.end().at and to != crew.track.end() {
@@ -167,10 +176,11 @@ fn parse_action(story: Scenario, at: Minute, words: [Str]) -> Action {
     ["plans", beach, "by", due] => :revise(find_beach(story, beach), parse_due(due, at))
     ["distress", _, ..] => :distress(words[1..].join(" "))
     ["all-clear"] => :all_clear
+    ["slows", "to", knots] => :slow(parse_speed(knots))
     ["lands", beach] => :land(find_beach(story, beach))
     else => fail Mistake {
       reason: "expected 'leaves for BEACH by TIME', 'at COLUMN,ROW', 'plans BEACH by TIME', "
-        + "'distress NOTE', 'all-clear' or 'lands BEACH'",
+        + "'distress NOTE', 'all-clear', 'slows to KNOTS' or 'lands BEACH'",
     }
   }
 }

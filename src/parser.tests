@@ -15,6 +15,7 @@ const coast = """
 const whole_day = coast + "\n" + """
   08:00 Amal plans Spit by 01:00+1
   09:00 Amal distress pump #2  failed
+  09:00 Amal slows to 3
   09:30 Amal all-clear
   13:00 Amal lands Spit
   06:00 lost Amal until 07:00
@@ -33,6 +34,7 @@ test "every kind of line is read" {
     :leave(BeachId(0), 720),
     :revise(BeachId(1), 1500),
     :distress("pump #2 failed"),
+    :slow(3),
     :all_clear,
     :land(BeachId(1)),
   ]
@@ -53,6 +55,12 @@ const mistakes: List<(Text, Text)> = [
   ("07:00 Amal lands Spit", "Amal can't be in two squares at once"),
   ("08:00 Amal leaves for Spit by 12:00", "Amal is already at sea"),
   ("08:00 Bela distress leak", "Bela isn't at sea"),
+  ("08:00 Bela slows to 1", "Bela isn't at sea"),
+  ("06:59 Amal slows to 1", "Amal's lines have to be in order of time"),
+  ("08:00 Amal slows to 4", "Amal's stated speed is already 4 knots"),
+  ("08:00 Amal slows to 5", "Amal's stated speed is already 4 knots"),
+  ("08:00 Amal slows to 0", "expected from 1 to 200 knots, not 0"),
+  ("08:00 Amal slows to 1.5", "expected from 1 to 200 knots, not 1.5"),
   ("08:00 Amal at 21,1", "21,1 is off the chart"),
   ("08:00 Amal at 7", "expected a square such as 12,7, not 7"),
   ("08:00 Amal plans Spit by 07:59", "07:59 has already passed"),
@@ -95,6 +103,17 @@ test "a mistake is refused with its line and its reason" {
 
     expect refusal == Invalid { line_number: 12, reason }
   }
+}
+
+test "a crew can slow only below the speed that it has stated on this trip" {
+  slowed = coast + "\n08:00 Amal slows to 2\n09:00 Amal all-clear\n18:00 bulletin\n"
+  expect parse(slowed + "09:00 Amal slows to 1").crews[0].entries.last()?.action == :slow(1)
+  expect parse(slowed + "09:00 Amal slows to {each(2, 3)}") fails Invalid { line_number: 15, .. }
+
+  landed = slowed + "12:00 Amal lands Spit\n"
+  expect parse(landed + "12:00 Amal slows to 1") fails Invalid { line_number: 16, .. }
+  next_trip = landed + "12:00 Amal leaves for Spit by 15:00\n12:00 Amal slows to 3"
+  expect parse(next_trip).crews[0].entries.last()?.action == :slow(3)
 }
 
 test "damaged input is read or refused, without a panic" (position: u16, damage: Text, cut: u8) {

@@ -19,6 +19,7 @@ fn condition(crew: Crew, now: Minute) -> Condition {
       :leave(_, planned) | :revise(_, planned) => due = planned
       :distress(_) => is_in_distress = true
       :all_clear => is_in_distress = false
+      :slow(_) => {}
       :land(_) => {
         due = none
         is_in_distress = false

@@ -7,6 +7,7 @@ test "a boat is missed only while it's really late or in distress" {
     boat Amal from Kalpa speed 4 opts out
     05:00 Amal leaves for Kalpa by 08:00
     06:00 Amal distress leak
+    06:00 Amal slows to 1
     07:00 Amal all-clear
     09:00 Amal distress fire
     10:00 Amal lands Kalpa
