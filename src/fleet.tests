@@ -1,4 +1,5 @@
 // Runs whole invented fleets, and judges the stations by what really happened in the scenario.
+import random
 import ./chart { Point }
 import ./clock { Minute }
 import ./invent
@@ -6,7 +7,7 @@ import ./network { Network }
 import ./parser
 import ./report { BeachId, BoatId, Report }
 import ./runner { Route }
-import ./scenario { Crew, NamedRunner, Node, Scenario }
+import ./scenario { Crew, Entry, NamedRunner, Node, Scenario }
 import ./station { Delivery }
 import ./track
 
@@ -31,6 +32,25 @@ fn with_runners(story: Scenario) -> Scenario {
   })
 
   Scenario { ..story, runners }
+}
+
+// Crews say that they've slowed, in the minute of another entry, but sail as they did.
+fn with_slowing(take story: Scenario, seed: Int) -> Scenario {
+  var rng = random.new(seed)
+  for edit crew in story.crews {
+    var stated = crew.speed
+    for entry in replace(edit crew.entries, []) {
+      crew.entries.push(entry)
+      if entry.action is :land(_) {
+        stated = crew.speed
+      } else if stated > 1 and rng.chance(0.6) {
+        stated = rng.between(1, stated - 1)
+        crew.entries.push(Entry { at: entry.at, action: :slow(stated) })
+      }
+    }
+  }
+
+  story
 }
 
 fn place(story: Scenario, node: Node, now: Minute) -> Point {
@@ -189,8 +209,9 @@ fn Flood.ask_and_come_back(edit self, story: Scenario, now: Minute) {
   }
 }
 
-// The boat, its trip, when it's due, whether it's in distress, its beach and its Asked line.
-type Listing = (Int, Int, Int, Bool, Int, Int?)
+// The boat, its trip, when it's due, whether it's in distress, its beach, its Asked line and the
+// speed of its area.
+type Listing = (Int, Int, Int, Bool, Int, Int?, Int)
 
 fn Flood.list(self, story: Scenario, station: BeachId, now: Minute) -> List<Listing> {
   heard = @heard[:station(station)]
@@ -215,7 +236,26 @@ fn listing(story: Scenario, id: Int, heard: [Int], now: Minute) -> Listing? {
 
   if not (is_out and (is_in_distress or now > due)) { return none }
   visit = heard[story.crews.size + beach]
-  (id, trips, due, is_in_distress, beach, if visit > heard[id] { visit } else { none })
+  asked_at: Int? = if visit > heard[id] { visit } else { none }
+  (id, trips, due, is_in_distress, beach, asked_at, area_speed(story, id, heard[id], now))
+}
+
+fn area_speed(story: Scenario, id: Int, heard_at: Int, now: Minute) -> Int {
+  crew = story.crews[id]
+  var stated = crew.speed
+  for entry in crew.entries.filter(entry => entry.at <= heard_at) {
+    if entry.action is :leave(_, _) { stated = crew.speed }
+    if entry.action is :slow(lower) { stated = lower }
+  }
+
+  from = crew.track.point_at(heard_at).square()
+  could_have_landed = now > heard_at and story.beaches.any(beach => {
+    sides = [beach.square.column - from.column, beach.square.row - from.row]
+    sides.sum(side => (max(side.abs() - 1, 0) * 60).pow(2))
+      <= (stated * (now - 1 - heard_at)).pow(2)
+  })
+
+  if could_have_landed { crew.speed } else { stated }
 }
 
 test "with ample memory, the overdue lists match a model" (seed: Int, boats: FleetSize) {
@@ -226,6 +266,11 @@ test "with ample memory, the overdue lists match a model" (seed: Int, boats: Fle
 test "the lists match the model with runners too" (seed: Int, boats: FleetSize) {
   set_time_limit(120s)
   expect_lists_of_model(with_runners(fleet(seed, boats, 100)))
+}
+
+test "the lists match the model when crews slow" (seed: Int, boats: FleetSize) {
+  set_time_limit(120s)
+  expect_lists_of_model(with_slowing(with_runners(fleet(seed, boats, 100)), seed))
 }
 
 fn expect_lists_of_model(story: Scenario) {
@@ -243,6 +288,7 @@ fn expect_lists_of_model(story: Scenario) {
           alert.distress is not none,
           Int(alert.last_news.report.beach()),
           alert.asked_at.map(at => Int(at)),
+          Int(alert.speed),
         )
       )
 
