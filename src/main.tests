@@ -1030,3 +1030,30 @@ test "slowing to the same speed, or while ashore, is a mistake" with scenarios {
       == CommandResult { exit_code: 1, stderr: "lastnews: {mistake}\n" }
   })
 }
+
+// At one knot, Amal could be at Sandspit by 09:00. She lands there unheard, and sails again.
+test "a slowed boat is still inside her area on a next trip that nobody has heard of"
+    with scenarios {
+  input = """
+    chart 40 40
+    range boats 1 shore 30
+    station Kalpa 10,1
+    beach Sandspit 20,1
+    boat Amal from Kalpa speed 5 memory 2
+    04:00 Amal leaves for Sandspit by 08:00
+    07:00 Amal at 20,4
+    07:00 Amal slows to 1
+    07:01 lost Amal until 20:00
+    10:00 Amal lands Sandspit
+    10:00 Amal leaves for Kalpa by 20:00
+    14:00 Amal at 20,21
+    09:00 bulletin
+    14:00 bulletin
+    """
+  with_tool(() => {
+    printed = run_command("run --rows --truth", input: input).stdout
+    expect printed.contains("after 2h00m at up to 1 knot\n")
+    expect printed.contains("after 7h00m at up to 5 knots")
+    expect printed.contains("at sea in square 20,21, inside the area")
+  })
+}
