@@ -100,6 +100,28 @@ pub proof fn true_square_is_marked(
   gap_is_no_wider(was_at.south, is_at.south)
 }
 
+pub proof fn more_time_goes_further(from: Point, to: Point, speed: Knots, minutes: Int, more: Int) {
+  require is_within_speed(from, to, speed, minutes), 0 <= minutes <= more
+
+  claim is_within_speed(from, to, speed, more)
+
+  prove 0 <= speed * minutes <= speed * more
+}
+
+pub proof fn more_speed_goes_further(
+  from: Point,
+  to: Point,
+  speed: Knots,
+  more: Knots,
+  minutes: Int,
+) {
+  require is_within_speed(from, to, speed, minutes), speed <= more
+
+  claim is_within_speed(from, to, more, minutes)
+
+  prove 0 <= speed * minutes.abs() <= more * minutes.abs()
+}
+
 proof fn gap_is_no_wider(from: chart.Arcseconds, to: chart.Arcseconds) {
   spec water = gap(from / arcseconds_per_square + 1, to / arcseconds_per_square + 1)
   claim water * water <= (to - from) * (to - from)

@@ -45,6 +45,9 @@ pub type Boat {
       @written.has(report) and report.trip.boat == @id and report.trip.number == @landings.size + 1
     }
   }
+  // She never states more than her declared speed.
+  claim if @voyage is some(voyage) { voyage.speed <= @speed }
+  claim every report in @written { report.speed <= report.declared_speed }
   claim every news in @carried.held { news.report.trip.boat != @id }
   // Any landing or all-clear that it carries is in its ledger too.
   claim every kept in @carried.held {

@@ -1,8 +1,8 @@
 // The rules that a landing station follows: what it keeps, who is overdue and where to look.
 part station_guarantees
 
-import ./area { Area }
-import ./chart { Knots, Square }
+import ./area { Area, is_within_speed }
+import ./chart { Chart, Knots, Point, Square }
 import ./clock { Minute }
 import ./ledger { Notice }
 import ./report { BeachId, BoatId, Plan, Report, RunnerId, Trip, points_to, renews, resolves }

@@ -126,3 +126,46 @@ spec fn has_landing_of(station: Station, report: Report) -> Bool {
       and (landing.report == report or resolves(landing.report, report))
   }
 }
+
+// Since her last news, the boat has kept within the speed that it states. Or else she did until a
+// landing before now, and however often she has sailed since, has kept within her declared speed.
+pub proof fn listed_boat_is_inside_her_area(
+  station: Station,
+  alert: Alert,
+  now: Minute,
+  was_at: Point,
+  is_at: Point,
+  landing: (Minute, Point)?,
+) {
+  spec last = alert.last_news.report
+
+  require station.alerts(now).has(alert), last.fix.square == was_at.square()
+  require last.speed <= last.declared_speed
+  require if landing is some((landed_at, beach)) {
+    last.fix.at <= landed_at < now
+      and station.beaches.has(beach.square())
+      and is_within_speed(was_at, beach, last.speed, landed_at - last.fix.at)
+      and is_within_speed(was_at, is_at, last.declared_speed, now - last.fix.at)
+  } else {
+    is_within_speed(was_at, is_at, last.speed, now - last.fix.at)
+  }
+
+  claim alert.area.has(is_at.square())
+
+  spec sea = Chart { columns: chart.max_side, rows: chart.max_side }
+  if landing is some((landed_at, beach)) {
+    area.more_time_goes_further(
+      was_at,
+      beach,
+      last.speed,
+      landed_at - last.fix.at,
+      now - 1 - last.fix.at,
+    )
+    area.true_square_is_marked(sea, last.fix, last.speed, now - 1, was_at, beach)
+    prove alert.speed == last.declared_speed
+  } else {
+    area.more_speed_goes_further(was_at, is_at, last.speed, alert.speed, now - last.fix.at)
+  }
+
+  area.true_square_is_marked(sea, last.fix, alert.speed, now, was_at, is_at)
+}
