@@ -104,8 +104,6 @@ pub proof fn more_time_goes_further(from: Point, to: Point, speed: Knots, minute
   require is_within_speed(from, to, speed, minutes), 0 <= minutes <= more
 
   claim is_within_speed(from, to, speed, more)
-
-  prove 0 <= speed * minutes <= speed * more
 }
 
 pub proof fn more_speed_goes_further(
@@ -118,8 +116,6 @@ pub proof fn more_speed_goes_further(
   require is_within_speed(from, to, speed, minutes), speed <= more
 
   claim is_within_speed(from, to, more, minutes)
-
-  prove 0 <= speed * minutes.abs() <= more * minutes.abs()
 }
 
 proof fn gap_is_no_wider(from: chart.Arcseconds, to: chart.Arcseconds) {
