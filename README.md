@@ -27,7 +27,7 @@ A square is one nautical mile, written `COLUMN,ROW` from `1,1` in the northwest,
 | `range boats 2 shore 4` | Radio range in miles, to a boat and to a station. These are the defaults. |
 | `station Kalpa 4,1` | A beach with a landing station. There has to be one. |
 | `beach Sandspit 18,1` | A beach without one. |
-| `boat Amal from Kalpa speed 4 memory 3` | Its stated speed in knots, and how many reports it can carry for others. |
+| `boat Amal from Kalpa speed 4 memory 3` | Its declared speed in knots, which it states as each trip begins, and how many reports it can carry for others. |
 | `boat Bela from Kalpa speed 5 opts out` | A crew that sends and carries nothing. |
 | `runner Bike from Kalpa to Sandspit minutes 20` | Goes from a station to ask at any beach. Each way takes from 1 to 1440 minutes. No timed line may name him. |
 | `05:00 Amal leaves for Kalpa by 16:00` | Begins a trip, with its return plan. |
@@ -40,6 +40,14 @@ A square is one nautical mile, written `COLUMN,ROW` from `1,1` in the northwest,
 | `06:00 lost Amal until 08:00` | A boat or station is out of touch with everyone. |
 | `06:00 lost Amal Kalpa until 08:00` | Two boats or stations can't reach each other. |
 | `18:00 bulletin` | Prints the lists as they stand then. There has to be one. |
+
+## Slowing
+
+A crew whose boat is crippled can state a lower speed. Her later reports on that trip have it, and a station whose last news is one of those draws a smaller area:
+
+      Area       69 squares, after 3h30m at up to 1 knot
+
+That lasts until she could have reached a beach at the lower speed. She may then have landed unheard and left on her next trip, so the area goes back to her declared speed. The Area line gives the speed that was used.
 
 ## Runners
 
@@ -59,7 +67,7 @@ Radios are taken never to lose their counts or reuse a number, and the simulated
 
 These hold for any reports, arriving in any order. They're about the boats, the stations and the runners, and not the simulated network between them.
 
-- **What a boat writes.** Each thing that a crew enters, and each check-in at sea, makes one report of the matching kind. It has the present trip and plan, the position that the radio was given, the stated speed and the next serial number. Nothing else writes a report.
+- **What a boat writes.** Each thing that a crew enters, and each check-in at sea, makes one report of the matching kind. It has the present trip and plan, the position that the radio was given, the stated and declared speeds and the next serial number. Nothing else writes a report. Each trip begins at the declared speed, and only slowing changes the stated one. Slowing writes a check-in with the same trip and plan, so it closes no trip, calls off no distress and doesn't change when she's due.
 - **What a boat passes on.** It tells boats and stations all that it carries, its last landing, and its other reports that it hasn't superseded. So it repeats its distress note until it writes another, an all-clear or a landing. A station is also told of every landing since the last call there. Nothing is made up or altered.
 - **Distress at sea.** Routine news never pushes a distress note out of a carrier's memory, or keeps one out, unless it's that trip's own landing or later all-clear. A boat takes in and keeps another crew's note unless she holds or has just heard a later note or all-clear from that trip, she knows it to be called off, or all her room is taken by distress notes that rank as high. Those that she doesn't know to be ashore rank above those that she does, and then the newest come first. So until she knows a note to be ashore, it never gives way to one that she knows to be ashore. She holds no note that she knows to be called off, but one may be called off, or be ashore, without her knowing.
 - **Memory.** It never keeps more than its capacity, or a report twice, or one that another there supersedes. Apart from repeats, superseded reports and those that a landing or an all-clear has ended, a boat refuses or drops others' news only when it's full, and then only the least urgent. The claims state what supersedes what, and the head starts in NOTES.md, apart from the code.
@@ -69,17 +77,18 @@ These hold for any reports, arriving in any order. They're about the boats, the 
 - **Closing a trip.** A station closes a trip when, and only when, it receives a landing report from that trip. Nothing reopens it.
 - **Distress ashore.** A station that has received a distress note lists that trip in distress until it receives a later all-clear or landing from it.
 - **The list.** Of the trips that it has heard of, a station lists exactly those that are in distress, or are open and past the time in the latest plan that it received. Each is listed once, with that plan, any standing distress note and the boat's latest report on any trip. Distress comes first, and then those due the longest ago.
-- **The area.** Each area comes from the position and speed in that latest report. If the position was right, and the boat is no further from it than that speed allows, its true square is in the area. Each row's span of columns has exactly the area's squares on the chart.
+- **The area.** Each area comes from the position and speeds in that latest report, and from no other boat's. It's drawn at the stated speed until the minute after that would take in one of the station's beaches, and then at the declared speed. If the position was right, and the boat is no further from it than the stated speed allows, its true square is in the area. So it is if she kept to that speed until she landed at one of those beaches, and is now no further from the position than her declared speed allows. Each row's span of columns has exactly the area's squares on the chart.
 - **What a runner brings.** From a boat that he asks, he copies all that she carries and each of her landing reports that he hasn't copied before. He hands it all over unaltered, boat by boat, with himself as the last carrier, and with his beach and the time that he was due there.
 - **Visits.** A station keeps each beach's latest visit. An entry has it when, and only when, it's to that entry's beach and later than its last news was written. Hearing of a visit changes nothing else, so it closes no trip, calls off no distress and shrinks no area.
 - **A boat that was found.** Once a station has the landing reports of all the trips that she began before a visit, no entry of hers has that visit. This takes her clock to be right. That the landings always reach a station before the visit does is only tested.
 - **When a runner is wanted.** A station says that it has an entry for a beach exactly when its list does. This makes the same assumption as Agreement.
-- **Agreement.** A station marks for passing on exactly what's news to it. Once two stations have each received all that the other passed on, they have the same files, the same latest visits and the same alerts. This assumes that no two different deliveries of a boat's news were passed on with one serial number, station and minute, as a faulty radio could cause.
+- **Agreement.** A station marks for passing on exactly what's news to it. Once two stations that know the same beaches have each received all that the other passed on, they have the same files, the same latest visits and the same alerts. This assumes that no two different deliveries of a boat's news were passed on with one serial number, station and minute, as a faulty radio could cause.
 
 ## What's only tested
 
-- The simulated network: who is in range, that each boat is given its true position, that what's said or passed on arrives, that a station takes a boat's news before it answers her, and that a boat is handed a whole minute's news at once. On invented fleets, every listed boat is inside its area, the named carriers really met in that order, linked stations agree, and with ample memory the lists match a separate model.
+- The simulated network: who is in range, that each boat is given its true position and each station every beach, that what's said or passed on arrives, that a station takes a boat's news before it answers her, and that a boat is handed a whole minute's news at once. On invented fleets, every listed boat is inside its area, the named carriers really met in that order, linked stations agree, and with ample memory the lists match a separate model.
 - Runners in the network: when they set out, which boats they ask, their place within a minute, and which of two copies is kept. In random stories with broken links, no station says that a boat wasn't ashore where she was. With runners added, invented fleets pass the same tests as without.
+- Slowing in the network. In random stories where crews slow, land unheard and sail again, every listed boat is inside her area. One boat's slowing changes nothing on any list but her own speed and area, so it doesn't change what's carried ashore either.
 - The words of a distress note, and that a boat stops repeating its own superseded reports.
 - That an area is no larger than it has to be, and whether it runs off the chart.
 - Ties: which of two equally urgent reports is dropped, and that stations put boats due in the same minute in the same order.
@@ -89,7 +98,7 @@ These hold for any reports, arriving in any order. They're about the boats, the 
 
 ## What's checked as it runs
 
-The proofs cover calls that return, and don't rule out a panic. The program stops if a number leaves its range, an area's center is off the chart, a boat is made to leave while at sea or to act while ashore, or a runner to set out while he's out or come back at the wrong time. A scenario that asks for one of those is refused as it's read.
+The proofs cover calls that return, and don't rule out a panic. The program stops if a number leaves its range, an area's center is off the chart, a boat is made to leave while at sea, to act while ashore or to slow to a speed that isn't lower, or a runner to set out while he's out or come back at the wrong time. A scenario that asks for one of those is refused as it's read.
 
 ## The code
 
