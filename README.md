@@ -65,24 +65,37 @@ Radios are taken never to lose their counts or reuse a number, and the simulated
 
 ## What's proved
 
-These hold for any reports, arriving in any order. They're about the boats, the stations and the runners, and not the simulated network between them.
+These are about one boat, station or runner at a time, whatever order the reports come in. The simulated network between them, and the printed bulletin, are only tested.
 
-- **What a boat writes.** Each thing that a crew enters, and each check-in at sea, makes one report of the matching kind. It has the present trip and plan, the position that the radio was given, the stated and declared speeds and the next serial number. Nothing else writes a report. Each trip begins at the declared speed, and only slowing changes the stated one. Slowing writes a check-in with the same trip and plan, so it closes no trip, calls off no distress and doesn't change when she's due.
-- **What a boat passes on.** It tells boats and stations all that it carries, its last landing, and its other reports that it hasn't superseded. So it repeats its distress note until it writes another, an all-clear or a landing. A station is also told of every landing since the last call there. Nothing is made up or altered.
-- **Distress at sea.** Routine news never pushes a distress note out of a carrier's memory, or keeps one out, unless it's that trip's own landing or later all-clear. A boat takes in and keeps another crew's note unless she holds or has just heard a later note or all-clear from that trip, she knows it to be called off, or all her room is taken by distress notes that rank as high. Those that she doesn't know to be ashore rank above those that she does, and then the newest come first. So until she knows a note to be ashore, it never gives way to one that she knows to be ashore. She holds no note that she knows to be called off, but one may be called off, or be ashore, without her knowing.
-- **Memory.** It never keeps more than its capacity, or a report twice, or one that another there supersedes. Apart from repeats, superseded reports and those that a landing or an all-clear has ended, a boat refuses or drops others' news only when it's full, and then only the least urgent. The claims state what supersedes what, and the head starts in NOTES.md, apart from the code.
-- **What a station tells a boat.** Once it has answered her call, it has told her, then or on an earlier call, of every trip that it has closed, and of each other trip's latest distress note or all-clear. An answer has nothing else.
-- **What a boat remembers.** She never forgets what a station told her, or a landing or an all-clear that she heard, whatever room she has. She then drops and refuses all of a landed trip's reports but the landing, and the notes from before an all-clear on the same trip. She treats no other note as called off. She takes a note to be ashore when, and only when, a station has told her of it or of a later one from that trip.
-- **Carriers.** A boat that takes in news adds itself to the end of its carriers. If it's named there already, the list is cut back to it.
+A report is *superseded* when a later one from the same trip stands in for it, as a new check-in does for the last. A distress note is *called off* by a later all-clear or a landing from the same trip. It's *ashore* once a station has it, or a later note from that trip.
+
+**Boats**
+
+- **What she writes.** Each thing that her crew enters, and each check-in at sea, makes one report of the matching kind, and nothing else does. It has her present trip and plan, the position that her radio was given, her stated and declared speeds and the next serial number.
+- **Slowing.** Each trip begins at her declared speed, and only slowing changes the stated one. Slowing writes a check-in with the same trip and plan. So it closes no trip, calls off no distress and doesn't change when she's due.
+- **What she passes on.** She tells boats and stations all that she carries, her last landing, and her other reports that aren't superseded. So she repeats her distress note until she writes another or calls it off. She also tells a station of every landing since she last called it. Nothing is made up or altered.
+- **Distress at sea.** Routine news never pushes a distress note out of her memory or keeps one out, unless it calls off that very note. She keeps another crew's note unless she knows it to be called off, she holds or has just heard a later note from that trip, or she's full of notes that rank as high.
+- **Which notes she keeps.** Notes that she doesn't know to be ashore rank above those that she does. Within each group, the newest come first. She holds no note that she knows to be called off. But a note may be called off, or be ashore, without her knowing.
+- **Memory.** She never carries more than she has room for, or a report twice, or a report along with one that supersedes it. She refuses or drops news that still matters only when she's full, and then only the least urgent, as NOTES.md ranks it.
+- **What she remembers.** She never forgets what a station told her, or a landing or an all-clear that she heard, whatever room she has. She then drops and refuses all of a landed trip's reports but the landing, and a trip's notes from before its all-clear. She treats no other note as called off. She takes a note to be ashore when, and only when, a station has told her so.
+- **Carriers.** When she takes in news, she adds herself to the end of its carriers. If she's named there already, the list is cut back to her.
+
+**Stations**
+
 - **Closing a trip.** A station closes a trip when, and only when, it receives a landing report from that trip. Nothing reopens it.
-- **Distress ashore.** A station that has received a distress note lists that trip in distress until it receives a later all-clear or landing from it.
-- **The list.** Of the trips that it has heard of, a station lists exactly those that are in distress, or are open and past the time in the latest plan that it received. Each is listed once, with that plan, any standing distress note and the boat's latest report on any trip. Distress comes first, and then those due the longest ago.
-- **The area.** Each area comes from the position and speeds in that latest report, and from no other boat's. It's drawn at the stated speed until the minute after that would take in one of the station's beaches, and then at the declared speed. If the position was right, and the boat is no further from it than the stated speed allows, its true square is in the area. So it is if she kept to that speed until she landed at one of those beaches, and is now no further from the position than her declared speed allows. Each row's span of columns has exactly the area's squares on the chart.
-- **What a runner brings.** From a boat that he asks, he copies all that she carries and each of her landing reports that he hasn't copied before. He hands it all over unaltered, boat by boat, with himself as the last carrier, and with his beach and the time that he was due there.
-- **Visits.** A station keeps each beach's latest visit. An entry has it when, and only when, it's to that entry's beach and later than its last news was written. Hearing of a visit changes nothing else, so it closes no trip, calls off no distress and shrinks no area.
-- **A boat that was found.** Once a station has the landing reports of all the trips that she began before a visit, no entry of hers has that visit. This takes her clock to be right. That the landings always reach a station before the visit does is only tested.
-- **When a runner is wanted.** A station says that it has an entry for a beach exactly when its list does. This makes the same assumption as Agreement.
-- **Agreement.** A station marks for passing on exactly what's news to it. Once two stations that know the same beaches have each received all that the other passed on, they have the same files, the same latest visits and the same alerts. This assumes that no two different deliveries of a boat's news were passed on with one serial number, station and minute, as a faulty radio could cause.
+- **Distress ashore.** A station that has received a distress note lists that trip in distress until it hears the note called off.
+- **The list.** Of the trips that it has heard of, a station lists exactly those that are in distress, or are open and past the time in their latest known plan. Each is listed once, with that plan, any standing distress note and the boat's last news, which is her latest report on any trip. Distress comes first, and then those due the longest ago.
+- **The area.** A boat's area comes from her own last news, and from no other boat's. The speed that's used is the stated one until the minute after she could have reached a beach at it, and then the declared one. Each row's span of columns has exactly the area's squares on the chart. That the area is no larger than that speed calls for is only tested.
+- **She's inside it.** Her true square is in the area if her reported position was right and she's no further from it than her stated speed allows. It still is if she kept to that speed until she landed at a beach that the station knows, and is now no further than her declared speed allows. This takes the stated speed to be no more than the declared one, which is proved of every report that a boat writes.
+- **What it tells a boat.** Once it has answered her call, it has told her, then or earlier, of every trip that it has closed, and of each other trip's latest distress note or all-clear. An answer has nothing else.
+- **Agreement.** A station marks for passing on exactly what's news to it. Once two stations have each received all that the other passed on, they know the same of every trip and of runners' visits, and their lists have the same entries. This takes them to know the same beaches, and radios never to reuse a number.
+
+**Runners**
+
+- **When one is wanted.** A station says that its list has an entry for a beach exactly when it does. This too takes radios never to reuse a number.
+- **What he brings.** From a boat that he asks, he copies all that she carries and each of her landing reports that he hasn't copied before. He hands it all over unaltered, with himself as the last carrier, and says at which beach he asked and when.
+- **Visits.** A station keeps each beach's latest visit. An entry shows it when, and only when, it's to that entry's beach and later than its last news was written. Hearing of a visit changes nothing else, so it closes no trip, calls off no distress and shrinks no area.
+- **A boat that he found.** Once a station has the landing reports of all the trips that she began before a visit, it never says that she wasn't ashore at that visit. This takes her clock to be right. That the landings always reach a station before the visit does is only tested.
 
 ## What's only tested
 
@@ -90,10 +103,10 @@ These hold for any reports, arriving in any order. They're about the boats, the 
 - Runners in the network: when they set out, which boats they ask, their place within a minute, and which of two copies is kept. In random stories with broken links, no station says that a boat wasn't ashore where she was. With runners added, invented fleets pass the same tests as without.
 - Slowing in the network. In random stories where crews slow, land unheard and sail again, every listed boat is inside her area. One boat's slowing changes nothing on any list but her own speed and area, so it doesn't change what's carried ashore either.
 - The words of a distress note, and that a boat stops repeating its own superseded reports.
-- That an area is no larger than it has to be, and whether it runs off the chart.
+- That an area is no larger than the speed in its Area line calls for, and whether it runs off the chart. Once a slowed boat's area goes back to her declared speed, it has squares that she couldn't have reached.
 - Ties: which of two equally urgent reports is dropped, and that stations put boats due in the same minute in the same order.
 - Where a search should begin.
-- That calls don't get slower as a season goes on, however many landing reports are missing, and nor do a runner's rounds or his minutes at home.
+- That calls don't get slower as a season goes on, however many landing reports are missing, and nor do a runner's rounds or his minutes at home. That's with memories of a few reports. With large ones a season does slow down, as REVIEWS.md shows.
 - Reading and inventing scenarios, and the printed words, rows and maps.
 
 ## What's checked as it runs
