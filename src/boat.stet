@@ -260,6 +260,15 @@ spec fn is_obsolete(report: Report, written: [Report]) -> Bool {
 pub fn Boat.hear_notices(edit self, notices: [Notice]) {
   claim takes_in(old @carried, notices, @carried)
 
+  // Once a station has closed a trip, its landing never ranks above news that was written later.
+  claim every landing: Report {
+    if landing.kind is :landing(_) and notices.has(:landed(landing.trip)) {
+      every later: Report {
+        later.fix.at <= landing.fix.at or not ledger.ranks_as_high(landing, later, @carried.ledger)
+      }
+    }
+  }
+
   @carried.learn(notices)
 }
 

@@ -278,15 +278,18 @@ fn any_action(boat: Boat, now: Minute, edit rng: random.Rng) -> Action {
 type Learned {
   landed: Set<Trip> = Set(),
   all_clears: Set<Report> = Set(),
-  notes_ashore: Set<Report> = Set(),
+  closed: Set<Trip> = Set(),
+  alarms_ashore: Set<Report> = Set(),
 }
 
 fn Learned.call(edit self, station: Station) {
   for trip, file in station.files {
     if file.is_closed {
       @landed.add(trip)
+      @closed.add(trip)
     } else if file.alarm is some(alarm) {
-      if alarm.report.is_distress() { @notes_ashore.add(alarm.report) } else { @hear(alarm.report) }
+      @hear(alarm.report)
+      @alarms_ashore.add(alarm.report)
     }
   }
 }
@@ -302,11 +305,17 @@ fn Learned.refuses(self, report: Report) -> Bool {
   is_called_off or (report.kind is not :landing(_) and @landed.has(report.trip))
 }
 
-// Routine news is 0, a note that she knows to be ashore is 1, and any other note is 2.
-fn Learned.group(self, report: Report) -> Int {
-  if not report.is_distress() { return 0 }
-  is_ashore = @notes_ashore.any(told => told.trip == report.trip and told.serial >= report.serial)
-  if is_ashore { 1 } else { 2 }
+// Routine news is in group 0, a note that she knows to be ashore in 1, and any other note in 2.
+// After the group comes the minute that the report counts as written in.
+fn Learned.rank(self, report: Report) -> (Int, Int) {
+  is_ashore = @closed.has(report.trip)
+    or @alarms_ashore.any(told => told.trip == report.trip and told.serial >= report.serial)
+  written: Int = report.fix.at
+  match report.kind {
+    :distress(_) => (if is_ashore { 1 } else { 2 }, written)
+    :landing(_) | :all_clear => (0, if is_ashore { written } else { written + 360 })
+    :check_in => (0, if report.plan.is_revised { written + 180 } else { written })
+  }
 }
 
 // The boat has the most urgent of the reports that still matter, and as many as it has room for.
@@ -316,8 +325,7 @@ fn expect_most_urgent(boat: Boat, known: [Report], learned: Learned) {
   kept = Set.of(boat.carried.held.map(news => news.report))
   expect live.has_all(kept) and kept.size == min(live.size, boat.carried.capacity)
   for dropped in live.difference(kept) {
-    rank = (learned.group(dropped), dropped.urgency())
-    expect kept.all(report => (learned.group(report), report.urgency()) >= rank)
+    expect kept.all(report => learned.rank(report) >= learned.rank(dropped))
   }
 }
 
