@@ -17,6 +17,7 @@
 11. A runner's not finding me never closes my trip, calls off my distress or shrinks my area.
 12. My slowing never closes my trip, calls off my distress or changes when I'm due.
 13. A speed that I state never changes another boat's area.
+14. My landing or all-clear keeps its head start until the carrier knows it to be ashore, and no longer.
 
 ## Other rules
 - Only a later all-clear or landing from the same trip resolves a distress note. A later check-in doesn't, and nor does the passing of time.
@@ -25,7 +26,8 @@
 - Radios never lose their counts or reuse a number.
 - A boat is overdue from the minute after its latest known plan, with no grace. Distress is listed at once. A trip that no station has heard of isn't listed.
 - The list has distress first, and then the boats that were due the longest ago. Stations with the same list, Asked lines included, share one.
-- After distress, fresher news is more urgent. A landing or an all-clear counts as six hours fresher than it is, and a check-in with a revised plan as three. Of equally urgent reports, the one held longest is dropped first.
+- After distress, fresher news is more urgent. A check-in with a revised plan counts as three hours fresher than it is. Of equally urgent reports, the one held longest is dropped first.
+- A landing or an all-clear counts as six hours fresher until the carrier knows it to be ashore, and then from when it was written. She knows that once a station has told her that its trip is closed, or told her of that all-clear, or of a later note or all-clear from that trip. Hearing it from a boat doesn't show it. She still takes and carries it while it ranks high enough.
 - A boat hears all its neighbors in a minute before it chooses what to keep. So a note that any of them shows to be called off takes no room.
 - A trip's later check-in supersedes its earlier one, and its landing supersedes all its other reports. A second distress note supersedes the first, and repeats its words.
 - If a faulty radio gives a distress note and another report one serial number, a station believes the distress note.

@@ -258,7 +258,7 @@ spec fn is_obsolete(report: Report, written: [Report]) -> Bool {
 
 // Takes in a station's answer to her call.
 pub fn Boat.hear_notices(edit self, notices: [Notice]) {
-  claim takes_in(old @carried, notices, @carried)
+  claim takes_in(old @carried, notices, :station, @carried)
 
   // Once a station has closed a trip, its landing never ranks above news that was written later.
   claim every landing: Report {
@@ -269,7 +269,7 @@ pub fn Boat.hear_notices(edit self, notices: [Notice]) {
     }
   }
 
-  @carried.learn(notices)
+  @carried.learn(notices, :station)
 }
 
 // Takes in all that's heard at one time, from however many boats.
@@ -361,7 +361,7 @@ pub fn Boat.hear(edit self, heard: [News]) {
     }
   }
 
-  @carried.learn(heard.filter_map(news => ledger.notice_in(news.report)))
+  @carried.learn(heard.filter_map(news => ledger.notice_in(news.report)), :boat)
 
   // Learning drops just what the news ends, so what `keep` claims holds for the whole call.
   spec learned = @carried

@@ -1,12 +1,14 @@
 // What a boat knows about other crews' trips, apart from the news that she carries. It takes none
 // of her room, and she doesn't pass it on. Distress outranks everything, so without it resolved
 // notes would go from boat to boat for good, until they filled every memory.
-import ./report { Report, Trip, is_as_urgent }
+import ./report { Report, Trip, counts_as_written_at }
 
 // What a boat learns of one trip, from a station or from a report that she hears.
 pub type Notice = landed(Trip) | all_clear(Trip, serial: Int) | note_ashore(Trip, serial: Int)
 
-// Hearing a distress note from a boat doesn't show that it's ashore.
+// Only a station's word shows that anything is ashore.
+pub type Source = station | boat
+
 pub fn notice_in(report: Report) -> Notice? {
   match report.kind {
     :landing(_) => :landed(report.trip)
@@ -15,10 +17,13 @@ pub fn notice_in(report: Report) -> Notice? {
   }
 }
 
-// The two maps have the serial number of each trip's latest.
+// `landed` and `all_clears` have what she knows from any source, and the rest what stations have
+// told her. The maps have the serial number of each trip's latest.
 pub type Ledger {
   landed: Set<Trip> = Set(),
   all_clears: Map<Trip, Int> = Map(),
+  landings_ashore: Set<Trip> = Set(),
+  all_clears_ashore: Map<Trip, Int> = Map(),
   notes_ashore: Map<Trip, Int> = Map(),
 }
 
@@ -36,37 +41,54 @@ pub fn Ledger.clears(self, report: Report) -> Bool {
   is_called_off or (report.kind is not :landing(_) and @landed.has(report.trip))
 }
 
-// Whether it's a distress note, and a station has it or a later one from that trip.
+// Whether a station has told her that it has this report, or one that makes it unnecessary. She's
+// told nothing of check-ins, and a note that's been called off is cleared instead.
 pub fn Ledger.has_ashore(self, report: Report) -> Bool {
-  report.is_distress()
-    and @notes_ashore.get(report.trip) is some(serial)
-    and serial >= report.serial
+  Report { trip, serial, .. } = report
+  match report.kind {
+    :check_in => false
+    :distress(_) => @notes_ashore.get(trip) is some(told) and told >= serial
+    :all_clear => @landings_ashore.has(trip)
+      or (@all_clears_ashore.get(trip) is some(told) and told >= serial)
+      or (@notes_ashore.get(trip) is some(told) and told > serial)
+    :landing(_) => @landings_ashore.has(trip)
+  }
 }
 
 // Notes that may not be ashore come first. The rest still outrank routine news, since another
 // station may be cut off.
 pub fn Ledger.urgency(self, report: Report) -> (Bool, (Bool, Int)) {
-  (report.is_distress() and not @has_ashore(report), report.urgency())
+  is_ashore = @has_ashore(report)
+  (report.is_distress() and not is_ashore, report.urgency(is_ashore))
 }
 
 pub spec fn ranks_as_high(report: Report, other: Report, ledger: Ledger) -> Bool {
-  if report.kind is :distress(_)
-      and other.kind is :distress(_)
-      and ledger.has_ashore(report) != ledger.has_ashore(other) {
-    ledger.has_ashore(other)
+  (is_ashore, is_other_ashore) = (ledger.has_ashore(report), ledger.has_ashore(other))
+  if report.kind is :distress(_) {
+    other.kind is not :distress(_)
+      or if is_ashore == is_other_ashore { report.fix.at >= other.fix.at } else { is_other_ashore }
   } else {
-    is_as_urgent(report, other)
+    other.kind is not :distress(_)
+      and counts_as_written_at(report, is_ashore) >= counts_as_written_at(other, is_other_ashore)
   }
 }
 
-pub fn Ledger.add(edit self, notices: [Notice]) {
-  claim is_extended_by(old self, notices, self)
+pub fn Ledger.add(edit self, notices: [Notice], source: Source) {
+  claim is_extended_by(old self, notices, source, self)
 
   for notice in notices {
     match notice {
-      :landed(trip) => @landed.add(trip)
-      :all_clear(trip, serial) => keep_latest(edit @all_clears, trip, serial)
-      :note_ashore(trip, serial) => keep_latest(edit @notes_ashore, trip, serial)
+      :landed(trip) => {
+        @landed.add(trip)
+        if source is :station { @landings_ashore.add(trip) }
+      }
+      :all_clear(trip, serial) => {
+        keep_latest(edit @all_clears, trip, serial)
+        if source is :station { keep_latest(edit @all_clears_ashore, trip, serial) }
+      }
+      :note_ashore(trip, serial) => {
+        if source is :station { keep_latest(edit @notes_ashore, trip, serial) }
+      }
     }
   }
 }
@@ -78,10 +100,15 @@ fn keep_latest(edit serials: Map<Trip, Int>, trip: Trip, serial: Int) {
 }
 
 // It knows what it knew before and what the notices say, and no more.
-pub spec fn is_extended_by(before: Ledger, notices: [Notice], after: Ledger) -> Bool {
+pub spec fn is_extended_by(
+  before: Ledger,
+  notices: [Notice],
+  source: Source,
+  after: Ledger,
+) -> Bool {
   every report: Report {
     is_ruled_out = any notice in notices { rules_out(notice, report) }
-    is_shown_ashore = any notice in notices { shows_ashore(notice, report) }
+    is_shown_ashore = source is :station and any notice in notices { shows_ashore(notice, report) }
     after.clears(report) == (before.clears(report) or is_ruled_out)
       and after.has_ashore(report) == (before.has_ashore(report) or is_shown_ashore)
   }
@@ -99,8 +126,15 @@ spec fn rules_out(notice: Notice, report: Report) -> Bool {
 }
 
 spec fn shows_ashore(notice: Notice, report: Report) -> Bool {
-  notice is :note_ashore(trip, serial)
-    and report.trip == trip
-    and report.kind is :distress(_)
-    and report.serial <= serial
+  match notice {
+    :landed(trip) => report.trip == trip and report.kind is :landing(_) | :all_clear
+    :all_clear(trip, serial) => {
+      report.trip == trip and report.kind is :all_clear and report.serial <= serial
+    }
+    :note_ashore(trip, serial) => report.trip == trip and match report.kind {
+      :distress(_) => report.serial <= serial
+      :all_clear => report.serial < serial
+      :check_in | :landing(_) => false
+    }
+  }
 }

@@ -1,5 +1,5 @@
 // The limited memory in which a boat carries other boats' news.
-import ./ledger { Ledger, Notice, is_extended_by, ranks_as_high }
+import ./ledger { Ledger, Notice, Source, is_extended_by, ranks_as_high }
 import ./report { News, Report, makes_obsolete, renews, resolves }
 
 pub type Memory {
@@ -198,16 +198,16 @@ pub spec fn stands(distress: Report, known: [News]) -> Bool {
 }
 
 // Enters the notices in the ledger, and drops the news that it then clears.
-pub fn Memory.learn(edit self, notices: [Notice]) {
-  claim takes_in(old self, notices, self)
+pub fn Memory.learn(edit self, notices: [Notice], source: Source) {
+  claim takes_in(old self, notices, source, self)
 
-  @ledger.add(notices)
+  @ledger.add(notices, source)
   @held.retain(news => not @ledger.clears(news.report))
 }
 
-pub spec fn takes_in(before: Memory, notices: [Notice], after: Memory) -> Bool {
+pub spec fn takes_in(before: Memory, notices: [Notice], source: Source, after: Memory) -> Bool {
   after.capacity == before.capacity
-    and is_extended_by(before.ledger, notices, after.ledger)
+    and is_extended_by(before.ledger, notices, source, after.ledger)
     and after.held == before.held.filter(news => not after.ledger.clears(news.report))
 }
 

@@ -1,3 +1,4 @@
+import ./report { Kind, Trip }
 import ./samples { sample }
 
 fn held_after(capacity: Size, heard: [News]) -> List<News> {
@@ -63,6 +64,31 @@ test "a landing or an all-clear has a head start of six hours, and a revised pla
   expect held_after(1, [just_after, favored]) == [just_after]
 }
 
+test "the head start ends just when a station's word shows the report to be ashore" {
+  (landing, all_clear) = (Kind.landing(report.BeachId(0)), Kind.all_clear)
+  trip = leak.report.trip
+  (kind, notice, shows_it) = each(
+    (landing, Notice.landed(trip), true),
+    (landing, Notice.landed(Trip { ..trip, number: 2 }), false),
+    (landing, Notice.all_clear(trip, 99), false),
+    (landing, Notice.note_ashore(trip, 99), false),
+    (all_clear, Notice.all_clear(trip, 99), false),
+    (all_clear, Notice.all_clear(trip, 100), true),
+    (all_clear, Notice.all_clear(trip, 101), true),
+    (all_clear, Notice.note_ashore(trip, 99), false),
+    (all_clear, Notice.note_ashore(trip, 101), true),
+  )
+  source = each(Source.all)
+  favored = sample(1, 100, kind, due: each(600, 700))
+  (just_before, just_after) = (sample(2, 99, :check_in), sample(2, 101, :check_in))
+  var memory = Memory(1)
+  memory.learn([notice], source)
+  memory.keep([favored, just_before])
+  expect memory.held == [favored]
+  memory.keep([just_after])
+  expect memory.held == [if shows_it and source is :station { just_after } else { favored }]
+}
+
 test "of equally urgent reports, the one held longest is dropped" {
   kind: report.Kind = each(:check_in, :distress("leak"))
   heard = [1, 2, 3].map(boat => sample(boat, 10, kind))
@@ -91,8 +117,8 @@ test "a notice clears a landed trip's distress note for good, but not the next t
   var memory = Memory(2)
   memory.keep([leak])
   memory.keep([fire])
-  memory.learn([:landed(leak.report.trip)])
-  memory.learn([])
+  memory.learn([:landed(leak.report.trip)], :station)
+  memory.learn([], :station)
   memory.keep([leak])
   expect memory.held == [fire]
 }
@@ -102,7 +128,7 @@ test "a landing report is carried though its trip is known to have landed, which
   is_notice_first = each(false, true)
   var memory = Memory(2)
   if not is_notice_first { memory.keep([landing]) }
-  memory.learn([:landed(landing.report.trip)])
+  memory.learn([:landed(landing.report.trip)], :station)
   if is_notice_first { memory.keep([landing]) }
   expect memory.held == [landing]
 }
@@ -112,7 +138,7 @@ test "a note is ashore if a station has it or a later one, whichever station spo
   fire = sample(2, 20, :distress("fire"))
   notices = [told, 5].map(serial => Notice.note_ashore(fire.report.trip, serial))
   var memory = Memory(1)
-  memory.learn(each(notices, notices.reversed()))
+  memory.learn(each(notices, notices.reversed()), :station)
   for news in each([leak, fire], [fire, leak]) { memory.keep([news]) }
   expect memory.held == [if told >= 20 { leak } else { fire }]
 }
@@ -120,7 +146,7 @@ test "a note is ashore if a station has it or a later one, whichever station spo
 test "of notes that are ashore the newest is kept, and it outranks routine news" {
   fire = sample(2, 20, :distress("fire"))
   var memory = Memory(1)
-  memory.learn([:note_ashore(leak.report.trip, 10), :note_ashore(fire.report.trip, 20)])
+  memory.learn([:note_ashore(leak.report.trip, 10), :note_ashore(fire.report.trip, 20)], :station)
   for news in [leak, fire, leak, sample(3, 9000, :all_clear)] { memory.keep([news]) }
   expect memory.held == [fire]
 }

@@ -107,28 +107,26 @@ pub spec fn renews(report: Report, distress: Report) -> Bool {
 }
 
 // Routine news that can prevent a needless search counts as this many hours fresher than it is. If
-// it always came first, last week's landings would crowd out today's positions.
-table head_start_hours(kind: Kind, has_revised_plan: Bool) -> Int {
-  :distress(_)              | _     => 0
-  :landing(_) or :all_clear | _     => 6
-  :check_in                 | true  => 3
-  :check_in                 | false => 0
+// it always came first, last week's landings would crowd out today's positions. A landing or an
+// all-clear that's already ashore has done that job.
+table head_start_hours(kind: Kind, has_revised_plan: Bool, is_ashore: Bool) -> Int {
+  :distress(_)              | _     | _     => 0
+  :landing(_) or :all_clear | _     | false => 6
+  :landing(_) or :all_clear | _     | true  => 0
+  :check_in                 | true  | _     => 3
+  :check_in                 | false | _     => 0
 }
 
 // Distress outranks all routine news, and otherwise fresher news is more urgent.
-pub fn Report.urgency(self) -> (Bool, Int) {
-  (@is_distress(), @fix.at + head_start_hours(@kind, @plan.is_revised) * clock.minutes_per_hour)
+pub fn Report.urgency(self, is_ashore: Bool) -> (Bool, Int) {
+  head_start = head_start_hours(@kind, @plan.is_revised, is_ashore) * clock.minutes_per_hour
+  (@is_distress(), @fix.at + head_start)
 }
 
-pub spec fn is_as_urgent(report: Report, other: Report) -> Bool {
-  if other.kind is :distress(_) {
-    report.kind is :distress(_) and report.fix.at >= other.fix.at
-  } else {
-    report.kind is :distress(_) or counts_as_written_at(report) >= counts_as_written_at(other)
+pub spec fn counts_as_written_at(routine: Report, is_ashore: Bool) -> Int {
+  if routine.kind is :landing(_) | :all_clear {
+    return if is_ashore { routine.fix.at } else { routine.fix.at + 6 * 60 }
   }
-}
 
-spec fn counts_as_written_at(routine: Report) -> Int {
-  if routine.kind is :landing(_) | :all_clear { return routine.fix.at + 6 * 60 }
   if routine.plan.is_revised { routine.fix.at + 3 * 60 } else { routine.fix.at }
 }
