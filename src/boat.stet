@@ -260,6 +260,11 @@ spec fn is_obsolete(report: Report, written: [Report]) -> Bool {
 pub fn Boat.hear_notices(edit self, notices: [Notice]) {
   claim takes_in(old @carried, notices, :station, @carried)
 
+  // Nothing that a station says makes her drop what could end a search at another.
+  claim every news in old @carried.held {
+    if news.report.kind is :all_clear | :landing(_) { @carried.held.has(news) }
+  }
+
   // Once a station has closed a trip, its landing never ranks above news that was written later.
   claim every landing: Report {
     if landing.kind is :landing(_) and notices.has(:landed(landing.trip)) {
@@ -310,6 +315,15 @@ pub fn Boat.hear(edit self, heard: [News]) {
     if is_unanswered(note.report, self) and stands(note.report, known) {
       (any kept in @carried.held { renews(kept.report, note.report) })
         or every kept in @carried.held { is_unanswered(kept.report, self) }
+    }
+  }
+
+  // Whatever she knows, an all-clear gives way only to a report that supersedes it, or for room.
+  claim every news in known {
+    if news.report.kind is :all_clear and news.report.trip.boat != @id {
+      includes(@carried.held, news.report)
+        or is_superseded(news.report, known)
+        or is_outranked(news.report, @carried)
     }
   }
 

@@ -302,7 +302,7 @@ fn Learned.hear(edit self, report: Report) {
 fn Learned.refuses(self, report: Report) -> Bool {
   is_called_off = report.is_distress()
     and @all_clears.any(later => later.trip == report.trip and later.serial > report.serial)
-  is_called_off or (report.kind is not :landing(_) and @landed.has(report.trip))
+  is_called_off or (report.kind is :check_in | :distress(_) and @landed.has(report.trip))
 }
 
 // Routine news is in group 0, a note that she knows to be ashore in 1, and any other note in 2.
