@@ -18,6 +18,7 @@
 12. My slowing never closes my trip, calls off my distress or changes when I'm due.
 13. A speed that I state never changes another boat's area.
 14. My landing or all-clear keeps its head start until the carrier knows it to be ashore, and no longer.
+15. A carrier never drops or refuses my all-clear just because she knows that I've landed.
 
 ## Other rules
 - Only a later all-clear or landing from the same trip resolves a distress note. A later check-in doesn't, and nor does the passing of time.
@@ -35,7 +36,7 @@
 - A boat that calls a station tells it of all its own landings since it last called there. A passing boat is told only of the last.
 - A station takes a calling boat's news, and then tells her of every trip that it has closed, whatever earlier landing reports are missing. For each other trip, it tells her of its latest distress note or all-clear, if it has one.
 - A boat remembers what stations tell her, and every landing and all-clear that she hears from a boat, even one that she has no room to carry. This takes none of her room, and she doesn't pass it on.
-- Once she knows of a trip's landing, she drops and refuses all of that trip's reports but the landing. Once she knows of an all-clear, she drops and refuses that trip's earlier distress notes. A later note is taken as usual. What she refuses supersedes nothing.
+- Once she knows of a trip's landing, she drops and refuses that trip's check-ins and distress notes. Its all-clear is still carried, unless the landing report itself supersedes it. Once she knows of an all-clear, she drops and refuses that trip's earlier distress notes. A later note is taken as usual. What she refuses supersedes nothing.
 - She knows a note to be ashore if a station has told her of that note, or of a later note from the same trip. Such a note gives way to any distress note that she doesn't know to be ashore, however old. It still outranks all routine news, since another station may be cut off. Within each of the two groups the newest are kept.
 - Stations share news at once, go around a broken link if they can, and catch up when it's mended. The first copy of a report to reach a station names the carriers.
 - The area assumes that the boat may have been anywhere in the square it reported, so it always has the neighboring squares. The stated speed has to cover drift too, and the return plan doesn't shrink the area.

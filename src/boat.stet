@@ -318,15 +318,6 @@ pub fn Boat.hear(edit self, heard: [News]) {
     }
   }
 
-  // Whatever she knows, an all-clear gives way only to a report that supersedes it, or for room.
-  claim every news in known {
-    if news.report.kind is :all_clear and news.report.trip.boat != @id {
-      includes(@carried.held, news.report)
-        or is_superseded(news.report, known)
-        or is_outranked(news.report, @carried)
-    }
-  }
-
   claim memory.holds_nothing_superseded(@carried, known)
 
   // News that still matters is refused or dropped only by a full memory, as its least urgent.
@@ -343,6 +334,15 @@ pub fn Boat.hear(edit self, heard: [News]) {
       or is_superseded(earlier.report, heard)
       or is_ended(earlier.report, heard)
       or is_outranked(earlier.report, @carried)
+  }
+
+  // Whatever she knows, an all-clear gives way only to a report that supersedes it, or for room.
+  claim every news in known {
+    if news.report.kind is :all_clear and news.report.trip.boat != @id {
+      includes(@carried.held, news.report)
+        or is_superseded(news.report, known)
+        or is_outranked(news.report, @carried)
+    }
   }
 
   claim if every news in heard { is_of_no_use(news.report, old self) } {
@@ -437,6 +437,29 @@ pub fn Boat.hear(edit self, heard: [News]) {
   }
 
   prove every news in fresh { includes(@heard, news.report) }
+
+  // No ledger clears an all-clear, so each one is still there for `keep` to rank.
+  prove every news in known {
+    if news.report.kind is :all_clear and news.report.trip.boat != @id {
+      includes(learned.held, news.report)
+        or includes(fresh, news.report)
+        or is_superseded(news.report, known)
+    }
+  }
+
+  prove every news in learned.held {
+    @carried.held.has(news)
+      or is_superseded(news.report, known)
+      or is_outranked(news.report, @carried)
+  }
+
+  prove every news in fresh {
+    if news.report.kind is :all_clear {
+      includes(@carried.held, news.report)
+        or is_superseded(news.report, known)
+        or is_outranked(news.report, @carried)
+    }
+  }
 }
 
 // Another crew's distress note, which as far as the boat knows is neither ashore nor called off.

@@ -33,12 +33,15 @@ pub fn Ledger.new() -> Ledger {
   Ledger {}
 }
 
-// Whether the report is no longer worth carrying. A landing report always is, since some station
-// may be cut off from the rest.
+// Whether the report is no longer worth carrying. A landing report or an all-clear always is, since
+// some station may be cut off from the rest.
 pub fn Ledger.clears(self, report: Report) -> Bool {
-  is_called_off =
-    report.is_distress() and @all_clears.get(report.trip) is some(serial) and serial > report.serial
-  is_called_off or (report.kind is not :landing(_) and @landed.has(report.trip))
+  Report { trip, serial, .. } = report
+  match report.kind {
+    :check_in => @landed.has(trip)
+    :distress(_) => @landed.has(trip) or (@all_clears.get(trip) is some(latest) and latest > serial)
+    :all_clear | :landing(_) => false
+  }
 }
 
 // Whether a station has told her that it has this report, or one that makes it unnecessary. She's
@@ -117,7 +120,7 @@ pub spec fn is_extended_by(
 // A notice is only ever about its own trip.
 spec fn rules_out(notice: Notice, report: Report) -> Bool {
   match notice {
-    :landed(trip) => report.trip == trip and report.kind is :check_in | :distress(_) | :all_clear
+    :landed(trip) => report.trip == trip and report.kind is :check_in | :distress(_)
     :all_clear(trip, serial) => {
       report.trip == trip and report.kind is :distress(_) and report.serial < serial
     }

@@ -72,6 +72,7 @@ test "the head start ends just when a station's word shows the report to be asho
     (landing, Notice.landed(Trip { ..trip, number: 2 }), false),
     (landing, Notice.all_clear(trip, 99), false),
     (landing, Notice.note_ashore(trip, 99), false),
+    (all_clear, Notice.landed(trip), true),
     (all_clear, Notice.all_clear(trip, 99), false),
     (all_clear, Notice.all_clear(trip, 100), true),
     (all_clear, Notice.all_clear(trip, 101), true),
@@ -123,14 +124,14 @@ test "a notice clears a landed trip's distress note for good, but not the next t
   expect memory.held == [fire]
 }
 
-test "a landing report is carried though its trip is known to have landed, whichever came first" {
-  landing = sample(1, 20, :landing(report.BeachId(0)))
+test "a landing or an all-clear is carried though its trip has landed, whichever came first" {
+  news = sample(1, 20, each(:landing(report.BeachId(0)), :all_clear))
   is_notice_first = each(false, true)
   var memory = Memory(2)
-  if not is_notice_first { memory.keep([landing]) }
-  memory.learn([:landed(landing.report.trip)], :station)
-  if is_notice_first { memory.keep([landing]) }
-  expect memory.held == [landing]
+  if not is_notice_first { memory.keep([news]) }
+  memory.learn([:landed(news.report.trip)], each(Source.all))
+  if is_notice_first { memory.keep([news]) }
+  expect memory.held == [news]
 }
 
 test "a note is ashore if a station has it or a later one, whichever station spoke last" {

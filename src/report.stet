@@ -92,10 +92,10 @@ pub spec fn resolves(report: Report, distress: Report) -> Bool {
     and report.serial > distress.serial
 }
 
-// A landing ends all of its trip's other reports, and an all-clear the notes that came before it.
+// A landing ends its trip's check-ins and notes, and an all-clear the notes that came before it.
 pub spec fn ends(report: Report, other: Report) -> Bool {
   report.trip == other.trip and match report.kind {
-    :landing(_) => other.kind is not :landing(_)
+    :landing(_) => other.kind is :check_in | :distress(_)
     :all_clear => other.kind is :distress(_) and other.serial < report.serial
     :check_in | :distress(_) => false
   }
