@@ -1,13 +1,19 @@
 // What a boat knows about other crews' trips, apart from the news that she carries. It takes none
 // of her room, and she doesn't pass it on. Distress outranks everything, so without it resolved
 // notes would go from boat to boat for good, until they filled every memory.
-import ./report { Report, Trip, counts_as_written_at }
+import ./report { Report, Trip, Urgency, counts_as_written_at }
 
 // What a boat learns of one trip, from a station or from a report that she hears.
 pub type Notice = landed(Trip) | all_clear(Trip, serial: Int) | note_ashore(Trip, serial: Int)
 
 // Only a station's word shows that anything is ashore.
 pub type Source = station | boat
+
+pub fn Notice.trip(self) -> Trip {
+  match self {
+    :landed(trip) | :all_clear(trip, _) | :note_ashore(trip, _) => trip
+  }
+}
 
 pub fn notice_in(report: Report) -> Notice? {
   match report.kind {
@@ -58,12 +64,7 @@ pub fn Ledger.has_ashore(self, report: Report) -> Bool {
   }
 }
 
-// Notes that may not be ashore come first. The rest still outrank routine news, since another
-// station may be cut off.
-pub fn Ledger.urgency(self, report: Report) -> (Bool, (Bool, Int)) {
-  is_ashore = @has_ashore(report)
-  (report.is_distress() and not is_ashore, report.urgency(is_ashore))
-}
+pub fn Ledger.urgency(self, report: Report) -> Urgency { report.urgency(@has_ashore(report)) }
 
 pub spec fn ranks_as_high(report: Report, other: Report, ledger: Ledger) -> Bool {
   (is_ashore, is_other_ashore) = (ledger.has_ashore(report), ledger.has_ashore(other))

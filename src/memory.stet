@@ -1,14 +1,25 @@
 // The limited memory in which a boat carries other boats' news.
+import ./catalog { Catalog }
 import ./ledger { Ledger, Notice, Source, is_extended_by, ranks_as_high }
-import ./report { News, Report, makes_obsolete, renews, resolves }
+import ./report { News, Report, Trip, makes_obsolete, renews, resolves }
 
+// `held` is in the order that the news was taken in.
 pub type Memory {
   pub readonly capacity: Size,
   pub readonly held: List<News>,
+  pub readonly catalog: Catalog,
   pub readonly ledger: Ledger,
 }
   claim @held.size <= @capacity
   claim is_tidy(@held, @ledger)
+  claim describes(@catalog, @held, @ledger)
+
+spec fn describes(catalog: Catalog, held: [News], ledger: Ledger) -> Bool {
+  catalog.cards.size == held.size and every index, news in held {
+    catalog.cards[index].trip == news.report.trip
+      and catalog.cards[index].urgency == ledger.urgency(news.report)
+  }
+}
 
 // No room is wasted, so a memory is only ever full of news that still matters.
 spec fn is_tidy(held: [News], ledger: Ledger) -> Bool {
@@ -23,18 +34,24 @@ pub fn Memory.new(capacity: Size) -> Memory {
   claim result.capacity == capacity and result.held.is_empty()
   claim identical(result.ledger, Ledger())
 
-  Memory { capacity, held: [], ledger: Ledger() }
+  Memory { capacity, held: [], catalog: Catalog(), ledger: Ledger() }
 }
 
 // Whether this report, or one that stands in for it, is already held, or the ledger clears it.
 pub fn Memory.knows(self, report: Report) -> Bool {
   claim result == is_redundant(report, self)
 
-  is_known(report, @held, @ledger)
+  is_known(report, @held, @catalog, @ledger)
 }
 
-fn is_known(report: Report, held: [News], ledger: Ledger) -> Bool {
-  held.any(news => news.report == report or news.report.supersedes(report)) or ledger.clears(report)
+fn is_known(report: Report, held: [News], catalog: Catalog, ledger: Ledger) -> Bool {
+  proved require describes(catalog, held, ledger)
+
+  claim result == is_covered(report, held, ledger)
+
+  ledger.clears(report) or catalog.positions_for(report.trip).any(position => {
+    held[position].report == report or held[position].report.supersedes(report)
+  })
 }
 
 pub spec fn is_redundant(report: Report, memory: Memory) -> Bool {
@@ -100,26 +117,45 @@ pub fn Memory.keep(edit self, heard: [News]) {
 
   claim @capacity == old @capacity and identical(@ledger, old @ledger)
 
-  merge(edit @held, heard, @ledger)
-  drop_least_urgent(edit @held, @capacity, @ledger)
+  merge(edit @held, edit @catalog, heard, @ledger)
+  drop_least_urgent(edit @held, edit @catalog, @capacity, @ledger)
 }
 
 // Leaves one copy of each report that still matters, however many that is.
-fn merge(edit held: List<News>, heard: [News], ledger: Ledger) {
-  proved require is_tidy(held, ledger)
+fn merge(edit held: List<News>, edit catalog: Catalog, heard: [News], ledger: Ledger) {
+  proved require is_tidy(held, ledger), describes(catalog, held, ledger)
 
-  claim is_tidy(held, ledger)
+  claim is_tidy(held, ledger) and describes(catalog, held, ledger)
   claim is_merge(old held, heard, ledger, held)
 
   for index, news in heard {
-    invariant is_tidy(held, ledger)
+    invariant is_tidy(held, ledger) and describes(catalog, held, ledger)
     invariant is_merge(old held, heard[..index], ledger, held)
 
-    if is_known(news.report, held, ledger) { continue }
-    held.retain(earlier => not news.report.supersedes(earlier.report))
+    if is_known(news.report, held, catalog, ledger) { continue }
+    drop_where(
+      edit held,
+      edit catalog,
+      news.report.trip,
+      earlier => news.report.supersedes(earlier),
+    )
     prove every kept in held { copies(held, kept.report) == 1 }
     prove copies(held, news.report) == 0
     held.push(news)
+    catalog.push(news.report.trip, ledger.urgency(news.report))
+  }
+}
+
+// Drops some of one trip's reports.
+inline fn drop_where(
+  edit held: List<News>,
+  edit catalog: Catalog,
+  trip: Trip,
+  is_unwanted: fn(Report) -> Bool,
+) {
+  while catalog.positions_for(trip).first_where(at => is_unwanted(held[at].report)) is some(at) {
+    _ = held.remove(at)
+    catalog.remove(at)
   }
 }
 
@@ -136,15 +172,19 @@ spec fn is_merge(before: [News], heard: [News], ledger: Ledger, after: [News]) -
     }
 }
 
-fn drop_least_urgent(edit held: List<News>, capacity: Size, ledger: Ledger) {
+fn drop_least_urgent(edit held: List<News>, edit catalog: Catalog, capacity: Size, ledger: Ledger) {
+  proved require describes(catalog, held, ledger)
+
+  claim describes(catalog, held, ledger)
   claim held.size == min((old held).size, capacity)
   claim is_most_urgent_part(held, old held, capacity, ledger)
 
-  while held.size > capacity
-      and held.find_min_by(kept => ledger.urgency(kept.report)) is some(least) {
+  while held.size > capacity and catalog.least_urgent() is some(least) {
+    invariant describes(catalog, held, ledger)
     invariant is_most_urgent_part(held, old held, capacity, ledger)
 
     _ = held.remove(least)
+    catalog.remove(least)
   }
 }
 
@@ -202,7 +242,12 @@ pub fn Memory.learn(edit self, notices: [Notice], source: Source) {
   claim takes_in(old self, notices, source, self)
 
   @ledger.add(notices, source)
-  @held.retain(news => not @ledger.clears(news.report))
+  for notice in notices {
+    drop_where(edit @held, edit @catalog, notice.trip(), report => @ledger.clears(report))
+    for position in @catalog.positions_for(notice.trip()) {
+      @catalog.set_urgency(position, @ledger.urgency(@held[position].report))
+    }
+  }
 }
 
 pub spec fn takes_in(before: Memory, notices: [Notice], source: Source, after: Memory) -> Bool {

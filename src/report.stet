@@ -117,10 +117,19 @@ table head_start_hours(kind: Kind, has_revised_plan: Bool, is_ashore: Bool) -> I
   :check_in                 | false | _     => 0
 }
 
-// Distress outranks all routine news, and otherwise fresher news is more urgent.
-pub fn Report.urgency(self, is_ashore: Bool) -> (Bool, Int) {
+// A group, and then the minute that the report counts as written in. Greater is more urgent.
+pub type Urgency = (Int, Int)
+
+pub const routine_news = 0
+pub const notes_ashore = 1
+pub const notes_not_ashore = 2
+
+// Notes that may not be ashore come first. The rest still outrank routine news, since another
+// station may be cut off. Within a group, fresher news is more urgent.
+pub fn Report.urgency(self, is_ashore: Bool) -> Urgency {
+  group = if is_ashore { notes_ashore } else { notes_not_ashore }
   head_start = head_start_hours(@kind, @plan.is_revised, is_ashore) * clock.minutes_per_hour
-  (@is_distress(), @fix.at + head_start)
+  (if @is_distress() { group } else { routine_news }, @fix.at + head_start)
 }
 
 pub spec fn counts_as_written_at(routine: Report, is_ashore: Bool) -> Int {

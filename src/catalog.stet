@@ -1,0 +1,104 @@
+// Indexes a memory's reports, so that finding a few doesn't take longer the more that it holds.
+import sorted { SortedMap }
+import ./report { Trip, Urgency }
+
+// A memory numbers the reports as it takes them in.
+pub data Card { number: Size, trip: Trip, urgency: Urgency }
+
+// `cards` has one for each report, in the same order as the memory. The two indexes have their
+// numbers, which don't change when an earlier card is removed.
+pub type Catalog {
+  pub readonly cards: List<Card>,
+  pub readonly next_number: Size,
+  by_trip: Map<Trip, List<Size>>,
+  by_urgency: SortedMap<(Urgency, Size), ()>,
+}
+  claim every card in @cards { card.number < @next_number }
+  claim every later in 0..@cards.size {
+    every earlier in 0..later { @cards[earlier].number < @cards[later].number }
+  }
+  claim every card in @cards {
+    @by_trip.get(card.trip) is some(numbers) and numbers.has(card.number)
+  }
+  claim every trip, numbers in @by_trip {
+    every number in numbers {
+      any card in @cards { card.number == number and card.trip == trip }
+    }
+  }
+  claim @by_urgency.is_valid()
+  claim every card in @cards { @by_urgency.has((card.urgency, card.number)) }
+  claim every entry in @by_urgency.entries() {
+    any card in @cards { (card.urgency, card.number) == entry.key }
+  }
+
+pub fn Catalog.new() -> Catalog {
+  claim result.cards.is_empty() and result.next_number == 0
+
+  Catalog { cards: [], next_number: 0, by_trip: Map(), by_urgency: SortedMap.new() }
+}
+
+pub fn Catalog.push(edit self, trip: Trip, urgency: Urgency) {
+  claim @cards == old @cards + [Card { number: old @next_number, trip, urgency }]
+  claim @next_number == old @next_number + 1
+
+  number = @next_number
+  @next_number += 1
+  @cards.push(Card { number, trip, urgency })
+  @by_trip.get_or_insert(trip, []).push(number)
+  _ = @by_urgency.put((urgency, number), ())
+}
+
+pub fn Catalog.remove(edit self, position: Size) {
+  require position < @cards.size
+
+  claim @cards == (old @cards)[..position] + (old @cards)[position + 1..]
+  claim @next_number == old @next_number
+
+  card = @cards.remove(position)
+  edit numbers = @by_trip[card.trip]
+  numbers.retain(number => number != card.number)
+  if numbers.is_empty() { @by_trip.swap_remove(card.trip) }
+  _ = @by_urgency.remove((card.urgency, card.number))
+}
+
+pub fn Catalog.set_urgency(edit self, position: Size, urgency: Urgency) {
+  require position < @cards.size
+
+  claim @cards.size == (old @cards).size and @next_number == old @next_number
+  claim every index, card in old @cards {
+    @cards[index] == if index == position { Card { ..card, urgency } } else { card }
+  }
+
+  edit card = @cards[position]
+  _ = @by_urgency.remove((card.urgency, card.number))
+  card.urgency = urgency
+  _ = @by_urgency.put((urgency, card.number), ())
+}
+
+// Where the cards with this number or a later one begin.
+pub fn Catalog.position_of(self, number: Size) -> Size {
+  claim result <= @cards.size
+  claim every index, card in @cards { (index < result) == (card.number < number) }
+
+  @cards.partition_point(card => card.number < number)
+}
+
+pub fn Catalog.positions_for(self, trip: Trip) -> List<Size> {
+  claim every position in result { position < @cards.size }
+  claim every index, card in @cards { result.has(index) == (card.trip == trip) }
+
+  numbers = @by_trip.get(trip) else return []
+  numbers.map(number => @position_of(number))
+}
+
+// The position of the least urgent card, or of the first if several tie.
+pub fn Catalog.least_urgent(self) -> Size? {
+  claim if result is some(least) {
+    least < @cards.size and every card in @cards { @cards[least].urgency <= card.urgency }
+  } else {
+    @cards.is_empty()
+  }
+
+  (_, number) = (try @by_urgency.first()).key
+  @position_of(number)
+}
