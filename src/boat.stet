@@ -26,7 +26,7 @@ pub type Boat {
   serial: Int = 0,
   voyage: Voyage? = none,
   pub readonly landings: List<Report> = [],
-  landings_told: Map<BeachId, Size> = Map(),
+  told: Map<BeachId, Bookmark> = Map(),
   written: ProofOnly<List<Report>> = proof_only([]),
   heard: ProofOnly<List<News>> = proof_only([]),
 }
@@ -74,7 +74,11 @@ pub type Boat {
   claim every pub method except [act, check_in] {
     @written == old @written and @voyage == old @voyage
   }
-  claim every method except [call_station] { identical(@landings_told, old @landings_told) }
+  claim every method except [call_station] { identical(@told, old @told) }
+
+// How far someone has got with a boat's news: how many of her landings they've had, and the number
+// that her memory would then have given its next report.
+pub data Bookmark { landings: Size = 0, carried: Size = 0 }
 
 spec fn is_backdated(later: Report, note: Report) -> Bool {
   later.kind is :distress(_) and makes_obsolete(later, note) and later.fix.at < note.fix.at
@@ -85,7 +89,7 @@ type Voyage { plan: Plan, speed: Knots, troubles: List<Text> = [], reports: List
 
 pub fn Boat.new(id: BoatId, speed: Knots, capacity: Size) -> Boat {
   claim result.id == id and result.speed == speed
-  claim result.voyage is none and result.written.is_empty() and result.landings_told.is_empty()
+  claim result.voyage is none and result.written.is_empty() and result.told.is_empty()
   claim result.carried.capacity == capacity and result.carried.held.is_empty()
   claim identical(result.carried.ledger, Ledger()) and result.heard.is_empty()
 
@@ -208,39 +212,65 @@ spec fn stated_speed(action: Action, before: Boat) -> Knots? {
   }
 }
 
-// What a passing boat is told: this boat's last landing, its present trip, and all that it carries.
-pub fn Boat.broadcast(self) -> List<News> {
-  claim tells_all(self, result) and makes_nothing_up(self, result)
+// Her last landing and her present trip.
+pub fn Boat.own_news(self) -> List<News> {
+  claim tells_own(self, result) and makes_nothing_up(self, result)
 
   var own = copy @landings.last_items(1)
   if @voyage is some(voyage) { own.extend(voyage.reports) }
-  own.map(report => News { report }) + @carried.held
+  own.map(report => News { report })
 }
 
-// A station is also told of every landing since the boat last called it, so a landing report that
-// was lost on the way leaves its trip open only until then.
-pub fn Boat.call_station(edit self, station: BeachId) -> List<News> {
-  claim tells_all(self, result) and makes_nothing_up(self, result)
-  claim every index, landing in @landings {
-    index < ((old @landings_told).get(station) else 0) or includes(result, landing)
+// What a passing boat is told.
+pub fn Boat.broadcast(self) -> List<News> {
+  claim tells_own(self, result) and makes_nothing_up(self, result)
+  claim every news in @carried.held { result.has(news) }
+
+  @own_news() + @carried.held
+}
+
+pub fn Boat.bookmark(self) -> Bookmark {
+  claim result == Bookmark { landings: @landings.size, carried: @carried.catalog.next_number }
+
+  Bookmark { landings: @landings.size, carried: @carried.catalog.next_number }
+}
+
+// Her landings since the bookmark, and what she carries that she has taken in since.
+pub fn Boat.news_since(self, bookmark: Bookmark) -> List<News> {
+  claim catches_up(self, bookmark, result)
+  claim every news in result {
+    @carried.held.has(news) or (@landings.has(news.report) and news.carriers.is_empty())
   }
 
+  @landings[bookmark.landings..].map(report => News { report }) + @carried.since(bookmark.carried)
+}
+
+pub spec fn catches_up(boat: Boat, bookmark: Bookmark, told: [News]) -> Bool {
+  memory.tells_since(boat.carried, bookmark.carried, told)
+    and every index, report in boat.landings {
+      index < bookmark.landings or told.has(News { report })
+    }
+}
+
+// A station is told of every landing since the boat last called it, so a landing report that was
+// lost on the way leaves its trip open only until then. It already has what she carried then.
+pub fn Boat.call_station(edit self, station: BeachId) -> List<News> {
+  claim tells_own(self, result) and makes_nothing_up(self, result)
+  claim catches_up(self, (old @told).get(station) else Bookmark {}, result)
   claim every other: BeachId {
-    @landings_told.get(other)
-      == if other == station { @landings.size } else { (old @landings_told).get(other) }
+    @told.get(other) == if other == station { @bookmark() } else { (old @told).get(other) }
   }
 
   claim identical(@carried, old @carried)
 
-  told = replace(edit @landings_told.get_or_insert(station, 0), @landings.size)
-  @landings[told..].map(report => News { report }) + @broadcast()
+  last_call = @told.put(station, @bookmark()) else Bookmark {}
+  @own_news() + @news_since(last_call)
 }
 
-// All that the boat carries, its last landing, and its other reports that aren't obsolete. Those
-// include a distress note, until the crew writes another, gives the all-clear or lands.
-spec fn tells_all(boat: Boat, told: [News]) -> Bool {
-  (every news in boat.carried.held { told.has(news) })
-    and (if boat.landings.last() is some(landing) { includes(told, landing) })
+// Her last landing, and her other reports that aren't obsolete. Those include a distress note,
+// until the crew writes another, gives the all-clear or lands.
+spec fn tells_own(boat: Boat, told: [News]) -> Bool {
+  (if boat.landings.last() is some(landing) { includes(told, landing) })
     and every report in boat.written {
       report.kind is :landing(_) or is_obsolete(report, boat.written) or includes(told, report)
     }

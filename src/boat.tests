@@ -93,6 +93,17 @@ test "each station is told of the landings that it may have missed" {
   expect boat.call_station(BeachId(1)).any(news => news.report.trip.number == 1)
 }
 
+test "each station is told once of each report that she carries" {
+  var boat = Boat(BoatId(9), 4, 2)
+  for id in 1..=4 {
+    boat.hear([samples.sample(id, id, :check_in)])
+    expect boat.call_station(home).map(news => news.report.trip.boat) == [BoatId(id)]
+    expect boat.call_station(home).is_empty()
+  }
+
+  expect boat.call_station(BeachId(1)) == boat.carried.held
+}
+
 test "news names its carriers in order, and a boat doesn't carry its own" {
   var first = sailing(1), second = sailing(2), third = sailing(3)
   tell(first, edit second)
@@ -118,10 +129,10 @@ test "nothing that a crew does wipes the distress note that it carries for anoth
     :land(home),
     :leave(home, 900),
   ]
-  for action in actions {
+  for station, action in actions {
     boat.act(action, fix(10))
     boat.check_in(fix(10))
-    expect boat.call_station(home).any(news => news.report.kind == :distress("leak"))
+    expect boat.call_station(BeachId(station)).any(news => news.report.kind == :distress("leak"))
   }
 }
 

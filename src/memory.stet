@@ -37,6 +37,20 @@ pub fn Memory.new(capacity: Size) -> Memory {
   Memory { capacity, held: [], catalog: Catalog(), ledger: Ledger() }
 }
 
+// What it has taken in since its catalog's next number was `number`, and still holds.
+pub fn Memory.since(self, number: Size) -> [News] {
+  claim tells_since(self, number, result)
+  claim every news in result { @held.has(news) }
+
+  @held[@catalog.position_of(number)..]
+}
+
+pub spec fn tells_since(memory: Memory, number: Int, told: [News]) -> Bool {
+  every index, news in memory.held {
+    memory.catalog.cards[index].number < number or told.has(news)
+  }
+}
+
 // Whether this report, or one that stands in for it, is already held, or the ledger clears it.
 pub fn Memory.knows(self, report: Report) -> Bool {
   claim result == is_redundant(report, self)

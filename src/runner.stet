@@ -1,5 +1,5 @@
 // The rules that a runner follows: when he's where, and what he brings back to his station.
-import ./boat { Boat }
+import ./boat { Boat, Bookmark, catches_up }
 import ./clock { Minute }
 import ./report { BeachId, BoatId, News, RunnerId }
 import ./station { Delivery }
@@ -11,16 +11,16 @@ pub type MinutesEachWay = Int where 1 <= it <= max_minutes_each_way
 
 pub data Route { station: BeachId, beach: BeachId, minutes: MinutesEachWay }
 
-// `landings_copied` is how many of each boat's landing reports he has copied. His station has those
-// already, and copying them again would make each round slower as the season went on.
+// `copied` is how far he has got with each boat's news. His station has that much already, and
+// copying it again would make each round slower as the season went on.
 pub type Runner {
   pub readonly id: RunnerId,
   pub readonly route: Route,
   pub readonly round: Round? = none,
   bag: List<News> = [],
-  landings_copied: Map<BoatId, Size> = Map(),
+  copied: Map<BoatId, Bookmark> = Map(),
 }
-  claim every method except [ask] { identical(@landings_copied, old @landings_copied) }
+  claim every method except [ask] { identical(@copied, old @copied) }
   claim every method { @id == old @id and @route == old @route }
 
 // A round may end after the last minute that a scenario can have.
@@ -28,7 +28,7 @@ pub data Round { left_at: Minute, asks_at: Size, back_at: Size }
 
 pub fn Runner.new(id: RunnerId, route: Route) -> Runner {
   claim result.id == id and result.route == route and result.round is none
-  claim result.bag.is_empty() and result.landings_copied.is_empty()
+  claim result.bag.is_empty() and result.copied.is_empty()
 
   Runner { id, route }
 }
@@ -47,16 +47,11 @@ pub fn Runner.set_out(edit self, now: Minute) {
 
 // Asks one boat that's ashore at his beach.
 pub fn Runner.ask(edit self, boat: Boat) {
-  // He adds all that she carries, and each of her landing reports that he hasn't copied before.
+  // He adds her landing reports and all that she carries, except for what he has copied before.
   claim @bag.size >= (old @bag).size and @bag[..(old @bag).size] == old @bag
-  claim every news in boat.carried.held { @bag.has(news) }
-  claim every index, landing in boat.landings {
-    index < ((old @landings_copied).get(boat.id) else 0) or @bag.has(News { report: landing })
-  }
-
+  claim catches_up(boat, (old @copied).get(boat.id) else Bookmark {}, @bag)
   claim every other: BoatId {
-    @landings_copied.get(other)
-      == if other == boat.id { boat.landings.size } else { (old @landings_copied).get(other) }
+    @copied.get(other) == if other == boat.id { boat.bookmark() } else { (old @copied).get(other) }
   }
 
   // Nothing is made up or altered.
@@ -68,8 +63,8 @@ pub fn Runner.ask(edit self, boat: Boat) {
 
   claim @round == old @round
 
-  copied = replace(edit @landings_copied.get_or_insert(boat.id, 0), boat.landings.size)
-  @bag += boat.landings[copied..].map(report => News { report }) + boat.carried.held
+  last_visit = @copied.put(boat.id, boat.bookmark()) else Bookmark {}
+  @bag += boat.news_since(last_visit)
 }
 
 // Returns all that he copied, in order, and when he asked. Of two copies of a report, a station
