@@ -19,6 +19,7 @@
 13. A speed that I state never changes another boat's area.
 14. My landing or all-clear keeps its head start until the carrier knows it to be ashore, and no longer.
 15. A carrier never drops or refuses my all-clear just because she knows that I've landed.
+16. A season's running time grows in step with its length, however much the radios hold.
 
 ## Other rules
 - Only a later all-clear or landing from the same trip resolves a distress note. A later check-in doesn't, and nor does the passing of time.
@@ -56,5 +57,5 @@
 - Invented scenarios have no runners, and nobody in them slows.
 - A scenario may sail a boat faster than its stated speed, to show it leaving its area. Invented ones never do.
 - A chart of more than 40 squares on a side is drawn with several squares to a mark, which is set if any of them is in the area. An area that fills the chart isn't drawn, and a line says so.
-- A season's running time grows in step with its length, also when a landing report is missing throughout, or a runner goes back and forth throughout for a boat that never comes.
+- Rule 16 also holds when a landing report is missing throughout, or a runner goes back and forth throughout for a boat that never comes.
 - To keep distances exact in 64 bits, a chart has at most 21,600 squares on a side, a speed is 1 to 200 whole knots, and a scenario lasts at most 10,000 days.

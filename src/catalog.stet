@@ -102,3 +102,15 @@ pub fn Catalog.least_urgent(self) -> Size? {
   (_, number) = (try @by_urgency.first()).key
   @position_of(number)
 }
+
+// The positions of the cards with these urgencies, or any between them.
+pub fn Catalog.positions_between(self, low: Urgency, high: Urgency) -> List<Size> {
+  found = @by_urgency.iter().at_least((low, 0)).at_most((high, @next_number))
+  found.map((key, _) => @position_of(key.1))
+}
+
+// Tries the positions of the cards that are at most this urgent, from the most urgent down.
+pub fn Catalog.any_down_from(self, high: Urgency, is_found: fn(Size) -> Bool) -> Bool {
+  below = @by_urgency.iter().at_most((high, @next_number))
+  below.descending().any((key, _) => is_found(@position_of(key.1)))
+}

@@ -64,6 +64,15 @@ pub fn Ledger.has_ashore(self, report: Report) -> Bool {
   }
 }
 
+// Whether hearing this from a boat would teach her nothing.
+pub fn Ledger.has_heard(self, notice: Notice) -> Bool {
+  match notice {
+    :landed(trip) => @landed.has(trip)
+    :all_clear(trip, serial) => @all_clears.get(trip) is some(latest) and latest >= serial
+    :note_ashore(_, _) => true
+  }
+}
+
 pub fn Ledger.urgency(self, report: Report) -> Urgency { report.urgency(@has_ashore(report)) }
 
 pub spec fn ranks_as_high(report: Report, other: Report, ledger: Ledger) -> Bool {

@@ -8,6 +8,7 @@ import ./report { BeachId, BoatId, RunnerId }
 import ./runner { Runner }
 import ./scenario { Node, Outage, Scenario }
 import ./station { Delivery, Station }
+import ./swaps { Swaps }
 import ./track
 import ./visits { Visit }
 
@@ -17,6 +18,7 @@ pub type Network {
   pub readonly boats: List<Boat>,
   pub readonly stations: Map<BeachId, Station>,
   pub readonly runners: List<Runner>,
+  swaps: Swaps,
   links: List<ShoreLink>,
   blackout: Blackout,
   next_minute: Int = 0,
@@ -75,7 +77,8 @@ pub fn Network.new(story: Scenario) -> Network {
   }
 
   runners = List.filled_by(story.runners.size, id => Runner(RunnerId(id), story.runners[id].route))
-  Network { story, boats, stations, runners, links, blackout: Blackout(story.outages) }
+  swaps = Swaps(boats.size)
+  Network { story, boats, stations, runners, swaps, links, blackout: Blackout(story.outages) }
 }
 
 // Runs every minute that hasn't been run yet, up to and including `end`.
@@ -134,7 +137,7 @@ fn Network.call_station(edit self, index: Size, station: BeachId, now: Minute) {
   }
 
   notices = @stations[station].brief(@boats[index].id)
-  @boats[index].hear_notices(notices)
+  @swaps.pass_notices(edit @boats, index, notices)
 }
 
 // He goes in person, so no lost contact stops him.
@@ -162,18 +165,14 @@ fn Network.send_runners(edit self, now: Minute) {
   }
 }
 
-// A boat hears all of its neighbors before it chooses what to keep.
 fn Network.swap_news(edit self, passings: [(Size, Size)]) {
-  broadcasts = @boats.map(boat => boat.broadcast())
   var speakers = List.filled(@boats.size, List<Size>())
   for (a, b) in passings {
     speakers[a].push(b)
     speakers[b].push(a)
   }
 
-  for index, edit boat in @boats {
-    boat.hear(speakers[index].flat_map(other => broadcasts[other]))
-  }
+  @swaps.run(edit @boats, speakers)
 }
 
 fn Network.deliver(edit self, station: BeachId, message: Message) {

@@ -117,6 +117,9 @@ table head_start_hours(kind: Kind, has_revised_plan: Bool, is_ashore: Bool) -> I
   :check_in                 | false | _     => 0
 }
 
+// The most that knowing a routine report to be ashore takes off it, in minutes.
+pub const max_head_start = head_start_hours(:all_clear, false, false) * clock.minutes_per_hour
+
 // A group, and then the minute that the report counts as written in. Greater is more urgent.
 pub type Urgency = (Int, Int)
 

@@ -1,0 +1,165 @@
+// Passes news between boats that are in range. Each broadcasts all that she carries, every minute,
+// but most of that can't change what a listener keeps, and going through it would take longer the
+// more that radios hold. So a listener is handed only the part that could, in the same order.
+//
+// This relies on the simulated clocks being right. A boat broadcasts after all of a minute's
+// entries, so a report is more urgent than any that it supersedes and that isn't cleared.
+import ./boat { Boat }
+import ./ledger { Ledger, Notice }
+import ./memory { Memory }
+import ./report { News, Report, Urgency, notes_ashore, notes_not_ashore, routine_news }
+
+// For each boat, by her position in the fleet, the others that she has heard.
+pub type Swaps { acquaintances: List<Map<Size, Acquaintance>> }
+
+// She has heard the reports that the other carries with numbers below `heard_below`. If she has
+// since wanted room for any of those, they were no more urgent to her than `ceiling`.
+type Acquaintance { heard_below: Size = 0, ceiling: Urgency? = none }
+
+// One boat in range of a listener, as they stood before this minute's swap.
+type Speaker { own_news: [News], carried: read Memory, acquaintance: Acquaintance }
+
+pub fn Swaps.new(boats: Size) -> Swaps { Swaps { acquaintances: List.filled(boats, Map()) } }
+
+// Each boat hears all of its neighbors before it chooses what to keep.
+pub fn Swaps.run(edit self, edit boats: [Boat], neighbors: [List<Size>]) {
+  own_news = boats.map(boat => boat.own_news())
+  heard = List.filled_by(boats.size, index => {
+    speakers = neighbors[index].map(other => {
+      acquaintance = @meet(index, other, boats[other].carried)
+      Speaker { own_news: own_news[other], carried: boats[other].carried, acquaintance }
+    })
+
+    worth_hearing(boats[index], speakers)
+  })
+
+  for index, edit boat in boats {
+    boat.hear(heard[index])
+    @raise_ceilings(index, boat.carried)
+  }
+}
+
+// Returns how things stood, and counts all that the other carries as heard.
+fn Swaps.meet(edit self, index: Size, other: Size, carried: Memory) -> Acquaintance {
+  up_to_date = Acquaintance { heard_below: carried.catalog.next_number }
+  @acquaintances[index].put(other, up_to_date) else Acquaintance {}
+}
+
+// What a full memory has dropped or refused is no more urgent than anything that it holds.
+fn Swaps.raise_ceilings(edit self, index: Size, memory: Memory) {
+  if memory.held.size < memory.capacity { return }
+  floor = least_urgency(memory) else return
+  for _, edit acquaintance in @acquaintances[index] {
+    acquaintance.ceiling = max(acquaintance.ceiling else floor, floor)
+  }
+}
+
+fn least_urgency(memory: Memory) -> Urgency? {
+  memory.catalog.cards[try memory.catalog.least_urgent()].urgency
+}
+
+// Gives a boat a station's answer. If that calls off a note, she may now take an all-clear that the
+// note superseded, so what others carry of that trip no longer counts as heard.
+pub fn Swaps.pass_notices(edit self, edit boats: [Boat], index: Size, notices: [Notice]) {
+  for notice in notices {
+    if not holds_note(boats[index].carried, notice.trip()) { continue }
+    for other, edit acquaintance in @acquaintances[index] {
+      catalog = boats[other].carried.catalog
+      for position in catalog.positions_for(notice.trip()) {
+        acquaintance.heard_below = min(acquaintance.heard_below, catalog.cards[position].number)
+      }
+    }
+  }
+
+  boats[index].hear_notices(notices)
+}
+
+fn holds_note(memory: Memory, trip: report.Trip) -> Bool {
+  memory.catalog.positions_for(trip).any(position => memory.held[position].report.is_distress())
+}
+
+fn Speaker.unheard(self) -> [News] { @carried.since(@acquaintance.heard_below) }
+
+// `lessons` has the landings and all-clears that she is about to hear of for the first time, and
+// `room` is the most that she'll have free once those have cleared what they end.
+type Listener { boat: read Boat, lessons: Ledger = Ledger(), room: Size }
+
+fn worth_hearing(boat: Boat, speakers: [Speaker]) -> List<News> {
+  var listener = Listener { boat, room: boat.carried.capacity - boat.carried.held.size }
+  for speaker in speakers {
+    for news in speaker.own_news { listener.note_lesson(news.report) }
+    for news in speaker.unheard() { listener.note_lesson(news.report) }
+  }
+
+  var heard = List<News>()
+  for speaker in speakers {
+    heard.extend(speaker.own_news)
+    for position in listener.second_chances(speaker) { heard.push(speaker.carried.held[position]) }
+    heard.extend(speaker.unheard())
+  }
+
+  heard
+}
+
+fn Listener.note_lesson(edit self, report: Report) {
+  notice = ledger.notice_in(report) else return
+  if @boat.carried.ledger.has_heard(notice) or @lessons.has_heard(notice) { return }
+  @lessons.add([notice], :boat)
+  @room += @boat.carried.catalog.positions_for(report.trip).size
+}
+
+fn Listener.could_take(self, report: Report) -> Bool {
+  report.trip.boat != @boat.id and not @lessons.clears(report) and not @boat.carried.knows(report)
+}
+
+// The positions of the reports that she has heard from this speaker before, and may now keep.
+fn Listener.second_chances(self, speaker: Speaker) -> List<Size> {
+  ceiling = speaker.acquaintance.ceiling else return []
+  catalog = speaker.carried.catalog
+  first_unheard = catalog.position_of(speaker.acquaintance.heard_below)
+  var positions = List<Size>()
+  for (low, high) in as_ranked_by_others(@floor_after(speaker, ceiling), ceiling) {
+    positions.append(catalog.positions_between(low, high))
+  }
+
+  positions.retain(at => at < first_unheard and @could_take(speaker.carried.held[at].report))
+  positions.sorted()
+}
+
+// Once she has heard this speaker, she'll hold nothing less urgent than this. Her free room is
+// filled from the speaker's reports, going down from the ceiling.
+fn Listener.floor_after(self, speaker: Speaker, ceiling: Urgency) -> Urgency {
+  memory = @boat.carried
+  var floor = least_urgency(memory) else ceiling, room = @room
+  if room == 0 { return floor }
+  is_filled = speaker.carried.catalog.any_down_from(ceiling, position => {
+    report = speaker.carried.held[position].report
+    if @could_take(report) and memory.catalog.positions_for(report.trip).is_empty() {
+      floor = min(floor, memory.ledger.urgency(report))
+      room -= 1
+    }
+
+    room == 0
+  })
+
+  if is_filled { floor } else { (routine_news, 0) }
+}
+
+// The ranges in which another boat may rank what this one ranks from `low` to `high`. They may
+// differ on what's ashore, which moves routine news by its head start, and a note by a group.
+fn as_ranked_by_others(low: Urgency, high: Urgency) -> List<(Urgency, Urgency)> {
+  var ranges = List<(Urgency, Urgency)>()
+  if low > high { return ranges }
+  (head_start, end) = (report.max_head_start, Int.max_value())
+  if low.0 == routine_news {
+    last = if high.0 == routine_news { high.1 + head_start } else { end }
+    ranges.push(((routine_news, low.1 - head_start), (routine_news, last)))
+  }
+
+  if high.0 != routine_news {
+    (first, last) = if low.0 == high.0 { (low.1, high.1) } else { (0, end) }
+    for group in [notes_ashore, notes_not_ashore] { ranges.push(((group, first), (group, last))) }
+  }
+
+  ranges
+}
