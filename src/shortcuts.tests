@@ -157,23 +157,31 @@ const coast = """
   """
 
 // Times are multiples of `step`, so that reports often tie.
-type Storyteller { rng: Rng, step: Int, beaches: List<Text> = [], text: Text = coast }
+type Storyteller { rng: Rng, step: Int, beaches: List<Text>, text: Text = coast }
 
-fn any_story(seed: Int) -> Scenario {
+fn Storyteller.new(seed: Int) -> Storyteller {
   var rng = random.new(seed)
   step = [1, 10, 30][rng.below(3)]
-  var teller = Storyteller { rng, step }
-  for _ in 0..teller.rng.between(2, 6) { teller.beaches.push("Beach{teller.rng.below(6)}") }
-  boats = teller.rng.between(3, 7)
-  for id in 0..boats { teller.add_boat("Boat{id}") }
-  for id in 0..teller.rng.below(3) {
-    route = "from Beach{teller.rng.below(4)} to {teller.beach()}"
-    each_way = teller.rng.between(1, 40)
-    teller.text += "runner Runner{id} {route} minutes {each_way}\n"
+  beaches = List.filled_by(rng.between(2, 6), _ => "Beach{rng.below(6)}")
+  Storyteller { rng, step, beaches }
+}
+
+fn Storyteller.finish(edit self, boats: Int, outages: Int) -> Scenario {
+  for id in 0..@rng.below(3) {
+    route = "from Beach{@rng.below(4)} to {@beach()}"
+    each_way = @rng.between(1, 40)
+    @text += "runner Runner{id} {route} minutes {each_way}\n"
   }
 
-  for _ in 0..teller.rng.below(16) { teller.add_outage(boats) }
-  parser.parse(teller.text)
+  for _ in 0..@rng.below(outages) { @add_outage(boats) }
+  parser.parse(@text)
+}
+
+fn any_story(seed: Int) -> Scenario {
+  var teller = Storyteller(seed)
+  boats = teller.rng.between(3, 7)
+  for id in 0..boats { teller.add_boat("Boat{id}") }
+  teller.finish(boats, outages: 16)
 }
 
 fn Storyteller.beach(edit self) -> Text { @beaches[@rng.below(@beaches.size)] }
@@ -245,4 +253,30 @@ fn expect_plain_answers(story: Scenario, seed: Int, end: Minute) {
 test "the network gives the answers of a plain one, in any story" (seed: Int) {
   set_time_limit(120s)
   expect_plain_answers(any_story(seed), seed, minutes + 5 * 60)
+}
+
+// Most of a fleet lands in a few batches and stays in, so landings that tie go round and round.
+// Now and then a boat comes by, a station has news, a runner asks or a contact is lost.
+fn harbor_story(seed: Int) -> Scenario {
+  var teller = Storyteller(seed)
+  boats = teller.rng.between(5, 14)
+  for id in 0..boats {
+    name = "Boat{id}"
+    if teller.rng.chance(0.1) {
+      teller.add_boat(name)
+      continue
+    }
+
+    (home, beach, memory) = (teller.beach(), teller.beach(), teller.rng.between(1, 8))
+    teller.text += "boat {name} from {home} speed 4 memory {memory}\n"
+    teller.say(0, "{name} leaves for {beach} by 00:30")
+    teller.say(10 * teller.rng.between(1, 2), "{name} lands {beach}")
+  }
+
+  teller.finish(boats, outages: 5)
+}
+
+test "the network gives the answers of a plain one, in a crowded harbor" (seed: Int) {
+  set_time_limit(120s)
+  expect_plain_answers(harbor_story(seed), seed, minutes / 2)
 }
