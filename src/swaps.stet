@@ -7,7 +7,9 @@
 import ./boat { Boat }
 import ./ledger { Ledger, Notice }
 import ./memory { Memory }
-import ./report { News, Report, Urgency, notes_ashore, notes_not_ashore, routine_news }
+import ./report {
+  BoatId, News, Report, Trip, Urgency, notes_ashore, notes_not_ashore, routine_news,
+}
 
 // For each boat, by her position in the fleet, the others that she has heard.
 pub type Swaps { acquaintances: List<Map<Size, Acquaintance>> }
@@ -16,18 +18,27 @@ pub type Swaps { acquaintances: List<Map<Size, Acquaintance>> }
 // since wanted room for any of those, they were no more urgent to her than `ceiling`.
 type Acquaintance { heard_below: Size = 0, ceiling: Urgency? = none }
 
-// One boat in range of a listener, as they stood before this minute's swap.
-type Speaker { own_news: [News], carried: read Memory, acquaintance: Acquaintance }
+// One boat in range of a listener, as they stood before this minute's swap. `said` is handed over
+// every time. It's her own news, or her whole broadcast if `rest` is none.
+type Speaker { said: [News], rest: Backlog? }
+type Backlog { carried: read Memory, acquaintance: Acquaintance }
+
+// Going through this many reports is quicker than keeping track of who has heard them.
+const small_memory = 6
+
+fn is_small(memory: Memory) -> Bool { memory.capacity <= small_memory }
 
 pub fn Swaps.new(boats: Size) -> Swaps { Swaps { acquaintances: List.filled(boats, Map()) } }
 
 // Each boat hears all of its neighbors before it chooses what to keep.
 pub fn Swaps.run(edit self, edit boats: [Boat], neighbors: [List<Size>]) {
-  own_news = boats.map(boat => boat.own_news())
+  said = boats.map(boat => if is_small(boat.carried) { boat.broadcast() } else { boat.own_news() })
   heard = List.filled_by(boats.size, index => {
     speakers = neighbors[index].map(other => {
-      acquaintance = @meet(index, other, boats[other].carried)
-      Speaker { own_news: own_news[other], carried: boats[other].carried, acquaintance }
+      carried = boats[other].carried
+      if is_small(carried) { return Speaker { said: said[other], rest: none } }
+      rest = Backlog { carried, acquaintance: @meet(index, other, carried) }
+      Speaker { said: said[other], rest }
     })
 
     worth_hearing(boats[index], speakers)
@@ -74,11 +85,11 @@ pub fn Swaps.pass_notices(edit self, edit boats: [Boat], index: Size, notices: [
   boats[index].hear_notices(notices)
 }
 
-fn holds_note(memory: Memory, trip: report.Trip) -> Bool {
+fn holds_note(memory: Memory, trip: Trip) -> Bool {
   memory.catalog.positions_for(trip).any(position => memory.held[position].report.is_distress())
 }
 
-fn Speaker.unheard(self) -> [News] { @carried.since(@acquaintance.heard_below) }
+fn Backlog.unheard(self) -> [News] { @carried.since(@acquaintance.heard_below) }
 
 // `lessons` has the landings and all-clears that she is about to hear of for the first time, and
 // `room` is the most that she'll have free once those have cleared what they end.
@@ -86,26 +97,94 @@ type Listener { boat: read Boat, lessons: Ledger = Ledger(), room: Size }
 
 fn worth_hearing(boat: Boat, speakers: [Speaker]) -> List<News> {
   var listener = Listener { boat, room: boat.carried.capacity - boat.carried.held.size }
+  var recent = FirstCopies {}
   for speaker in speakers {
-    for news in speaker.own_news { listener.note_lesson(news.report) }
-    for news in speaker.unheard() { listener.note_lesson(news.report) }
+    for news in speaker.said { recent.add(news) }
+    if speaker.rest is some(rest) {
+      for news in rest.unheard() { recent.add(news) }
+    }
   }
 
-  var heard = List<News>()
-  for speaker in speakers {
-    heard.extend(speaker.own_news)
-    for position in listener.second_chances(speaker) { heard.push(speaker.carried.held[position]) }
-    heard.extend(speaker.unheard())
+  for news in recent.in_order { listener.note_lesson(news.report) }
+  chances = speakers.map(speaker => speaker.rest.map(rest => listener.second_chances(rest)) else [])
+  if chances.all(positions => positions.is_empty()) { return listener.shortlist(recent.in_order) }
+
+  var heard = FirstCopies {}
+  for index, speaker in speakers {
+    for news in speaker.said { heard.add(news) }
+    if speaker.rest is some(rest) {
+      for position in chances[index] { heard.add(rest.carried.held[position]) }
+      for news in rest.unheard() { heard.add(news) }
+    }
   }
 
-  heard
+  listener.shortlist(heard.in_order)
+}
+
+// Only the first copy of a report counts.
+type FirstCopies { in_order: List<read News> = [], serials: Set<(BoatId, Int)> = Set() }
+
+fn FirstCopies.add(edit self, news: read News) {
+  from news
+
+  if @serials.add((news.report.trip.boat, news.report.serial)) { @in_order.push(news) }
+}
+
+// Leaves out what she can't take, and what enough of the rest outranks to fill her memory, unless
+// it has a lesson. Of equally urgent reports she keeps the last, so this starts from the end.
+fn Listener.shortlist(self, heard: [read News]) -> List<News> {
+  memory = @boat.carried
+  var places = Places { count: memory.capacity }, chosen = List<read News>()
+  for news in reverse heard {
+    report = news.report
+    if @is_lesson(report) {
+      chosen.push(news)
+    } else if places.could_admit(report.urgency(is_ashore: false)) {
+      urgency = memory.ledger.urgency(report)
+      if places.could_admit(urgency) and @could_take(report) {
+        places.admit(report, urgency)
+        chosen.push(news)
+      }
+    }
+  }
+
+  var shortlist = List<News>()
+  for news in reverse chosen {
+    if @is_lesson(news.report) or not places.has_outranked(memory.ledger.urgency(news.report)) {
+      shortlist.push(news)
+    }
+  }
+
+  shortlist
+}
+
+// The urgencies of the best reports so far, as many as a memory has places for. A trip's check-ins
+// count once, and so do its other reports, since only the latest of each would be kept.
+type Places { count: Size, best: Heap<Urgency> = Heap(), counted: Set<(Trip, Bool)> = Set() }
+
+fn Places.could_admit(self, urgency: Urgency) -> Bool {
+  @best.size < @count or (@best.peek() is some(least) and urgency > least)
+}
+
+fn Places.has_outranked(self, urgency: Urgency) -> Bool {
+  @best.size == @count and @best.peek() is some(least) and least > urgency
+}
+
+fn Places.admit(edit self, report: Report, urgency: Urgency) {
+  if not @counted.add((report.trip, report.kind is :check_in)) { return }
+  @best.push(urgency, (a, b) => a < b)
+  if @best.size > @count { @best.pop((a, b) => a < b) }
+}
+
+fn Listener.is_lesson(self, report: Report) -> Bool {
+  ledger.notice_in(report) is some(notice) and not @boat.carried.ledger.has_heard(notice)
 }
 
 fn Listener.note_lesson(edit self, report: Report) {
-  notice = ledger.notice_in(report) else return
-  if @boat.carried.ledger.has_heard(notice) or @lessons.has_heard(notice) { return }
-  @lessons.add([notice], :boat)
-  @room += @boat.carried.catalog.positions_for(report.trip).size
+  if ledger.notice_in(report) is some(notice) and not @boat.carried.ledger.has_heard(notice) {
+    @lessons.add([notice], :boat)
+    @room += @boat.carried.catalog.positions_for(report.trip).size
+  }
 }
 
 fn Listener.could_take(self, report: Report) -> Bool {
@@ -113,7 +192,7 @@ fn Listener.could_take(self, report: Report) -> Bool {
 }
 
 // The positions of the reports that she has heard from this speaker before, and may now keep.
-fn Listener.second_chances(self, speaker: Speaker) -> List<Size> {
+fn Listener.second_chances(self, speaker: Backlog) -> List<Size> {
   ceiling = speaker.acquaintance.ceiling else return []
   catalog = speaker.carried.catalog
   first_unheard = catalog.position_of(speaker.acquaintance.heard_below)
@@ -128,7 +207,7 @@ fn Listener.second_chances(self, speaker: Speaker) -> List<Size> {
 
 // Once she has heard this speaker, she'll hold nothing less urgent than this. Her free room is
 // filled from the speaker's reports, going down from the ceiling.
-fn Listener.floor_after(self, speaker: Speaker, ceiling: Urgency) -> Urgency {
+fn Listener.floor_after(self, speaker: Backlog, ceiling: Urgency) -> Urgency {
   memory = @boat.carried
   var floor = least_urgency(memory) else ceiling, room = @room
   if room == 0 { return floor }
