@@ -4,6 +4,7 @@ import ./area { Fix }
 import ./boat { Boat }
 import ./chart { Coordinate, Point }
 import ./clock { Minute }
+import ./harbor { Harbor }
 import ./report { BeachId, BoatId, RunnerId }
 import ./runner { Runner }
 import ./scenario { Node, Outage, Scenario }
@@ -12,12 +13,18 @@ import ./swaps { Swaps }
 import ./track
 import ./visits { Visit }
 
-// `boats` has only those whose crews take part.
+// `boats` has only those whose crews take part, and a boat is given by her position in it. The four
+// lists after `runners` have an item for each. A harbor goes by its first member.
 pub type Network {
   story: Scenario,
   pub readonly boats: List<Boat>,
   pub readonly stations: Map<BeachId, Station>,
   pub readonly runners: List<Runner>,
+  points: List<Point>,
+  neighbors: List<List<Size>>,
+  calls: List<List<BeachId>>,
+  harbor_of: List<Size?>,
+  harbors: Map<Size, Harbor> = Map(),
   swaps: Swaps,
   links: List<ShoreLink>,
   blackout: Blackout,
@@ -29,9 +36,6 @@ pub type Network {
 type ShoreLink { from: BeachId, to: BeachId, waiting: List<Message> = [] }
 type Message = report(Delivery) | visit(Visit)
 
-// Who is in touch during one minute. A boat is given by its position in the network's `boats`.
-type Contacts { passings: List<(Size, Size)> = [], calls: List<(Size, BeachId)> = [] }
-
 // The outages that are in force. `upcoming` has the rest, with the next to begin at its end.
 type Blackout { upcoming: List<Outage>, lost_until: Map<(Node, Node?), Minute> = Map() }
 
@@ -39,13 +43,17 @@ fn Blackout.new(outages: [Outage]) -> Blackout {
   Blackout { upcoming: outages.sorted_by(outage => -outage.from) }
 }
 
-fn Blackout.advance_to(edit self, now: Minute) {
+// Returns whether any outage began or ended.
+fn Blackout.advance_to(edit self, now: Minute) -> Bool {
+  before = (@upcoming.size, @lost_until.size)
   @lost_until.retain((_, until) => now < until)
   while @upcoming.last() is some(outage) and outage.from <= now {
     edit until = @lost_until.get_or_insert((outage.node, outage.other), outage.until)
     until = max(until, outage.until)
     _ = @upcoming.pop()
   }
+
+  (@upcoming.size, @lost_until.size) != before
 }
 
 fn Blackout.separates(self, a: Node, b: Node) -> Bool {
@@ -77,8 +85,19 @@ pub fn Network.new(story: Scenario) -> Network {
   }
 
   runners = List.filled_by(story.runners.size, id => Runner(RunnerId(id), story.runners[id].route))
-  swaps = Swaps(boats.size)
-  Network { story, boats, stations, runners, swaps, links, blackout: Blackout(story.outages) }
+  Network {
+    story,
+    boats,
+    stations,
+    runners,
+    points: boats.map(boat => story.crew(boat.id).track.point_at(0)),
+    neighbors: List.filled(boats.size, []),
+    calls: List.filled(boats.size, []),
+    harbor_of: List.filled(boats.size, none),
+    swaps: Swaps(boats.size),
+    links,
+    blackout: Blackout(story.outages),
+  }
 }
 
 // Runs every minute that hasn't been run yet, up to and including `end`.
@@ -87,70 +106,90 @@ pub fn Network.run_through(edit self, end: Minute) {
     @run_minute(@next_minute)
     @next_minute += 1
   }
+
+  for harbor in @harbors.keys() { @catch_up(harbor) }
 }
 
 // Stations are called before boats swap news, so that a report makes one radio hop each minute,
 // whatever order the boats were declared in.
 fn Network.run_minute(edit self, now: Minute) {
-  points = @boats.map(boat => @story.crew(boat.id).track.point_at(now))
-  @blackout.advance_to(now)
-  contacts = @find_contacts(points)
+  have_outages_changed = @blackout.advance_to(now)
+  ended = @harbors.filter_map((id, harbor) => {
+    if have_outages_changed or harbor.until == now { id } else { none }
+  })
+
+  for harbor in ended { _ = @break_up(harbor) }
+  var outside = List<Size>()
   for index, edit boat in @boats {
-    fix = Fix { at: now, square: points[index].square() }
-    for entry in @story.crew(boat.id).entries_at(now) { boat.act(entry.action, fix) }
+    if @harbor_of[index] is not none { continue }
+    outside.push(index)
+    crew = @story.crew(boat.id)
+    @points[index] = crew.track.point_at(now)
+    fix = Fix { at: now, square: @points[index].square() }
+    for entry in crew.entries_at(now) { boat.act(entry.action, fix) }
     boat.check_in(fix)
   }
 
-  for (index, station) in contacts.calls { @call_station(index, station, now) }
+  // A harbor's contacts stay as they were, unless another boat comes within range.
+  while outside.pop() is some(index) {
+    @find_contacts(index)
+    for other in copy @neighbors[index] {
+      if @harbor_of[other] is some(harbor) { outside.append(@break_up(harbor)) }
+    }
+  }
+
+  for index in 0..@boats.size {
+    for call in 0..@calls[index].size { @call_station(index, @calls[index][call], now) }
+  }
+
   for index in 0..@runners.size { @advance_runner(index, now) }
-  @swap_news(contacts.passings)
+  @swap_news(now)
+  @form_harbors(now)
   @share_ashore()
   @send_runners(now)
 }
 
-fn Network.find_contacts(self, points: [Point]) -> Contacts {
-  var contacts = Contacts {}
-  for index, boat in @boats {
-    for other in 0..index {
-      is_near = are_within(@story.ranges.boats, points[index], points[other])
-      if is_near and not @blackout.separates(:boat(boat.id), :boat(@boats[other].id)) {
-        contacts.passings.push((index, other))
-      }
-    }
-
-    for station, _ in @stations {
-      mast = track.middle(@story.beach(station).square)
-      is_near = are_within(@story.ranges.shore, points[index], mast)
-      if is_near and not @blackout.separates(:boat(boat.id), :station(station)) {
-        contacts.calls.push((index, station))
-      }
-    }
+fn Network.find_contacts(edit self, index: Size) {
+  (node, point) = (Node.boat(@boats[index].id), @points[index])
+  @neighbors[index].clear()
+  for other, boat in @boats {
+    is_near = other != index and are_within(@story.ranges.boats, point, @points[other])
+    if is_near and not @blackout.separates(node, :boat(boat.id)) { @neighbors[index].push(other) }
   }
 
-  contacts
+  @calls[index].clear()
+  for station, _ in @stations {
+    is_near = are_within(@story.ranges.shore, point, track.middle(@story.beach(station).square))
+    if is_near and not @blackout.separates(node, :station(station)) { @calls[index].push(station) }
+  }
 }
 
 fn Network.call_station(edit self, index: Size, station: BeachId, now: Minute) {
-  for news in @boats[index].call_station(station) {
-    delivery = Delivery { report: news.report, carriers: news.carriers, station, at: now }
-    @deliver(station, :report(delivery))
+  if not @is_paused(index) {
+    for news in @boats[index].call_station(station) {
+      delivery = Delivery { report: news.report, carriers: news.carriers, station, at: now }
+      @deliver(station, :report(delivery))
+    }
   }
 
   notices = @stations[station].brief(@boats[index].id)
+  if notices.is_empty() { return }
+  if @harbor_of[index] is some(harbor) { _ = @break_up(harbor) }
   @swaps.pass_notices(edit @boats, index, notices)
 }
 
 // He goes in person, so no lost contact stops him.
 fn Network.advance_runner(edit self, index: Size, now: Minute) {
-  edit runner = @runners[index]
-  round = runner.round else return
-  route = runner.route
+  round = @runners[index].round else return
+  route = @runners[index].route
   if now == round.asks_at {
-    for boat in @boats {
-      if @story.crew(boat.id).beach_at(now) == route.beach { runner.ask(boat) }
+    for asked in 0..@boats.size {
+      if @story.crew(@boats[asked].id).beach_at(now) != route.beach { continue }
+      if @harbor_of[asked] is some(harbor) { @catch_up(harbor) }
+      @runners[index].ask(@boats[asked])
     }
   } else if now == round.back_at {
-    (deliveries, visit) = runner.come_back(now)
+    (deliveries, visit) = @runners[index].come_back(now)
     for delivery in deliveries { @deliver(route.station, :report(delivery)) }
     @deliver(route.station, :visit(visit))
   }
@@ -165,14 +204,57 @@ fn Network.send_runners(edit self, now: Minute) {
   }
 }
 
-fn Network.swap_news(edit self, passings: [(Size, Size)]) {
-  var speakers = List.filled(@boats.size, List<Size>())
-  for (a, b) in passings {
-    speakers[a].push(b)
-    speakers[b].push(a)
+fn Network.swap_news(edit self, now: Minute) {
+  var listeners = List<Size>()
+  for index in 0..@boats.size {
+    if not @is_paused(index) { listeners.push(index) }
   }
 
-  @swaps.run(edit @boats, speakers)
+  for learner in @swaps.run(edit @boats, listeners, @neighbors) {
+    if @harbor_of[learner] is some(harbor) { _ = @break_up(harbor) }
+  }
+
+  for _, edit harbor in @harbors {
+    if not harbor.is_paused() { harbor.watch(@boats, now) }
+  }
+}
+
+fn Network.is_paused(self, index: Size) -> Bool {
+  @harbor_of[index] is some(harbor) and @harbors[harbor].is_paused()
+}
+
+// Boats that are in touch, directly or through others, make a harbor if none of them is at sea.
+fn Network.form_harbors(edit self, now: Minute) {
+  var grouped = Set<Size>()
+  for first, boat in @boats {
+    if @harbor_of[first] is not none or boat.is_at_sea() or not grouped.add(first) { continue }
+    var members: List<Size> = [first], next = 0
+    while members.get(next) is some(member) {
+      members.append(@neighbors[member].filter(other => grouped.add(other)))
+      next += 1
+    }
+
+    if members.any(index => @boats[index].is_at_sea()) { continue }
+    for index in members { @harbor_of[index] = first }
+    until = members.filter_map(index => @story.crew(@boats[index].id).next_entry(now)?.at).min()
+    @harbors[first] = Harbor(members, until, @boats, now)
+  }
+}
+
+// Brings a harbor's boats to where they'd be after the last minute that has been run.
+fn Network.catch_up(edit self, id: Size) {
+  edit harbor = @harbors[id]
+  for _ in 0..harbor.catch_up(@next_minute - 1) {
+    _ = @swaps.run(edit @boats, harbor.members, @neighbors)
+  }
+}
+
+// Ends a harbor, and returns its members.
+fn Network.break_up(edit self, id: Size) -> List<Size> {
+  @catch_up(id)
+  harbor = @harbors.swap_remove(id) else panic("a member's harbor exists")
+  for index in harbor.members { @harbor_of[index] = none }
+  harbor.members
 }
 
 fn Network.deliver(edit self, station: BeachId, message: Message) {

@@ -360,13 +360,15 @@ test "after a call or a swap, a boat has the most urgent of all that still matte
 
     // A boat's broadcast has all that it holds.
     told = network.boats.map(boat => boat.broadcast().map(news => news.report))
-    var known = copy told
+    var known = copy told, neighbors = List.filled(told.size, List<Size>())
     for (a, b) in passings {
+      neighbors[a].push(b)
+      neighbors[b].push(a)
       known[a].extend(told[b])
       known[b].extend(told[a])
     }
 
-    network.swap_news(passings)
+    _ = network.swaps.run(edit network.boats, [0, 1, 2, 3, 4, 5], neighbors)
     for index, boat in network.boats {
       for report in known[index] { learned[index].hear(report) }
       expect_most_urgent(boat, known[index], learned[index])

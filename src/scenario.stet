@@ -54,6 +54,10 @@ pub fn Crew.entries_at(self, now: Minute) -> [Entry] {
   so_far[so_far.partition_point(entry => entry.at < now)..]
 }
 
+pub fn Crew.next_entry(self, now: Minute) -> read Entry? {
+  @entries.get(@entries_through(now).size)
+}
+
 // Where the boat is ashore after that minute's entries, or none if she's at sea.
 pub fn Crew.beach_at(self, now: Minute) -> BeachId? {
   last = @entries_through(now).last() else return @home

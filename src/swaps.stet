@@ -30,10 +30,23 @@ fn is_small(memory: Memory) -> Bool { memory.capacity <= small_memory }
 
 pub fn Swaps.new(boats: Size) -> Swaps { Swaps { acquaintances: List.filled(boats, Map()) } }
 
-// Each boat hears all of its neighbors before it chooses what to keep.
-pub fn Swaps.run(edit self, edit boats: [Boat], neighbors: [List<Size>]) {
-  said = boats.map(boat => if is_small(boat.carried) { boat.broadcast() } else { boat.own_news() })
-  heard = List.filled_by(boats.size, index => {
+// Each listener hears all of her neighbors, who have to be listeners too, before she chooses what
+// to keep. Returns those who heard of a landing or an all-clear for the first time.
+pub fn Swaps.run(
+  edit self,
+  edit boats: [Boat],
+  listeners: [Size],
+  neighbors: [List<Size>],
+) -> List<Size> {
+  in_company = listeners.filter(index => not neighbors[index].is_empty())
+  if in_company.is_empty() { return [] }
+  var said = List.filled(boats.size, List<News>())
+  for index in in_company {
+    boat = boats[index]
+    said[index] = if is_small(boat.carried) { boat.broadcast() } else { boat.own_news() }
+  }
+
+  heard = in_company.map(index => {
     speakers = neighbors[index].map(other => {
       carried = boats[other].carried
       if is_small(carried) { return Speaker { said: said[other], rest: none } }
@@ -44,10 +57,15 @@ pub fn Swaps.run(edit self, edit boats: [Boat], neighbors: [List<Size>]) {
     worth_hearing(boats[index], speakers)
   })
 
-  for index, edit boat in boats {
-    boat.hear(heard[index])
+  var learners = List<Size>()
+  for turn, index in in_company {
+    edit boat = boats[index]
+    if heard[turn].any(news => is_lesson(news.report, boat)) { learners.push(index) }
+    boat.hear(heard[turn])
     @raise_ceilings(index, boat.carried)
   }
+
+  learners
 }
 
 // Returns how things stood, and counts all that the other carries as heard.
@@ -137,7 +155,7 @@ fn Listener.shortlist(self, heard: [read News]) -> List<News> {
   var places = Places { count: memory.capacity }, chosen = List<read News>()
   for news in reverse heard {
     report = news.report
-    if @is_lesson(report) {
+    if is_lesson(report, @boat) {
       chosen.push(news)
     } else if places.could_admit(report.urgency(is_ashore: false)) {
       urgency = memory.ledger.urgency(report)
@@ -150,7 +168,8 @@ fn Listener.shortlist(self, heard: [read News]) -> List<News> {
 
   var shortlist = List<News>()
   for news in reverse chosen {
-    if @is_lesson(news.report) or not places.has_outranked(memory.ledger.urgency(news.report)) {
+    if is_lesson(news.report, @boat)
+        or not places.has_outranked(memory.ledger.urgency(news.report)) {
       shortlist.push(news)
     }
   }
@@ -176,8 +195,8 @@ fn Places.admit(edit self, report: Report, urgency: Urgency) {
   if @best.size > @count { @best.pop((a, b) => a < b) }
 }
 
-fn Listener.is_lesson(self, report: Report) -> Bool {
-  ledger.notice_in(report) is some(notice) and not @boat.carried.ledger.has_heard(notice)
+fn is_lesson(report: Report, boat: Boat) -> Bool {
+  ledger.notice_in(report) is some(notice) and not boat.carried.ledger.has_heard(notice)
 }
 
 fn Listener.note_lesson(edit self, report: Report) {
