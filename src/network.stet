@@ -14,7 +14,8 @@ import ./track
 import ./visits { Visit }
 
 // `boats` has only those whose crews take part, and a boat is given by her position in it. The four
-// lists after `runners` have an item for each. A harbor goes by its first member.
+// lists after `runners` have an item for each. A harbor goes by its first member, and `outside` has
+// the boats that aren't in one. `has_news_ashore` is set if a station may have something to tell.
 pub type Network {
   story: Scenario,
   pub readonly boats: List<Boat>,
@@ -25,6 +26,8 @@ pub type Network {
   calls: List<List<BeachId>>,
   harbor_of: List<Size?>,
   harbors: Map<Size, Harbor> = Map(),
+  outside: List<Size>,
+  has_news_ashore: Bool = false,
   swaps: Swaps,
   links: List<ShoreLink>,
   blackout: Blackout,
@@ -58,6 +61,7 @@ fn Blackout.advance_to(edit self, now: Minute) -> Bool {
 
 fn Blackout.separates(self, a: Node, b: Node) -> Bool {
   lost = @lost_until
+  if lost.is_empty() { return false }
   lost.has((a, none)) or lost.has((b, none)) or lost.has((a, b)) or lost.has((b, a))
 }
 
@@ -94,6 +98,7 @@ pub fn Network.new(story: Scenario) -> Network {
     neighbors: List.filled(boats.size, []),
     calls: List.filled(boats.size, []),
     harbor_of: List.filled(boats.size, none),
+    outside: List.filled_by(boats.size, index => index),
     swaps: Swaps(boats.size),
     links,
     blackout: Blackout(story.outages),
@@ -118,35 +123,36 @@ fn Network.run_minute(edit self, now: Minute) {
     if have_outages_changed or harbor.until == now { id } else { none }
   })
 
-  for harbor in ended { _ = @break_up(harbor) }
-  var outside = List<Size>()
-  for index, edit boat in @boats {
-    if @harbor_of[index] is not none { continue }
-    outside.push(index)
+  for harbor in ended { @break_up(harbor) }
+  @sail(now)
+  @update_contacts()
+  @call_stations(now)
+  for index in 0..@runners.size { @advance_runner(index, now) }
+  @swap_news(now)
+  @form_harbors(now)
+  @share_ashore()
+  @send_runners(now)
+}
+
+fn Network.sail(edit self, now: Minute) {
+  for index in @outside {
+    edit boat = @boats[index]
     crew = @story.crew(boat.id)
     @points[index] = crew.track.point_at(now)
     fix = Fix { at: now, square: @points[index].square() }
     for entry in crew.entries_at(now) { boat.act(entry.action, fix) }
     boat.check_in(fix)
   }
+}
 
-  // A harbor's contacts stay as they were, unless another boat comes within range.
-  while outside.pop() is some(index) {
+// A harbor's contacts stay as they were, until another boat comes within range and breaks it up.
+fn Network.update_contacts(edit self) {
+  var next = 0
+  while @outside.get(next) is some(index) {
     @find_contacts(index)
-    for other in copy @neighbors[index] {
-      if @harbor_of[other] is some(harbor) { outside.append(@break_up(harbor)) }
-    }
+    for other in copy @neighbors[index] { @disturb(other) }
+    next += 1
   }
-
-  for index in 0..@boats.size {
-    for call in 0..@calls[index].size { @call_station(index, @calls[index][call], now) }
-  }
-
-  for index in 0..@runners.size { @advance_runner(index, now) }
-  @swap_news(now)
-  @form_harbors(now)
-  @share_ashore()
-  @send_runners(now)
 }
 
 fn Network.find_contacts(edit self, index: Size) {
@@ -164,6 +170,15 @@ fn Network.find_contacts(edit self, index: Size) {
   }
 }
 
+// A paused boat has nothing to say, so her call only matters once a station has had news.
+fn Network.call_stations(edit self, now: Minute) {
+  had_news = replace(edit @has_news_ashore, false)
+  if not had_news and @unpaused().all(index => @calls[index].is_empty()) { return }
+  for index in 0..@boats.size {
+    for call in 0..@calls[index].size { @call_station(index, @calls[index][call], now) }
+  }
+}
+
 fn Network.call_station(edit self, index: Size, station: BeachId, now: Minute) {
   if not @is_paused(index) {
     for news in @boats[index].call_station(station) {
@@ -174,7 +189,7 @@ fn Network.call_station(edit self, index: Size, station: BeachId, now: Minute) {
 
   notices = @stations[station].brief(@boats[index].id)
   if notices.is_empty() { return }
-  if @harbor_of[index] is some(harbor) { _ = @break_up(harbor) }
+  @disturb(index)
   @swaps.pass_notices(edit @boats, index, notices)
 }
 
@@ -205,18 +220,19 @@ fn Network.send_runners(edit self, now: Minute) {
 }
 
 fn Network.swap_news(edit self, now: Minute) {
-  var listeners = List<Size>()
-  for index in 0..@boats.size {
-    if not @is_paused(index) { listeners.push(index) }
-  }
-
-  for learner in @swaps.run(edit @boats, listeners, @neighbors) {
-    if @harbor_of[learner] is some(harbor) { _ = @break_up(harbor) }
-  }
-
+  for learner in @swaps.run(edit @boats, @unpaused(), @neighbors) { @disturb(learner) }
   for _, edit harbor in @harbors {
     if not harbor.is_paused() { harbor.watch(@boats, now) }
   }
+}
+
+fn Network.unpaused(self) -> List<Size> {
+  var boats = copy @outside
+  for _, harbor in @harbors {
+    if not harbor.is_paused() { boats.extend(harbor.members) }
+  }
+
+  boats
 }
 
 fn Network.is_paused(self, index: Size) -> Bool {
@@ -226,8 +242,8 @@ fn Network.is_paused(self, index: Size) -> Bool {
 // Boats that are in touch, directly or through others, make a harbor if none of them is at sea.
 fn Network.form_harbors(edit self, now: Minute) {
   var grouped = Set<Size>()
-  for first, boat in @boats {
-    if @harbor_of[first] is not none or boat.is_at_sea() or not grouped.add(first) { continue }
+  for first in @outside {
+    if @boats[first].is_at_sea() or not grouped.add(first) { continue }
     var members: List<Size> = [first], next = 0
     while members.get(next) is some(member) {
       members.append(@neighbors[member].filter(other => grouped.add(other)))
@@ -239,6 +255,8 @@ fn Network.form_harbors(edit self, now: Minute) {
     until = members.filter_map(index => @story.crew(@boats[index].id).next_entry(now)?.at).min()
     @harbors[first] = Harbor(members, until, @boats, now)
   }
+
+  @outside.retain(index => @harbor_of[index] is none)
 }
 
 // Brings a harbor's boats to where they'd be after the last minute that has been run.
@@ -249,12 +267,15 @@ fn Network.catch_up(edit self, id: Size) {
   }
 }
 
-// Ends a harbor, and returns its members.
-fn Network.break_up(edit self, id: Size) -> List<Size> {
+fn Network.disturb(edit self, index: Size) {
+  if @harbor_of[index] is some(harbor) { @break_up(harbor) }
+}
+
+fn Network.break_up(edit self, id: Size) {
   @catch_up(id)
   harbor = @harbors.swap_remove(id) else panic("a member's harbor exists")
   for index in harbor.members { @harbor_of[index] = none }
-  harbor.members
+  @outside.extend(harbor.members)
 }
 
 fn Network.deliver(edit self, station: BeachId, message: Message) {
@@ -264,6 +285,7 @@ fn Network.deliver(edit self, station: BeachId, message: Message) {
   }
 
   if not is_news { return }
+  if message is :report(_) { @has_news_ashore = true }
   for edit link in @links {
     if link.from == station { link.waiting.push(message) }
   }
