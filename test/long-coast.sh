@@ -1,0 +1,24 @@
+#!/bin/sh
+set -eu
+# Each station has one boat, and no boats meet. Each run takes a second or so.
+coast() {
+  echo "chart $(($1 * 10)) 20"
+  for i in $(seq "$1"); do
+    echo "station S$i $((i * 10 - 5)),1
+boat B$i from S$i speed 4 memory 3
+05:00 B$i leaves for S$i by 16:00
+08:00 B$i at $((i * 10 - 5)),9
+12:00 B$i at $((i * 10 - 5)),9
+15:00 B$i lands S$i"
+  done
+  echo '18:00 bulletin'
+}
+
+# Standard input has the scenario. All the stations share one list, which is empty.
+expect_soon() {
+  timeout 30 "$PROGRAM" run --rows > out
+  [ "$(grep -c . out)" = 1 ]
+  grep -qF 'no boat is known to be overdue' out
+}
+
+coast 80 | expect_soon
