@@ -22,3 +22,16 @@ expect_soon() {
 }
 
 coast 80 | expect_soon
+
+# A report costs about one step for each station, whichever links it has to wait for or go around.
+coast 160 | expect_soon
+{
+  coast 160
+  for i in $(seq 2 2 160); do echo "04:00 lost S$i until 14:$((i / 4 + 10))"; done
+} | expect_soon
+{
+  coast 160
+  for i in $(seq 160); do
+    for j in $(seq $((i + 2)) 160); do echo "04:00 lost S$i S$j until 23:00"; done
+  done
+} | expect_soon
