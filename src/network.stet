@@ -8,10 +8,10 @@ import ./harbor { Harbor }
 import ./report { BeachId, BoatId, RunnerId }
 import ./runner { Runner }
 import ./scenario { Node, Outage, Scenario }
+import ./shore { Message, Shore }
 import ./station { Delivery, Station }
 import ./swaps { Swaps }
 import ./track
-import ./visits { Visit }
 
 // `boats` has only those whose crews take part, and a boat is given by her position in it. The four
 // lists after `runners` have an item for each. A harbor goes by its first member, and `outside` has
@@ -29,15 +29,10 @@ pub type Network {
   outside: List<Size>,
   has_news_ashore: Bool = false,
   swaps: Swaps,
-  links: List<ShoreLink>,
+  shore: Shore,
   blackout: Blackout,
   next_minute: Int = 0,
 }
-
-// What one station has yet to tell another. It waits for as long as the link is down, and keeps
-// its order, so that no station hears of a runner's visit before it has what he found.
-type ShoreLink { from: BeachId, to: BeachId, waiting: List<Message> = [] }
-type Message = report(Delivery) | visit(Visit)
 
 // The outages that are in force. `upcoming` has the rest, with the next to begin at its end.
 type Blackout { upcoming: List<Outage>, lost_until: Map<(Node, Node?), Minute> = Map() }
@@ -72,7 +67,7 @@ fn are_within(miles: Coordinate, a: Point, b: Point) -> Bool {
 }
 
 pub fn Network.new(story: Scenario) -> Network {
-  var boats = List<Boat>(), stations = Map<BeachId, Station>(), links = List<ShoreLink>()
+  var boats = List<Boat>(), stations = Map<BeachId, Station>()
   for id, crew in story.crews {
     if crew.memory is some(capacity) { boats.push(Boat(BoatId(id), crew.speed, capacity)) }
   }
@@ -80,12 +75,6 @@ pub fn Network.new(story: Scenario) -> Network {
   coast = story.beaches.map(beach => beach.square)
   for id, beach in story.beaches {
     if beach.has_station { stations[BeachId(id)] = Station(coast) }
-  }
-
-  for from, _ in stations {
-    for to, _ in stations {
-      if from != to { links.push(ShoreLink { from, to }) }
-    }
   }
 
   runners = List.filled_by(story.runners.size, id => Runner(RunnerId(id), story.runners[id].route))
@@ -100,7 +89,7 @@ pub fn Network.new(story: Scenario) -> Network {
     harbor_of: List.filled(boats.size, none),
     outside: List.filled_by(boats.size, index => index),
     swaps: Swaps(boats.size),
-    links,
+    shore: Shore(stations.size),
     blackout: Blackout(story.outages),
   }
 }
@@ -119,6 +108,7 @@ pub fn Network.run_through(edit self, end: Minute) {
 // whatever order the boats were declared in.
 fn Network.run_minute(edit self, now: Minute) {
   have_outages_changed = @blackout.advance_to(now)
+  if have_outages_changed { @update_links() }
   ended = @harbors.filter_map((id, harbor) => {
     if have_outages_changed or harbor.until == now { id } else { none }
   })
@@ -278,27 +268,16 @@ fn Network.break_up(edit self, id: Size) {
   @outside.extend(harbor.members)
 }
 
-fn Network.deliver(edit self, station: BeachId, message: Message) {
-  is_news = match message {
-    :report(delivery) => @stations[station].receive(delivery)
-    :visit(visit) => @stations[station].receive_visit(visit)
-  }
-
-  if not is_news { return }
-  if message is :report(_) { @has_news_ashore = true }
-  for edit link in @links {
-    if link.from == station { link.waiting.push(message) }
-  }
+fn Network.deliver(edit self, station: BeachId, take message: Message) {
+  is_report = message is :report(_)
+  if @shore.bring(edit @stations, station, message) and is_report { @has_news_ashore = true }
 }
 
-// News goes around a broken link by way of the other stations. This ends because a station passes
-// on only what was new to it.
 fn Network.share_ashore(edit self) {
-  while @links.find_where(link => link.is_ready(@blackout)) is some(index) {
-    for message in replace(edit @links[index].waiting, []) { @deliver(@links[index].to, message) }
-  }
+  if @shore.share(edit @stations) { @has_news_ashore = true }
 }
 
-fn ShoreLink.is_ready(self, blackout: Blackout) -> Bool {
-  not @waiting.is_empty() and not blackout.separates(:station(@from), :station(@to))
+fn Network.update_links(edit self) {
+  nodes = @stations.map((id, _) => Node.station(id))
+  @shore.set_links((a, b) => not @blackout.separates(nodes[a], nodes[b]))
 }
