@@ -13,12 +13,29 @@ pub type Memory {
   claim @held.size <= @capacity
   claim is_tidy(@held, @ledger)
   claim describes(@catalog, @held, @ledger)
+  claim every method { keeps_numbers(@held, @catalog, old @held, old @catalog) }
 
 spec fn describes(catalog: Catalog, held: [News], ledger: Ledger) -> Bool {
-  catalog.cards.size == held.size and every index, news in held {
-    catalog.cards[index].trip == news.report.trip
-      and catalog.cards[index].urgency == ledger.urgency(news.report)
-  }
+  lists_trips(catalog, held)
+    and every index, news in held { catalog.cards[index].urgency == ledger.urgency(news.report) }
+}
+
+spec fn lists_trips(catalog: Catalog, held: [News]) -> Bool {
+  catalog.cards.size == held.size
+    and every index, news in held { catalog.cards[index].trip == news.report.trip }
+}
+
+// News keeps its number, and what's taken in gets a new one. So whoever was told all that was held
+// before has had everything that's now held with an old number.
+spec fn keeps_numbers(held: [News], catalog: Catalog, earlier: [News], before: Catalog) -> Bool {
+  catalog.next_number >= before.next_number
+    and catalog.cards.size == held.size
+    and before.cards.size == earlier.size
+    and every index, card in catalog.cards {
+      card.number >= before.next_number or any was, old_card in before.cards {
+        old_card.number == card.number and earlier[was] == held[index]
+      }
+    }
 }
 
 // No room is wasted, so a memory is only ever full of news that still matters.
@@ -141,18 +158,15 @@ fn merge(edit held: List<News>, edit catalog: Catalog, heard: [News], ledger: Le
 
   claim is_tidy(held, ledger) and describes(catalog, held, ledger)
   claim is_merge(old held, heard, ledger, held)
+  claim keeps_numbers(held, catalog, old held, old catalog)
 
   for index, news in heard {
     invariant is_tidy(held, ledger) and describes(catalog, held, ledger)
     invariant is_merge(old held, heard[..index], ledger, held)
+    invariant keeps_numbers(held, catalog, old held, old catalog)
 
     if is_known(news.report, held, catalog, ledger) { continue }
-    drop_where(
-      edit held,
-      edit catalog,
-      news.report.trip,
-      earlier => news.report.supersedes(earlier),
-    )
+    drop_superseded(edit held, edit catalog, news.report, ledger)
     prove every kept in held { copies(held, kept.report) == 1 }
     prove copies(held, news.report) == 0
     held.push(news)
@@ -160,16 +174,21 @@ fn merge(edit held: List<News>, edit catalog: Catalog, heard: [News], ledger: Le
   }
 }
 
-// Drops some of one trip's reports.
-inline fn drop_where(
-  edit held: List<News>,
-  edit catalog: Catalog,
-  trip: Trip,
-  is_unwanted: fn(Report) -> Bool,
-) {
-  while catalog.positions_for(trip).first_where(at => is_unwanted(held[at].report)) is some(at) {
-    _ = held.remove(at)
-    catalog.remove(at)
+fn drop_superseded(edit held: List<News>, edit catalog: Catalog, later: Report, ledger: Ledger) {
+  proved require describes(catalog, held, ledger)
+
+  claim describes(catalog, held, ledger) and keeps_numbers(held, catalog, old held, old catalog)
+  claim held == (old held).filter(news => not makes_obsolete(later, news.report))
+
+  while catalog.positions_for(later.trip).first_where(at => later.supersedes(held[at].report))
+      is some(position) {
+    invariant describes(catalog, held, ledger)
+    invariant keeps_numbers(held, catalog, old held, old catalog)
+    invariant held.filter(news => not makes_obsolete(later, news.report))
+      == (old held).filter(news => not makes_obsolete(later, news.report))
+
+    _ = held.remove(position)
+    catalog.remove(position)
   }
 }
 
@@ -192,10 +211,12 @@ fn drop_least_urgent(edit held: List<News>, edit catalog: Catalog, capacity: Siz
   claim describes(catalog, held, ledger)
   claim held.size == min((old held).size, capacity)
   claim is_most_urgent_part(held, old held, capacity, ledger)
+  claim keeps_numbers(held, catalog, old held, old catalog)
 
   while held.size > capacity and catalog.least_urgent() is some(least) {
     invariant describes(catalog, held, ledger)
     invariant is_most_urgent_part(held, old held, capacity, ledger)
+    invariant keeps_numbers(held, catalog, old held, old catalog)
 
     _ = held.remove(least)
     catalog.remove(least)
@@ -256,12 +277,90 @@ pub fn Memory.learn(edit self, notices: [Notice], source: Source) {
   claim takes_in(old self, notices, source, self)
 
   @ledger.add(notices, source)
-  for notice in notices {
-    drop_where(edit @held, edit @catalog, notice.trip(), report => @ledger.clears(report))
-    for position in @catalog.positions_for(notice.trip()) {
-      @catalog.set_urgency(position, @ledger.urgency(@held[position].report))
+  drop_cleared(edit @held, edit @catalog, notices, @ledger)
+  rank_again(@held, edit @catalog, notices, @ledger)
+}
+
+// The ledger has changed, but only for the trips that the notices are about.
+fn drop_cleared(edit held: List<News>, edit catalog: Catalog, notices: [Notice], ledger: Ledger) {
+  proved require lists_trips(catalog, held)
+  proved require every index, news in held {
+    is_mentioned(news.report.trip, notices)
+      or (not ledger.clears(news.report)
+        and catalog.cards[index].urgency == ledger.urgency(news.report))
+  }
+
+  claim lists_trips(catalog, held) and keeps_numbers(held, catalog, old held, old catalog)
+  claim held == (old held).filter(news => not ledger.clears(news.report))
+  claim is_ranked_except(notices, catalog, held, ledger)
+
+  for done, notice in notices {
+    invariant lists_trips(catalog, held) and keeps_numbers(held, catalog, old held, old catalog)
+    invariant is_ranked_except(notices, catalog, held, ledger)
+    invariant held.filter(news => not ledger.clears(news.report))
+      == (old held).filter(news => not ledger.clears(news.report))
+    invariant every news in held {
+      is_mentioned(news.report.trip, notices[done..]) or not ledger.clears(news.report)
+    }
+
+    while catalog.positions_for(notice.trip()).first_where(at => ledger.clears(held[at].report))
+        is some(position) {
+      invariant lists_trips(catalog, held) and keeps_numbers(held, catalog, old held, old catalog)
+      invariant is_ranked_except(notices, catalog, held, ledger)
+      invariant held.filter(news => not ledger.clears(news.report))
+        == (old held).filter(news => not ledger.clears(news.report))
+      invariant every news in held {
+        is_mentioned(news.report.trip, notices[done..]) or not ledger.clears(news.report)
+      }
+
+      _ = held.remove(position)
+      catalog.remove(position)
     }
   }
+}
+
+fn rank_again(held: [News], edit catalog: Catalog, notices: [Notice], ledger: Ledger) {
+  proved require is_ranked_except(notices, catalog, held, ledger)
+
+  claim describes(catalog, held, ledger) and has_same_numbers(catalog, old catalog)
+
+  for done, notice in notices {
+    invariant is_ranked_except(notices[done..], catalog, held, ledger)
+    invariant has_same_numbers(catalog, old catalog)
+
+    positions = catalog.positions_for(notice.trip())
+    for next, position in positions {
+      invariant is_ranked_except(notices[done..], catalog, held, ledger)
+      invariant has_same_numbers(catalog, old catalog)
+      invariant every at in positions[..next] {
+        catalog.cards[at].urgency == ledger.urgency(held[at].report)
+      }
+
+      catalog.set_urgency(position, ledger.urgency(held[position].report))
+    }
+  }
+}
+
+spec fn is_mentioned(trip: Trip, notices: [Notice]) -> Bool {
+  any notice in notices { notice.trip() == trip }
+}
+
+spec fn is_ranked_except(
+  notices: [Notice],
+  catalog: Catalog,
+  held: [News],
+  ledger: Ledger,
+) -> Bool {
+  lists_trips(catalog, held) and every index, news in held {
+    is_mentioned(news.report.trip, notices)
+      or catalog.cards[index].urgency == ledger.urgency(news.report)
+  }
+}
+
+spec fn has_same_numbers(catalog: Catalog, before: Catalog) -> Bool {
+  catalog.next_number == before.next_number
+    and catalog.cards.size == before.cards.size
+    and every index, card in catalog.cards { card.number == before.cards[index].number }
 }
 
 pub spec fn takes_in(before: Memory, notices: [Notice], source: Source, after: Memory) -> Bool {
