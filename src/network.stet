@@ -15,7 +15,7 @@ import ./track
 
 // `boats` has only those whose crews take part, and a boat is given by her position in it. The four
 // lists after `runners` have an item for each. A harbor goes by its first member, and `outside` has
-// the boats that aren't in one. `has_news_ashore` is set if a station may have something to tell.
+// the boats that aren't in one. `has_news_ashore` is whether any has come since calls last began.
 pub type Network {
   story: Scenario,
   pub readonly boats: List<Boat>,
@@ -66,7 +66,8 @@ fn are_within(miles: Coordinate, a: Point, b: Point) -> Bool {
   east * east + south * south <= range * range
 }
 
-pub fn Network.new(story: Scenario) -> Network {
+// `small_memory` only changes how long it takes.
+pub fn Network.new(story: Scenario, small_memory: Size = swaps.usual_small_memory) -> Network {
   var boats = List<Boat>(), stations = Map<BeachId, Station>()
   for id, crew in story.crews {
     if crew.memory is some(capacity) { boats.push(Boat(BoatId(id), crew.speed, capacity)) }
@@ -88,7 +89,7 @@ pub fn Network.new(story: Scenario) -> Network {
     calls: List.filled(boats.size, []),
     harbor_of: List.filled(boats.size, none),
     outside: List.filled_by(boats.size, index => index),
-    swaps: Swaps(boats.size),
+    swaps: Swaps(boats.size, small_memory),
     shore: Shore(stations.size),
     blackout: Blackout(story.outages),
   }
@@ -120,7 +121,7 @@ fn Network.run_minute(edit self, now: Minute) {
   for index in 0..@runners.size { @advance_runner(index, now) }
   @swap_news(now)
   @form_harbors(now)
-  @share_ashore()
+  @shore.share(edit @stations)
   @send_runners(now)
 }
 
@@ -160,7 +161,8 @@ fn Network.find_contacts(edit self, index: Size) {
   }
 }
 
-// A paused boat has nothing to say, so her call only matters once a station has had news.
+// A paused boat has nothing to say, so her call only matters once news has come ashore. Stations
+// share it in that same minute, or else when an outage ends, which breaks up every harbor.
 fn Network.call_stations(edit self, now: Minute) {
   had_news = replace(edit @has_news_ashore, false)
   if not had_news and @unpaused().all(index => @calls[index].is_empty()) { return }
@@ -271,10 +273,6 @@ fn Network.break_up(edit self, id: Size) {
 fn Network.deliver(edit self, station: BeachId, take message: Message) {
   is_report = message is :report(_)
   if @shore.bring(edit @stations, station, message) and is_report { @has_news_ashore = true }
-}
-
-fn Network.share_ashore(edit self) {
-  if @shore.share(edit @stations) { @has_news_ashore = true }
 }
 
 fn Network.update_links(edit self) {

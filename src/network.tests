@@ -336,7 +336,7 @@ test "after a call or a swap, a boat has the most urgent of all that still matte
     text += "boat Boat{id} from West speed 4 memory {rng.below(5)}\n"
   }
 
-  var network = Network(parser.parse(text + "00:00 bulletin"))
+  var network = Network(parser.parse(text + "00:00 bulletin"), small_memory: rng.below(5))
   var learned = List.filled(network.boats.size, Learned {})
   for now in 0..600 by 20 {
     var passings = List<(Size, Size)>()
@@ -374,6 +374,6 @@ test "after a call or a swap, a boat has the most urgent of all that still matte
       expect_most_urgent(boat, known[index], learned[index])
     }
 
-    if rng.chance(0.1) { network.share_ashore() }
+    if rng.chance(0.1) { network.shore.share(edit network.stations) }
   }
 }

@@ -50,9 +50,7 @@ pub fn Shore.bring(
   true
 }
 
-// Returns whether any station had a report that was news to it.
-pub fn Shore.share(edit self, edit stations: Map<BeachId, Station>) -> Bool {
-  var has_new_report = false
+pub fn Shore.share(edit self, edit stations: Map<BeachId, Station>) {
   for edit outbox in @outboxes {
     if outbox.waiting.is_empty() { continue }
     for group in @groups {
@@ -60,16 +58,13 @@ pub fn Shore.share(edit self, edit stations: Map<BeachId, Station>) -> Bool {
       for position in group { most = max(most, outbox.received[position]) }
       for position in group {
         for message in outbox.waiting[replace(edit outbox.received[position], most)..most] {
-          is_news = receive(edit stations.value_at(position), message)
-          if is_news and message is :report(_) { has_new_report = true }
+          _ = receive(edit stations.value_at(position), message)
         }
       }
     }
 
     outbox.drop_shared()
   }
-
-  has_new_report
 }
 
 fn Outbox.drop_shared(edit self) {

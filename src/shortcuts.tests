@@ -192,7 +192,7 @@ fn Storyteller.say(edit self, now: Int, line: Str) { @text += "{clock.format(now
 
 // There are short trips and long spells in harbor, and some boats never come back.
 fn Storyteller.add_boat(edit self, name: Str) {
-  memory = [0, 1, 2, 3, 7, 8, 9, 12, 1000][@rng.below(9)]
+  memory = [0, 1, 2, 3, 4, 5, 8, 12, 1000][@rng.below(9)]
   home = @beach()
   @text += "boat {name} from {home} speed 4 memory {memory}\n"
   var now = @wait(60)
@@ -231,7 +231,8 @@ fn Storyteller.add_outage(edit self, boats: Int) {
 
 // The two are compared at intervals of a minute to a few hours.
 fn expect_plain_answers(story: Scenario, seed: Int, end: Minute) {
-  var rng = random.new(seed), network = Network(story), plain = PlainNetwork(story), next = 0
+  var rng = random.new(seed), plain = PlainNetwork(story), next = 0
+  var network = Network(story, small_memory: rng.below(5))
   for now in 0..=end {
     plain.run_minute(now)
     if now < next and now < end { continue }
@@ -239,6 +240,7 @@ fn expect_plain_answers(story: Scenario, seed: Int, end: Minute) {
     network.run_through(now)
     for index, boat in plain.boats {
       expect network.boats[index].carried.held == boat.carried.held
+      expect network.boats[index].carried.ledger == boat.carried.ledger
     }
 
     for id, station in plain.stations {

@@ -11,8 +11,9 @@ import ./report {
   BoatId, News, Report, Trip, Urgency, notes_ashore, notes_not_ashore, routine_news,
 }
 
-// For each boat, by her position in the fleet, the others that she has heard.
-pub type Swaps { acquaintances: List<Map<Size, Acquaintance>> }
+// For each boat, by her position in the fleet, the others that she has heard. Those with no more
+// room than `small_memory` are left out, and are heard in full every time.
+pub type Swaps { acquaintances: List<Map<Size, Acquaintance>>, small_memory: Size }
 
 // She has heard the reports that the other carries with numbers below `heard_below`. If she has
 // since wanted room for any of those, they were no more urgent to her than `ceiling`.
@@ -24,11 +25,11 @@ type Speaker { said: [News], rest: Backlog? }
 type Backlog { carried: read Memory, acquaintance: Acquaintance }
 
 // Going through this many reports is quicker than keeping track of who has heard them.
-const small_memory = 6
+pub const usual_small_memory = 16
 
-fn is_small(memory: Memory) -> Bool { memory.capacity <= small_memory }
-
-pub fn Swaps.new(boats: Size) -> Swaps { Swaps { acquaintances: List.filled(boats, Map()) } }
+pub fn Swaps.new(boats: Size, small_memory: Size) -> Swaps {
+  Swaps { acquaintances: List.filled(boats, Map()), small_memory }
+}
 
 // Each listener hears all of her neighbors, who have to be listeners too, before she chooses what
 // to keep. Returns those who heard of a landing or an all-clear for the first time.
@@ -43,13 +44,14 @@ pub fn Swaps.run(
   var said = List.filled(boats.size, List<News>())
   for index in in_company {
     boat = boats[index]
-    said[index] = if is_small(boat.carried) { boat.broadcast() } else { boat.own_news() }
+    is_small = boat.carried.capacity <= @small_memory
+    said[index] = if is_small { boat.broadcast() } else { boat.own_news() }
   }
 
   heard = in_company.map(index => {
     speakers = neighbors[index].map(other => {
       carried = boats[other].carried
-      if is_small(carried) { return Speaker { said: said[other], rest: none } }
+      if carried.capacity <= @small_memory { return Speaker { said: said[other], rest: none } }
       rest = Backlog { carried, acquaintance: @meet(index, other, carried) }
       Speaker { said: said[other], rest }
     })
@@ -107,39 +109,35 @@ fn holds_note(memory: Memory, trip: Trip) -> Bool {
   memory.catalog.positions_for(trip).any(position => memory.held[position].report.is_distress())
 }
 
-fn Backlog.unheard(self) -> [News] { @carried.since(@acquaintance.heard_below) }
-
 // `lessons` has the landings and all-clears that she is about to hear of for the first time, and
 // `room` is the most that she'll have free once those have cleared what they end.
 type Listener { boat: read Boat, lessons: Ledger = Ledger(), room: Size }
 
 fn worth_hearing(boat: Boat, speakers: [Speaker]) -> List<News> {
   var listener = Listener { boat, room: boat.carried.capacity - boat.carried.held.size }
-  var recent = FirstCopies {}
-  for speaker in speakers {
-    for news in speaker.said { recent.add(news) }
-    if speaker.rest is some(rest) {
-      for news in rest.unheard() { recent.add(news) }
-    }
-  }
-
-  for news in recent.in_order { listener.note_lesson(news.report) }
-  chances = speakers.map(speaker => speaker.rest.map(rest => listener.second_chances(rest)) else [])
-  if chances.all(positions => positions.is_empty()) { return listener.shortlist(recent.in_order) }
-
-  var heard = FirstCopies {}
-  for index, speaker in speakers {
-    for news in speaker.said { heard.add(news) }
-    if speaker.rest is some(rest) {
-      for position in chances[index] { heard.add(rest.carried.held[position]) }
-      for news in rest.unheard() { heard.add(news) }
-    }
-  }
-
-  listener.shortlist(heard.in_order)
+  recent = first_copies(speakers, List.filled(speakers.size, []))
+  for news in recent { listener.note_lesson(news.report) }
+  again = speakers.map(speaker => speaker.rest.map(rest => listener.second_chances(rest)) else [])
+  if again.all(positions => positions.is_empty()) { return listener.shortlist(recent) }
+  listener.shortlist(first_copies(speakers, again))
 }
 
-// Only the first copy of a report counts.
+// What the speakers say and what she hasn't heard from them, along with the reports at the
+// positions that `again` has for each. Only the first copy of a report counts.
+fn first_copies(speakers: [Speaker], again: [List<Size>]) -> List<read News> {
+  from speakers
+
+  var copies = FirstCopies {}
+  for index, speaker in speakers {
+    for news in speaker.said { copies.add(news) }
+    rest = speaker.rest else continue
+    for position in again[index] { copies.add(rest.carried.held[position]) }
+    for news in rest.carried.since(rest.acquaintance.heard_below) { copies.add(news) }
+  }
+
+  copies.in_order
+}
+
 type FirstCopies { in_order: List<read News> = [], serials: Set<(BoatId, Int)> = Set() }
 
 fn FirstCopies.add(edit self, news: read News) {
