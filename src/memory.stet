@@ -182,8 +182,6 @@ fn drop_superseded(edit held: List<News>, edit catalog: Catalog, later: Report, 
 
   while catalog.positions_for(later.trip).first_where(at => later.supersedes(held[at].report))
       is some(position) {
-    invariant describes(catalog, held, ledger)
-    invariant keeps_numbers(held, catalog, old held, old catalog)
     invariant held.filter(news => not makes_obsolete(later, news.report))
       == (old held).filter(news => not makes_obsolete(later, news.report))
 
@@ -325,13 +323,9 @@ fn rank_again(held: [News], edit catalog: Catalog, notices: [Notice], ledger: Le
   claim describes(catalog, held, ledger) and has_same_numbers(catalog, old catalog)
 
   for done, notice in notices {
-    invariant is_ranked_except(notices[done..], catalog, held, ledger)
-    invariant has_same_numbers(catalog, old catalog)
-
     positions = catalog.positions_for(notice.trip())
     for next, position in positions {
       invariant is_ranked_except(notices[done..], catalog, held, ledger)
-      invariant has_same_numbers(catalog, old catalog)
       invariant every at in positions[..next] {
         catalog.cards[at].urgency == ledger.urgency(held[at].report)
       }
