@@ -63,12 +63,15 @@ time_season() {
   awk -F '[ms ]' 'NR == 2 { printf "%d\n", (($1 + $4) * 60 + $2 + $5) * 100 }' took
 }
 
-expect_steady() {
-  short=$(time_season "$1" "$2" "$3")
-  long=$(time_season "$1" $(($2 * 6)) "$3")
+is_steady() {
+  short=$(time_season "$1" "$2" "$3") || exit 1
+  long=$(time_season "$1" $(($2 * 6)) "$3") || exit 1
   echo "$*: $short and then $long hundredths of a second"
   [ "$long" -le $((short * 12 + 50)) ]
 }
+
+# A shared machine can halve its speed between the two runs, so a miss is measured once more.
+expect_steady() { is_steady "$@" || is_steady "$@"; }
 
 expect_steady invented 30 '1000000'
 expect_steady invented 30 '3 100 1000000'
