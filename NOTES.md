@@ -1,7 +1,7 @@
 # Notes
 
 ## Open questions about the spec
-- Should a slowed boat's area stay small even once she could have reached a beach? The ticket on slowing says to use the lower speed whenever her last news states it. But she may have landed unheard and begun her next trip at her declared speed, and would then be outside that area, against rule 3. A station can't tell her from a boat that's still adrift. So rule 3 is kept, and from then on her declared speed is used. The cost is that a crippled boat near a beach soon has the area that she'd have had without slowing.
+None.
 
 ## Rules that must always hold
 1. My trip is closed only by my landing report from that same trip.
@@ -58,4 +58,5 @@
 - A scenario may sail a boat faster than its stated speed, to show it leaving its area. Invented ones never do.
 - A chart of more than 40 squares on a side is drawn with several squares to a mark, which is set if any of them is in the area. An area that fills the chart isn't drawn, and a line says so.
 - Rule 16 also holds when a landing report is missing throughout, or a runner goes back and forth throughout for a boat that never comes.
+- A day of hundreds of boats at one beach takes seconds, and so does a day of 80 stations. Days in harbor cost next to nothing. No saving of time changes an answer, even a carrier's name or the minute that news arrives.
 - To keep distances exact in 64 bits, a chart has at most 21,600 squares on a side, a speed is 1 to 200 whole knots, and a scenario lasts at most 10,000 days.

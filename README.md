@@ -61,23 +61,29 @@ NOTES.md has the rules in full.
 
 ## Limits
 
-Radios are taken never to lose their counts or reuse a number, and the simulated ones never do. If one did, as after a restart, stations and boats could take its new reports for old news, or its new trip for one that had landed.
+- A slowed boat's area goes back to her declared speed once she could have reached a beach, since she may have landed unheard and left again. So a crippled boat near a beach soon has the area that she'd have had without slowing.
+- A lost boat's distress note stands for good, since only she can call it off. It takes room in every radio that hears it, and can keep another boat's news from getting ashore.
+- A runner makes no routine rounds. News can wait at his beach, even a distress note, until his station lists a boat for that beach.
+- A radio that's full of notes drops one by its age and whether it's ashore, whatever its words. A newer "net fouled" can push out an older "sinking".
+- Radios are taken never to lose their counts or reuse a number, and the simulated ones never do. If one did, as after a restart, stations and boats could take its new reports for old news, or its new trip for one that had landed.
 
 ## What's proved
 
 These are about one boat, station or runner at a time, whatever order the reports come in. The simulated network between them, and the printed bulletin, are only tested.
 
-A report is *superseded* when a later one from the same trip stands in for it, as a new check-in does for the last. A distress note is *called off* by a later all-clear or a landing from the same trip. It's *ashore* once a station has it, or a later note from that trip.
+A report is *superseded* when a later one from the same trip stands in for it, as a new check-in does for the last. A distress note is *called off* by a later all-clear or a landing from the same trip. It's *ashore* once a station has it, or a later note from that trip. A landing is ashore once a station has closed its trip. So is an all-clear, or once a station has it, or a later note or all-clear from that trip.
 
 **Boats**
 
 - **What she writes.** Each thing that her crew enters, and each check-in at sea, makes one report of the matching kind, and nothing else does. It has her present trip and plan, the position that her radio was given, her stated and declared speeds and the next serial number.
 - **Slowing.** Each trip begins at her declared speed, and only slowing changes the stated one. Slowing writes a check-in with the same trip and plan. So it closes no trip, calls off no distress and doesn't change when she's due.
-- **What she passes on.** She tells boats and stations all that she carries, her last landing, and her other reports that aren't superseded. So she repeats her distress note until she writes another or calls it off. She also tells a station of every landing since she last called it. Nothing is made up or altered.
+- **What she passes on.** Her broadcast has all that she carries, her last landing, and her other reports that aren't superseded. So she repeats her distress note until she writes another or calls it off. She tells a station the same, and of every landing since she last called it, but leaves out what she already carried then. Nothing is made up or altered.
 - **Distress at sea.** Routine news never pushes a distress note out of her memory or keeps one out, unless it calls off that very note. She keeps another crew's note unless she knows it to be called off, she holds or has just heard a later note from that trip, or she's full of notes that rank as high.
 - **Which notes she keeps.** Notes that she doesn't know to be ashore rank above those that she does. Within each group, the newest come first. She holds no note that she knows to be called off. But a note may be called off, or be ashore, without her knowing.
+- **Head starts.** A landing or an all-clear ranks as six hours fresher until she knows it to be ashore, and then by when it was written.
+- **All-clears.** Whatever she knows, she drops or refuses another crew's all-clear only for a report that supersedes it, or as the least urgent in a full memory. A station's answer never makes her drop an all-clear or a landing.
 - **Memory.** She never carries more than she has room for, or a report twice, or a report along with one that supersedes it. She refuses or drops news that still matters only when she's full, and then only the least urgent, as NOTES.md ranks it.
-- **What she remembers.** She never forgets what a station told her, or a landing or an all-clear that she heard, whatever room she has. She then drops and refuses all of a landed trip's reports but the landing, and a trip's notes from before its all-clear. She treats no other note as called off. She takes a note to be ashore when, and only when, a station has told her so.
+- **What she remembers.** She never forgets what a station told her, or a landing or an all-clear that she heard, whatever room she has. She then drops and refuses a landed trip's check-ins and notes, and a trip's notes from before its all-clear. She treats no other note as called off. She takes a note, a landing or an all-clear to be ashore when, and only when, a station has told her so.
 - **Carriers.** When she takes in news, she adds herself to the end of its carriers. If she's named there already, the list is cut back to her.
 
 **Stations**
@@ -93,20 +99,21 @@ A report is *superseded* when a later one from the same trip stands in for it, a
 **Runners**
 
 - **When one is wanted.** A station says that its list has an entry for a beach exactly when it does. This too takes radios never to reuse a number.
-- **What he brings.** From a boat that he asks, he copies all that she carries and each of her landing reports that he hasn't copied before. He hands it all over unaltered, with himself as the last carrier, and says at which beach he asked and when.
+- **What he brings.** From a boat that he asks, he copies her landing reports and all that she carries, except for what he has copied from her before. He hands it all over unaltered, with himself as the last carrier, and says at which beach he asked and when.
 - **Visits.** A station keeps each beach's latest visit. An entry shows it when, and only when, it's to that entry's beach and later than its last news was written. Hearing of a visit changes nothing else, so it closes no trip, calls off no distress and shrinks no area.
 - **A boat that he found.** Once a station has the landing reports of all the trips that she began before a visit, it never says that she wasn't ashore at that visit. This takes her clock to be right. That the landings always reach a station before the visit does is only tested.
 
 ## What's only tested
 
-- The simulated network: who is in range, that each boat is given its true position and each station every beach, that what's said or passed on arrives, that a station takes a boat's news before it answers her, and that a boat is handed a whole minute's news at once. On invented fleets, every listed boat is inside its area, the named carriers really met in that order, linked stations agree, and with ample memory the lists match a separate model.
+- The simulated network: who is in range, that each boat is given its true position and each station every beach, that what's said or passed on arrives, that a station takes a boat's news before it answers her, and that a boat is handed a minute's news at once. On invented fleets, every listed boat is inside its area, the named carriers really met in that order, linked stations agree, and with ample memory the lists match a separate model.
+- That the network's shortcuts change no answer. It hands a boat only the news that could change her memory, leaves out whole cycles of an idle harbor's swaps, and passes each report once to each station. In random stories and harbors, every memory and station matches those of a plain network, in which everything is said every minute.
 - Runners in the network: when they set out, which boats they ask, their place within a minute, and which of two copies is kept. In random stories with broken links, no station says that a boat wasn't ashore where she was. With runners added, invented fleets pass the same tests as without.
 - Slowing in the network. In random stories where crews slow, land unheard and sail again, every listed boat is inside her area. One boat's slowing changes nothing on any list but her own speed and area, so it doesn't change what's carried ashore either.
 - The words of a distress note, and that a boat stops repeating its own superseded reports.
 - That an area is no larger than the speed in its Area line calls for, and whether it runs off the chart. Once a slowed boat's area goes back to her declared speed, it has squares that she couldn't have reached.
 - Ties: which of two equally urgent reports is dropped, and that stations put boats due in the same minute in the same order.
 - Where a search should begin.
-- That calls don't get slower as a season goes on, however many landing reports are missing, and nor do a runner's rounds or his minutes at home. That's with memories of a few reports. With large ones a season does slow down, as REVIEWS.md shows.
+- Running time. A season's grows in step with its length, with small, roomy or mixed radios, however many landing reports are missing, and with a busy runner or an idle one. A day of 400 boats at one beach takes seconds, and so does one of 160 stations. Days in harbor add next to nothing, unless a boat at sea stays within range of it. Hundreds of boats that are close together and have roomy radios are still slow, since each really carries all the others' news.
 - Reading and inventing scenarios, and the printed words, rows and maps.
 
 ## What's checked as it runs
@@ -115,4 +122,4 @@ The proofs cover calls that return, and don't rule out a panic. The program stop
 
 ## The code
 
-The nodes' rules are in src/: `boat`, `memory`, `station` and `runner`, with `report`, `ledger`, `visits`, `watchlist` and `area`. `station_guarantees` has what's proved over a station's whole life. They know nothing of the simulation, which is `scenario`, `track` and `network`. The rest reads, invents and prints.
+The nodes' rules are in src/: `boat`, `memory`, `station` and `runner`, with `report`, `ledger`, `catalog`, `visits`, `watchlist` and `area`. `station_guarantees` has what's proved over a station's whole life. They know nothing of the simulation, which is `scenario`, `track` and `network`, with its shortcuts in `swaps`, `harbor` and `shore`. The rest reads, invents and prints.

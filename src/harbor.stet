@@ -9,7 +9,7 @@ import ./report { News }
 // does. A harbor only lasts while its contacts stay the same and its boats learn nothing.
 //
 // `sample` is how they stood at `sampled_at`. It's replaced after twice as long each time, which
-// finds a cycle of any length.
+// finds a cycle of any length. Once `cycle` is known, the boats stay as they were at `sampled_at`.
 pub type Harbor {
   pub readonly members: List<Size>,
   pub readonly until: Minute?,
