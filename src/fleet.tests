@@ -106,7 +106,7 @@ test "with little memory and lost contacts, what the stations say is true" (
   expect_true_reports(fleet(seed, boats, memory))
 }
 
-test "what the stations say is true with runners too" (
+test "with runners, little memory and lost contacts, what the stations say is true" (
   seed: Int,
   boats: FleetSize,
   memory: SmallMemory,
@@ -263,12 +263,18 @@ test "with ample memory, the overdue lists match a model" (seed: Int, boats: Fle
   expect_lists_of_model(fleet(seed, boats, 100))
 }
 
-test "the lists match the model with runners too" (seed: Int, boats: FleetSize) {
+test "with ample memory and runners, the overdue lists match a model" (
+  seed: Int,
+  boats: FleetSize,
+) {
   set_time_limit(120s)
   expect_lists_of_model(with_runners(fleet(seed, boats, 100)))
 }
 
-test "the lists match the model when crews slow" (seed: Int, boats: FleetSize) {
+test "with ample memory and crews that slow, the overdue lists match a model" (
+  seed: Int,
+  boats: FleetSize,
+) {
   set_time_limit(120s)
   expect_lists_of_model(with_slowing(with_runners(fleet(seed, boats, 100)), seed))
 }

@@ -44,7 +44,7 @@ test "a passing boat carries the last news ashore, and the stations share it" {
   expect alert.last_news.carriers == [bela] and alert.last_news.station == east
 }
 
-test "without that contact, the last news is from when the boat left the station's range" {
+test "if no carrier meets a boat, her last news is from when she left the station's range" {
   text = each(
     meeting + "08:00 lost Amal Bela until 11:00",
     meeting + "08:00 lost Bela until 11:00",
