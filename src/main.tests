@@ -1,6 +1,6 @@
 // Tests of the command: its options, its input and its refusals. The rules at sea are in stories/.
 import server/scenarios { CommandResult, run_command }
-import ./stories/tool { one_day, with_tool }
+import ./stories/tool { expect_prints, one_day, with_tool }
 
 const one_day_bulletins: [u8] = embed "../test/one-day.out"
 
@@ -25,6 +25,8 @@ test "a mistake in the scenario exits with 1, and a missing file with 2" with sc
     expect run_command("run", input: "").exit_code == 1
     expect run_command("run x")
       == CommandResult { exit_code: 2, stderr: "lastnews: \"x\": no such file or folder\n" }
+    missing = run_command("run missing.txt")
+    expect missing.exit_code == 2 and missing.stderr.contains("missing.txt")
   })
 }
 
@@ -40,6 +42,20 @@ test "a runner has to start from a station, and can't be named in a timed line" 
   with_tool(() => {
     expect run_command("run", input: "{coast}{lines}\n12:00 bulletin\n")
       == CommandResult { exit_code: 1, stderr: "lastnews: {mistake}\n" }
+  })
+}
+
+test "a beach with no station can't lose contact" with scenarios {
+  input = """
+    chart 9 9
+    station Kalpa 1,1
+    beach Sandspit 8,1
+    06:00 lost Kalpa Sandspit until 07:00
+    18:00 bulletin
+    """
+  stderr = "lastnews: line 4: there's no boat or station named Sandspit\n"
+  with_tool(() => {
+    expect run_command("run", input: input) == CommandResult { exit_code: 1, stderr }
   })
 }
 
@@ -60,6 +76,49 @@ test "slowing to the same speed, or while ashore, is a mistake" with scenarios {
     expect run_command("run --rows", input: "{coast}{lines}13:00 bulletin\n")
       == CommandResult { exit_code: 1, stderr: "lastnews: {mistake}\n" }
   })
+}
+
+test "invent prints the scenario for its seed" with scenarios {
+  printed = """
+    # Invented from seed 7.
+    chart 36 16
+    station Kalpa 7,1
+    beach Sandspit 14,1
+    station Mutwal 22,1
+    station Palmyra 30,1
+
+    boat Amal from Palmyra speed 4 memory 6
+    05:56 Amal leaves for Kalpa by 17:00
+    08:18 Amal at 25,9
+    11:06 Amal at 23,9
+    15:35 Amal lands Kalpa
+    05:38+1 Amal leaves for Mutwal by 14:00+1
+    07:57+1 Amal at 13,8
+    10:15+1 Amal at 11,6
+    13:17+1 Amal lands Mutwal
+
+    boat Bela from Kalpa speed 6 memory 2
+    03:07 Bela leaves for Kalpa by 12:00
+    06:00 Bela at 21,11
+    08:16 Bela at 23,13
+    11:37 Bela lands Kalpa
+    04:03+1 Bela leaves for Palmyra by 13:00+1
+    07:40+1 Bela at 25,13
+    10:06+1 Bela at 25,11
+    10:06+1 Bela plans Palmyra by 12:00+1
+    11:58+1 Bela lands Palmyra
+
+    10:59 lost Palmyra until 14:26
+    12:00 bulletin
+    16:00 bulletin
+
+    12:35+1 lost Amal until 13:26+1
+    13:22+1 lost Palmyra until 14:13+1
+    12:00+1 bulletin
+    16:00+1 bulletin
+
+    """
+  expect_prints("", printed, command: "invent --seed 7 --boats 2 --days 2")
 }
 
 test "what invent prints can be piped to run" with scenarios {
