@@ -1,14 +1,12 @@
 // Runs crowded little stories, and judges runners and stations by what the crews really did.
-import random { Rng }
+import random
 import ./network { Network }
-import ./parser
 import ./report { Trip }
 import ./scenario { Crew, Scenario }
 import ./station { Alert }
+import ./storyteller { Storyteller }
 
 const minutes = 240
-const boats = 4
-const stations = 3
 
 // The last two beaches share a square.
 const coast = """
@@ -19,49 +17,29 @@ const coast = """
   station Beach2 20,1
   beach Beach3 13,1
   beach Beach4 13,1
-  00:00 bulletin
 
   """
 
 // Trips are short and end anywhere, and shore links are often down.
 fn crowded_story(seed: Int) -> Scenario {
-  var rng = random.new(seed), text: Text = coast
-  for id in 0..5 {
-    text += "runner Runner{id} from Beach{rng.below(stations)} to {any_beach(edit rng)} "
-    text += "minutes {rng.between(1, 12)}\n"
-  }
-
-  for id in 0..boats { text += any_boat("Boat{id}", edit rng) }
-  for _ in 0..20 {
-    from = rng.below(minutes)
-    station = rng.below(stations)
-    who: List<Text> = [
-      "Boat{rng.below(boats)}",
-      "Beach{station}",
-      "Beach{station} Beach{(station + 1) % stations}",
-    ]
-    until = clock.format(from + rng.between(1, 60))
-    text += "{clock.format(from)} lost {who[rng.below(who.size)]} until {until}\n"
-  }
-
-  parser.parse(text)
+  beaches = List.filled_by(5, id => "Beach{id}")
+  var teller = Storyteller { rng: random.new(seed), text: coast, stations: 3, beaches, minutes }
+  teller.add_runners(5, longest: 12)
+  for _ in 0..4 { add_busy_boat(edit teller) }
+  teller.lose_contacts(20, [:boat, :station, :two_stations], longest: 60)
+  teller.finish()
 }
 
-fn any_beach(edit rng: Rng) -> Text { "Beach{rng.below(5)}" }
-
-fn any_boat(name: Str, edit rng: Rng) -> Text {
-  var text = "boat {name} from {any_beach(edit rng)} speed 4 memory {rng.below(4)}\n"
-  var now = rng.below(30)
+fn add_busy_boat(edit teller: Storyteller) {
+  name = teller.add_boat(teller.beach(), speed: 4, memory: teller.rng.below(4))
+  var now = teller.rng.below(30)
   while now < minutes {
-    due = clock.format(now + rng.below(20))
-    text += "{clock.format(now)} {name} leaves for {any_beach(edit rng)} by {due}\n"
-    if rng.chance(0.3) { text += "{clock.format(now)} {name} distress leak\n" }
-    now += rng.between(1, 30)
-    text += "{clock.format(now)} {name} lands {any_beach(edit rng)}\n"
-    now += rng.below(25)
+    teller.leave(now, name, teller.beach(), due: now + teller.rng.below(20))
+    if teller.rng.chance(0.3) { teller.say(now, name, "distress leak") }
+    now += teller.wait(30)
+    teller.land(now, name, teller.beach())
+    now += teller.rng.below(25)
   }
-
-  text
 }
 
 fn was_ashore(crew: Crew, beach: BeachId, time: Int) -> Bool {

@@ -1,17 +1,17 @@
 // The network may leave out work that would change nothing. So random stories are also run on a
 // plain one, in which everyone says everything to all in range, every minute, and the two have to
 // agree on every report, its carriers and its place in each memory.
-import random { Rng }
+import random
 import ./area { Fix }
 import ./boat { Boat }
 import ./chart { Point }
 import ./clock { Minute }
 import ./network { Network }
-import ./parser
 import ./report { BeachId, News }
 import ./runner { Round }
 import ./scenario { Node, Scenario }
 import ./station { Delivery, Station }
+import ./storyteller { Loss, Storyteller }
 import ./track
 import ./visits { Visit }
 
@@ -152,81 +152,52 @@ const coast = """
   station Beach3 11,1
   beach Beach4 5,1
   beach Beach5 15,1
-  00:00 bulletin
 
   """
 
-// Times are multiples of `step`, so that reports often tie.
-type Storyteller { rng: Rng, step: Int, beaches: List<Text>, text: Text = coast }
-
-fn Storyteller.new(seed: Int) -> Storyteller {
+// A story keeps to a few beaches, and its times may be round, so that reports often tie.
+fn new_teller(seed: Int) -> Storyteller {
   var rng = random.new(seed)
   step = [1, 10, 30][rng.below(3)]
   beaches = List.filled_by(rng.between(2, 6), _ => "Beach{rng.below(6)}")
-  Storyteller { rng, step, beaches }
+  Storyteller { rng, text: coast, stations: 4, beaches, minutes, step }
 }
 
-fn Storyteller.finish(edit self, boats: Int, outages: Int) -> Scenario {
-  for id in 0..@rng.below(3) {
-    route = "from Beach{@rng.below(4)} to {@beach()}"
-    each_way = @rng.between(1, 40)
-    @text += "runner Runner{id} {route} minutes {each_way}\n"
-  }
-
-  for _ in 0..@rng.below(outages) { @add_outage(boats) }
-  parser.parse(@text)
+fn with_runners_and_outages(take teller: Storyteller, most_outages: Int) -> Scenario {
+  teller.add_runners(teller.rng.below(3), longest: 40)
+  teller.lose_contacts(teller.rng.between(0, most_outages), Loss.all, longest: 600)
+  teller.finish()
 }
 
 fn any_story(seed: Int) -> Scenario {
-  var teller = Storyteller(seed)
-  boats = teller.rng.between(3, 7)
-  for id in 0..boats { teller.add_boat("Boat{id}") }
-  teller.finish(boats, outages: 16)
+  var teller = new_teller(seed)
+  for _ in 0..teller.rng.between(3, 7) { add_any_boat(edit teller) }
+  with_runners_and_outages(teller, most_outages: 15)
 }
-
-fn Storyteller.beach(edit self) -> Text { @beaches[@rng.below(@beaches.size)] }
-
-fn Storyteller.wait(edit self, up_to: Int) -> Int { @rng.between(1, up_to).round_up(@step) }
-
-fn Storyteller.say(edit self, now: Int, line: Str) { @text += "{clock.format(now)} {line}\n" }
 
 // There are short trips and long spells in harbor, and some boats never come back.
-fn Storyteller.add_boat(edit self, name: Str) {
-  memory = [0, 1, 2, 3, 4, 5, 8, 12, 1000][@rng.below(9)]
-  home = @beach()
-  @text += "boat {name} from {home} speed 4 memory {memory}\n"
-  var now = @wait(60)
+fn add_any_boat(edit teller: Storyteller) {
+  memory = [0, 1, 2, 3, 4, 5, 8, 12, 1000][teller.rng.below(9)]
+  name = teller.add_boat(teller.beach(), speed: 4, memory: memory)
+  var now = teller.wait(60)
   while now < minutes {
-    @say(now, "{name} leaves for {@beach()} by {clock.format(now + @wait(90))}")
-    for _ in 0..@rng.below(6) {
-      now += @wait(20)
+    teller.leave(now, name, teller.beach(), due: now + teller.wait(90))
+    for _ in 0..teller.rng.below(6) {
+      now += teller.wait(20)
       events: List<Text> = [
-        "at {@rng.between(1, 16)},{@rng.between(1, 5)}",
+        "at {teller.rng.between(1, 16)},{teller.rng.between(1, 5)}",
         "distress leak",
         "all-clear",
-        "plans {@beach()} by {clock.format(now + @wait(60))}",
+        "plans {teller.beach()} by {clock.format(now + teller.wait(60))}",
       ]
-      @say(now, "{name} {events[@rng.below(events.size)]}")
+      teller.say(now, name, events[teller.rng.below(events.size)])
     }
 
-    if @rng.chance(0.03) { return }
-    now += @wait(30)
-    @say(now, "{name} lands {@beach()}")
-    now += if @rng.chance(0.2) { @wait(500) } else { @wait(30) - @step }
+    if teller.rng.chance(0.03) { return }
+    now += teller.wait(30)
+    teller.land(now, name, teller.beach())
+    now += if teller.rng.chance(0.2) { teller.wait(500) } else { teller.wait(30) - teller.step }
   }
-}
-
-fn Storyteller.add_outage(edit self, boats: Int) {
-  (boat, station) = (@rng.below(boats), @rng.below(4))
-  who: List<Text> = [
-    "Boat{boat}",
-    "Boat{boat} Boat{(boat + 1) % boats}",
-    "Boat{boat} Beach{station}",
-    "Beach{station}",
-    "Beach{station} Beach{(station + @rng.between(1, 3)) % 4}",
-  ]
-  from = @rng.below(minutes)
-  @say(from, "lost {who[@rng.below(who.size)]} until {clock.format(from + @wait(600))}")
 }
 
 // The two are compared at intervals of a minute to a few hours.
@@ -260,22 +231,20 @@ test "the network gives the answers of a plain one, in any story" (seed: Int) {
 // Most of a fleet lands in a few batches and stays in, so landings that tie go round and round.
 // Now and then a boat comes by, a station has news, a runner asks or a contact is lost.
 fn harbor_story(seed: Int) -> Scenario {
-  var teller = Storyteller(seed)
-  boats = teller.rng.between(5, 14)
-  for id in 0..boats {
-    name = "Boat{id}"
+  var teller = new_teller(seed)
+  for _ in 0..teller.rng.between(5, 14) {
     if teller.rng.chance(0.1) {
-      teller.add_boat(name)
+      add_any_boat(edit teller)
       continue
     }
 
-    (home, beach, memory) = (teller.beach(), teller.beach(), teller.rng.between(1, 8))
-    teller.text += "boat {name} from {home} speed 4 memory {memory}\n"
-    teller.say(0, "{name} leaves for {beach} by 00:30")
-    teller.say(10 * teller.rng.between(1, 2), "{name} lands {beach}")
+    name = teller.add_boat(teller.beach(), speed: 4, memory: teller.rng.between(1, 8))
+    beach = teller.beach()
+    teller.leave(0, name, beach, due: 30)
+    teller.land(10 * teller.rng.between(1, 2), name, beach)
   }
 
-  teller.finish(boats, outages: 5)
+  with_runners_and_outages(teller, most_outages: 4)
 }
 
 test "the network gives the answers of a plain one, in a crowded harbor" (seed: Int) {

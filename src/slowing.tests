@@ -1,75 +1,69 @@
 // Runs stories in which crews slow, land unheard and sail again, and judges the stations by them.
-import random { Rng }
+import random
 import ./area
 import ./chart { Square }
 import ./clock
 import ./network { Network }
-import ./parser
 import ./report { BoatId }
 import ./scenario { Scenario }
 import ./station { Alert, Delivery }
+import ./storyteller { Storyteller }
 
 const minutes = 900
-const boats = 4
 const declared_speed = 12
-const beach_columns = [5, 15, 25]
+const beach_columns = [5, 25, 15]
 
 const coast = """
   chart 30 9
   range boats 2 shore 3
   station Beach0 5,1
-  beach Beach1 15,1
-  station Beach2 25,1
-  runner Bike from Beach0 to Beach1 minutes 30
-  00:00 bulletin
+  station Beach1 25,1
+  beach Beach2 15,1
+  runner Bike from Beach0 to Beach2 minutes 30
 
   """
 
-fn any_story(seed: Int) -> Scenario {
-  var rng = random.new(seed), text: Text = coast
-  for id in 0..boats {
-    text += honest_boat("Boat{id}", edit rng)
-    for _ in 0..2 {
-      from = rng.below(minutes)
-      text += "{clock.format(from)} lost Boat{id} until {clock.format(from + rng.between(1, 300))}\n"
-    }
+fn slowing_story(seed: Int) -> Scenario {
+  beaches = List.filled_by(beach_columns.size, id => "Beach{id}")
+  var teller = Storyteller { rng: random.new(seed), text: coast, stations: 2, beaches, minutes }
+  for _ in 0..4 {
+    name = teller.add_boat("Beach2", speed: declared_speed, memory: teller.rng.below(4))
+    sail_honestly(edit teller, name)
+    for _ in 0..2 { teller.lose_contact(name, longest: 300) }
   }
 
-  parser.parse(text)
+  teller.finish()
 }
 
 // She sails each leg as fast as her stated speed then allows.
-fn honest_boat(name: Str, edit rng: Rng) -> Text {
-  var text = "boat {name} from Beach1 speed {declared_speed} memory {rng.below(4)}\n"
-  var now = rng.below(30), square = Square { column: 15, row: 1 }
+fn sail_honestly(edit teller: Storyteller, name: Str) {
+  var now = teller.rng.below(30), square = Square { column: 15, row: 1 }
   while now < minutes {
     var speed = declared_speed
-    beach = rng.below(beach_columns.size)
+    beach = teller.rng.below(beach_columns.size)
     column = beach_columns[beach]
-    text += "{clock.format(now)} {name} leaves for Beach{beach} by {clock.format(now + 30)}\n"
-    for _ in 0..rng.between(1, 2) {
-      next = Square { column: column + rng.between(-3, 3), row: rng.between(1, 7) }
+    teller.leave(now, name, "Beach{beach}", due: now + 30)
+    for _ in 0..teller.rng.between(1, 2) {
+      next = Square { column: column + teller.rng.between(-3, 3), row: teller.rng.between(1, 7) }
       now += minutes_between(square, next, speed)
       square = next
-      text += "{clock.format(now)} {name} at {square}\n"
-      var lines: List<Text> = ["distress leak", "all-clear", "plans Beach1 by {clock.format(now)}"]
-      lines.retain(_ => rng.chance(0.4))
-      if speed > 1 and rng.chance(0.7) {
-        speed = rng.between(1, speed - 1)
+      teller.say(now, name, "at {square}")
+      var lines: List<Text> = ["distress leak", "all-clear", "plans Beach2 by {clock.format(now)}"]
+      lines.retain(_ => teller.rng.chance(0.4))
+      if speed > 1 and teller.rng.chance(0.7) {
+        speed = teller.rng.between(1, speed - 1)
         lines.push("slows to {speed}")
       }
 
-      rng.shuffle(edit lines)
-      for line in lines { text += "{clock.format(now)} {name} {line}\n" }
+      teller.rng.shuffle(edit lines)
+      for line in lines { teller.say(now, name, line) }
     }
 
     now += minutes_between(square, Square { column, row: 1 }, speed)
     square = Square { column, row: 1 }
-    text += "{clock.format(now)} {name} lands Beach{beach}\n"
-    now += rng.below(3)
+    teller.land(now, name, "Beach{beach}")
+    now += teller.rng.below(3)
   }
-
-  text
 }
 
 fn minutes_between(from: Square, to: Square, speed: Int) -> Int {
@@ -79,7 +73,7 @@ fn minutes_between(from: Square, to: Square, speed: Int) -> Int {
 
 test "a boat that keeps within the speed that she states is always inside her area" (seed: Int) {
   set_time_limit(120s)
-  story = any_story(seed)
+  story = slowing_story(seed)
   var network = Network(story)
   for now in 0..minutes {
     network.run_through(now)
@@ -110,7 +104,7 @@ fn as_if_never_slowed(alert: Alert, now: Int) -> Alert {
 
 test "a boat's slowing changes nothing on any list but her own speed and area" (seed: Int) {
   set_time_limit(120s)
-  story = any_story(seed)
+  story = slowing_story(seed)
   crippled = BoatId(0)
   var silent_story = copy story
   silent_story.crew(crippled).entries.retain(entry => entry.action is not :slow(_))
