@@ -1,15 +1,14 @@
 // Runs whole invented fleets, and judges the stations by what really happened in the scenario.
 import random
-import ./chart { Point }
 import ./clock { Minute }
+import ./contact_model { can_tell, place }
 import ./invent
 import ./network { Network }
 import ./parser
 import ./report { BeachId, BoatId, Report }
 import ./runner { Route }
 import ./scenario { Crew, Entry, NamedRunner, Node, Scenario }
-import ./station { Delivery }
-import ./track
+import ./station { Alert, Delivery }
 
 type FleetSize = Int where 3 <= it <= 7
 type SmallMemory = Int where 0 <= it <= 3
@@ -51,29 +50,6 @@ fn with_slowing(take story: Scenario, seed: Int) -> Scenario {
   }
 
   story
-}
-
-fn place(story: Scenario, node: Node, now: Minute) -> Point {
-  match node {
-    :boat(id) => story.crew(id).track.point_at(now)
-    :station(id) => track.middle(story.beach(id).square)
-  }
-}
-
-fn can_tell(story: Scenario, from: Node, to: Node, now: Minute) -> Bool {
-  if from is :station(_) {
-    if to is :boat(_) { return false }
-  } else {
-    (a, b) = (place(story, from, now), place(story, to, now))
-    miles = if to is :boat(_) { story.ranges.boats } else { story.ranges.shore }
-    if (a.east - b.east).pow(2) + (a.south - b.south).pow(2) > (miles * 60).pow(2) { return false }
-  }
-
-  not story.outages.any(outage => {
-    outage.from <= now < outage.until
-      and [from, to].has(outage.node)
-      and (outage.other is none or outage.other == from or outage.other == to)
-  })
 }
 
 // Whether each holder met the next in turn, and the last was at the station when it says, or else
@@ -187,7 +163,7 @@ fn Flood.run_minute(edit self, story: Scenario, now: Minute) {
   }
 
   for index, NamedRunner { route, .. } in story.runners {
-    is_wanted = @list(story, route.station, now).any(row => row.4 == Int(route.beach))
+    is_wanted = @list(story, route.station, now).any(row => row.beach == Int(route.beach))
     if is_wanted and @errands[index] is none {
       @errands[index] = Errand { left_at: now, heard: nothing_heard(story) }
     }
@@ -209,9 +185,28 @@ fn Flood.ask_and_come_back(edit self, story: Scenario, now: Minute) {
   }
 }
 
-// The boat, its trip, when it's due, whether it's in distress, its beach, its Asked line and the
-// speed of its area.
-type Listing = (Int, Int, Int, Bool, Int, Int?, Int)
+// What the model can say of one entry on a list.
+data Listing {
+  boat: Int,
+  trip: Int,
+  due: Int,
+  is_in_distress: Bool,
+  beach: Int,
+  asked_at: Int?,
+  area_speed: Int,
+}
+
+fn Listing.of_alert(alert: Alert) -> Listing {
+  Listing {
+    boat: Int(alert.trip.boat),
+    trip: alert.trip.number,
+    due: alert.plan.due,
+    is_in_distress: alert.distress is not none,
+    beach: Int(alert.last_news.report.beach()),
+    asked_at: alert.asked_at.map(at => Int(at)),
+    area_speed: alert.speed,
+  }
+}
 
 fn Flood.list(self, story: Scenario, station: BeachId, now: Minute) -> List<Listing> {
   heard = @heard[:station(station)]
@@ -236,8 +231,15 @@ fn listing(story: Scenario, id: Int, heard: [Int], now: Minute) -> Listing? {
 
   if not (is_out and (is_in_distress or now > due)) { return none }
   visit = heard[story.crews.size + beach]
-  asked_at: Int? = if visit > heard[id] { visit } else { none }
-  (id, trips, due, is_in_distress, beach, asked_at, area_speed(story, id, heard[id], now))
+  Listing {
+    boat: id,
+    trip: trips,
+    due,
+    is_in_distress,
+    beach,
+    asked_at: if visit > heard[id] { visit } else { none },
+    area_speed: area_speed(story, id, heard[id], now),
+  }
 }
 
 fn area_speed(story: Scenario, id: Int, heard_at: Int, now: Minute) -> Int {
@@ -286,19 +288,8 @@ fn expect_lists_of_model(story: Scenario) {
     flood.run_minute(story, now)
     if now % 20 != 0 { continue }
     for beach, station in network.stations {
-      listed: List<Listing> = station.alerts(now).map(
-        alert => (
-          Int(alert.trip.boat),
-          alert.trip.number,
-          Int(alert.plan.due),
-          alert.distress is not none,
-          Int(alert.last_news.report.beach()),
-          alert.asked_at.map(at => Int(at)),
-          Int(alert.speed),
-        )
-      )
-
-      expect listed.sorted_by(row => row.0) == flood.list(story, beach, now)
+      listed = station.alerts(now).map(alert => Listing.of_alert(alert))
+      expect listed.sorted_by(row => row.boat) == flood.list(story, beach, now)
     }
   }
 }

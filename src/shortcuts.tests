@@ -4,15 +4,14 @@
 import random
 import ./area { Fix }
 import ./boat { Boat }
-import ./chart { Point }
 import ./clock { Minute }
+import ./contact_model { can_tell, place }
 import ./network { Network }
 import ./report { BeachId, News }
 import ./runner { Round }
-import ./scenario { Node, Scenario }
+import ./scenario { Scenario }
 import ./station { Delivery, Station }
 import ./storyteller { Loss, Storyteller }
-import ./track
 import ./visits { Visit }
 
 type Message = report(Delivery) | visit(Visit)
@@ -33,24 +32,22 @@ fn PlainNetwork.new(story: Scenario) -> PlainNetwork {
 }
 
 fn PlainNetwork.run_minute(edit self, now: Minute) {
-  points = @boats.map(boat => @story.crew(boat.id).track.point_at(now))
-  for index, edit boat in @boats {
-    fix = Fix { at: now, square: points[index].square() }
+  for edit boat in @boats {
+    fix = Fix { at: now, square: place(@story, :boat(boat.id), now).square() }
     for entry in @story.crew(boat.id).entries_at(now) { boat.act(entry.action, fix) }
     boat.check_in(fix)
   }
 
-  for index, point in points {
+  for index in 0..@boats.size {
     for station in @stations.keys() {
-      is_near = are_within(@story.ranges.shore, point, track.middle(@story.beach(station).square))
-      if is_near and @are_in_touch(:boat(@boats[index].id), :station(station), now) {
+      if can_tell(@story, :boat(@boats[index].id), :station(station), now) {
         @call(index, station, now)
       }
     }
   }
 
   for id in 0..@errands.size { @advance_runner(id, now) }
-  @swap(points, now)
+  @swap(now)
   @share_ashore(now)
   for id, edit errand in @errands {
     route = @story.runners[id].route
@@ -59,18 +56,6 @@ fn PlainNetwork.run_minute(edit self, now: Minute) {
       errand = Errand { round: Round { left_at: now, asks_at, back_at } }
     }
   }
-}
-
-fn are_within(miles: Int, a: Point, b: Point) -> Bool {
-  (a.east - b.east).pow(2) + (a.south - b.south).pow(2) <= (miles * 60).pow(2)
-}
-
-fn PlainNetwork.are_in_touch(self, a: Node, b: Node, now: Minute) -> Bool {
-  not @story.outages.any(lost => {
-    lost.from <= now < lost.until
-      and (lost.node == a or lost.node == b)
-      and (lost.other is none or lost.other == a or lost.other == b)
-  })
 }
 
 fn PlainNetwork.call(edit self, index: Size, station: BeachId, now: Minute) {
@@ -105,13 +90,12 @@ fn PlainNetwork.advance_runner(edit self, id: Size, now: Minute) {
   }
 }
 
-fn PlainNetwork.swap(edit self, points: [Point], now: Minute) {
+fn PlainNetwork.swap(edit self, now: Minute) {
   broadcasts = @boats.map(boat => boat.broadcast())
-  for index, point in points {
+  for index in 0..@boats.size {
     var heard = List<News>()
     for other, speaker in @boats {
-      is_near = other != index and are_within(@story.ranges.boats, point, points[other])
-      if is_near and @are_in_touch(:boat(@boats[index].id), :boat(speaker.id), now) {
+      if other != index and can_tell(@story, :boat(speaker.id), :boat(@boats[index].id), now) {
         heard.extend(broadcasts[other])
       }
     }
@@ -132,10 +116,13 @@ fn PlainNetwork.deliver(edit self, station: BeachId, message: Message) {
   }
 }
 
+// A link that's up, and has messages waiting.
+fn PlainNetwork.open_link(self, now: Minute) -> (BeachId, BeachId)? {
+  @waiting.keys().first_where(((from, to)) => can_tell(@story, :station(from), :station(to), now))
+}
+
 fn PlainNetwork.share_ashore(edit self, now: Minute) {
-  while @waiting.keys()
-        .first_where(((from, to)) => { @are_in_touch(:station(from), :station(to), now) })
-      is some(link) {
+  while @open_link(now) is some(link) {
     for message in @waiting.swap_remove(link) else [] { @deliver(link.1, message) }
   }
 }
