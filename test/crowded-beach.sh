@@ -1,5 +1,7 @@
 #!/bin/sh
 set -eu
+. "$(dirname "$0")/helpers.sh"
+
 # One cooperative sails from Kalpa, and everyone is home on time. Each run takes a few seconds.
 one_day() {
   echo 'chart 20 30
@@ -12,14 +14,8 @@ station Kalpa 10,1'
   done
 }
 
-# Standard input has the scenario.
-expect_soon() {
-  timeout 45 "$PROGRAM" run --rows > out
-  grep -qF "$1" out
-}
-
-{ one_day 400; echo '18:00 bulletin'; } | expect_soon 'no boat is known to be overdue'
-{ one_day 100; echo '18:00+7 bulletin'; } | expect_soon 'no boat is known to be overdue'
+{ one_day 400; echo '18:00 bulletin'; } | expect_soon 45 'no boat is known to be overdue'
+{ one_day 100; echo '18:00+7 bulletin'; } | expect_soon 45 'no boat is known to be overdue'
 
 # It's as quick if they stay together all day, and whatever order they land in.
 for step in 0 1 -1; do
@@ -33,7 +29,7 @@ station Kalpa 10,1'
 $(printf '%02d:%02d' $((lands / 60)) $((lands % 60))) B$i lands Kalpa"
     done
     echo '21:00 bulletin'
-  } | expect_soon 'no boat is known to be overdue'
+  } | expect_soon 45 'no boat is known to be overdue'
 done
 
 # Days in harbor are still cheap while a boat is adrift and a runner keeps asking after her.
@@ -45,4 +41,4 @@ boat Amal from Kalpa speed 5 memory 3
 12:00 Amal at 20,30
 06:00+100 lost B1 until 06:00+200
 18:00+365 bulletin'
-} | expect_soon '0 in distress, 1 overdue'
+} | expect_soon 45 '0 in distress, 1 overdue'

@@ -1,5 +1,7 @@
 #!/bin/sh
 set -eu
+. "$(dirname "$0")/helpers.sh"
+
 # A season's running time grows in step with its length, however much the radios hold. Each kind of
 # season is run for some days, and then for six times as many. If any step took longer for each
 # report that a radio holds, that could take 36 times as long.
@@ -32,26 +34,8 @@ boat Amal from Kalpa speed 4 memory 0
   echo "00:00+$1 bulletin"
 }
 
-# Each day Bela's note gets ashore and her landing doesn't, so notes pile up in the boats with these
-# memories. They lie within range of her and of Kalpa.
-with_standing_notes() {
-  echo 'chart 9 9
-range boats 2 shore 2
-station Kalpa 1,1
-beach Cove 3,1
-beach Sandspit 5,1
-boat Bela from Sandspit speed 4 memory 0'
-  for memory in $2; do echo "boat B$memory from Cove speed 4 memory $memory"; done
-  for day in $(seq 0 $(($1 - 1))); do
-    echo "05:00+$day Bela leaves for Sandspit by 08:00+$day
-05:30+$day Bela distress leak
-06:00+$day lost Bela until 09:00+$day
-07:00+$day Bela lands Sandspit
-08:00+$day Bela leaves for Sandspit by 20:00+$day
-20:00+$day Bela lands Sandspit"
-  done
-  echo "00:00+$1 bulletin"
-}
+# Bela is at sea all day, so the boats that hold her notes go on swapping.
+with_standing_notes() { lost_landings "$1" "$2" 20:00 20:00; }
 
 # Prints the hundredths of a second that a run takes. It's processor time, as the machine may be busy.
 time_season() {

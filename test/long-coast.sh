@@ -1,5 +1,7 @@
 #!/bin/sh
 set -eu
+. "$(dirname "$0")/helpers.sh"
+
 # Each station has one boat, and no boats meet. Each run takes a second or so.
 coast() {
   echo "chart $(($1 * 10)) 20"
@@ -15,23 +17,22 @@ boat B$i from S$i speed 4 memory 3
 }
 
 # Standard input has the scenario. All the stations share one list, which is empty.
-expect_soon() {
-  timeout 30 "$PROGRAM" run --rows > out
+expect_one_empty_list() {
+  expect_soon 30 'no boat is known to be overdue'
   [ "$(grep -c . out)" = 1 ]
-  grep -qF 'no boat is known to be overdue' out
 }
 
-coast 80 | expect_soon
+coast 80 | expect_one_empty_list
 
 # A report costs about one step for each station, whichever links it has to wait for or go around.
-coast 160 | expect_soon
+coast 160 | expect_one_empty_list
 {
   coast 160
   for i in $(seq 2 2 160); do echo "04:00 lost S$i until 14:$((i / 4 + 10))"; done
-} | expect_soon
+} | expect_one_empty_list
 {
   coast 160
   for i in $(seq 160); do
     for j in $(seq $((i + 2)) 160); do echo "04:00 lost S$i S$j until 23:00"; done
   done
-} | expect_soon
+} | expect_one_empty_list
