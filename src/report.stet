@@ -120,19 +120,26 @@ table head_start_hours(kind: Kind, has_revised_plan: Bool, is_ashore: Bool) -> I
 // The most that knowing a routine report to be ashore takes off it, in minutes.
 pub const max_head_start = head_start_hours(:all_clear, false, false) * clock.minutes_per_hour
 
-// A group, and then the minute that the report counts as written in. Greater is more urgent.
-pub type Urgency = (Int, Int)
+// Notes that aren't known to be ashore come first. Those that are still outrank routine news, since
+// another station may be cut off.
+pub type Tier = Int where 0 <= it <= 2
 
-pub const routine_news = 0
-pub const notes_ashore = 1
-pub const notes_not_ashore = 2
+pub const routine_tier: Tier = 0
+pub const delivered_note_tier: Tier = 1
+pub const undelivered_note_tier: Tier = 2
 
-// Notes that may not be ashore come first. The rest still outrank routine news, since another
-// station may be cut off. Within a group, fresher news is more urgent.
+// Greater is more urgent. Within a tier that goes by `minute`, when a report counts as written.
+pub data Urgency { tier: Tier, minute: Int }
+
+Urgency is Ordered
+
 pub fn Report.urgency(self, is_ashore: Bool) -> Urgency {
-  group = if is_ashore { notes_ashore } else { notes_not_ashore }
+  note_tier = if is_ashore { delivered_note_tier } else { undelivered_note_tier }
   head_start = head_start_hours(@kind, @plan.is_revised, is_ashore) * clock.minutes_per_hour
-  (if @is_distress() { group } else { routine_news }, @fix.at + head_start)
+  Urgency {
+    tier: if @is_distress() { note_tier } else { routine_tier },
+    minute: @fix.at + head_start,
+  }
 }
 
 pub spec fn counts_as_written_at(routine: Report, is_ashore: Bool) -> Int {

@@ -8,7 +8,8 @@ import ./boat { Boat }
 import ./ledger { Ledger, Notice }
 import ./memory { Memory }
 import ./report {
-  BoatId, News, Report, Trip, Urgency, notes_ashore, notes_not_ashore, routine_news,
+  BoatId, News, Report, Trip, Urgency, Tier, delivered_note_tier, routine_tier,
+  undelivered_note_tier,
 }
 
 // For each boat, by her position in the fleet, the others that she has heard. Those with no more
@@ -214,7 +215,8 @@ fn Listener.second_chances(self, speaker: Backlog) -> List<Size> {
   catalog = speaker.carried.catalog
   first_unheard = catalog.position_of(speaker.acquaintance.heard_below)
   var positions = List<Size>()
-  for (low, high) in as_ranked_by_others(@floor_after(speaker, ceiling), ceiling) {
+  for Band { tier, first, last } in as_ranked_by_others(@floor_after(speaker, ceiling), ceiling) {
+    (low, high) = (Urgency { tier, minute: first }, Urgency { tier, minute: last })
     positions.append(catalog.positions_between(low, high))
   }
 
@@ -238,24 +240,29 @@ fn Listener.floor_after(self, speaker: Backlog, ceiling: Urgency) -> Urgency {
     room == 0
   })
 
-  if is_filled { floor } else { (routine_news, 0) }
+  if is_filled { floor } else { Urgency { tier: routine_tier, minute: 0 } }
 }
 
-// The ranges in which another boat may rank what this one ranks from `low` to `high`. They may
-// differ on what's ashore, which moves routine news by its head start, and a note by a group.
-fn as_ranked_by_others(low: Urgency, high: Urgency) -> List<(Urgency, Urgency)> {
-  var ranges = List<(Urgency, Urgency)>()
-  if low > high { return ranges }
+// The urgencies in one tier from the minute `first` to `last`.
+type Band { tier: Tier, first: Int, last: Int }
+
+// Where another boat may rank what this one ranks from `low` to `high`. They may differ on what's
+// ashore, which moves routine news by its head start, and a note to the other tier of notes.
+fn as_ranked_by_others(low: Urgency, high: Urgency) -> List<Band> {
+  var bands = List<Band>()
+  if low > high { return bands }
   (head_start, end) = (report.max_head_start, Int.max_value())
-  if low.0 == routine_news {
-    last = if high.0 == routine_news { high.1 + head_start } else { end }
-    ranges.push(((routine_news, low.1 - head_start), (routine_news, last)))
+  if low.tier == routine_tier {
+    last = if high.tier == routine_tier { high.minute + head_start } else { end }
+    bands.push(Band { tier: routine_tier, first: low.minute - head_start, last })
   }
 
-  if high.0 != routine_news {
-    (first, last) = if low.0 == high.0 { (low.1, high.1) } else { (0, end) }
-    for group in [notes_ashore, notes_not_ashore] { ranges.push(((group, first), (group, last))) }
+  if high.tier != routine_tier {
+    (first, last) = if low.tier == high.tier { (low.minute, high.minute) } else { (0, end) }
+    for tier in [delivered_note_tier, undelivered_note_tier] {
+      bands.push(Band { tier, first, last })
+    }
   }
 
-  ranges
+  bands
 }
