@@ -1,7 +1,7 @@
 // The limited memory in which a boat carries other boats' news.
 import ./catalog { Catalog }
 import ./ledger { Ledger, Notice, Source, is_extended_by, ranks_as_high }
-import ./report { News, Report, Trip, makes_obsolete, renews, resolves }
+import ./report { News, Report, Trip, Urgency, makes_obsolete, renews, resolves }
 
 // `held` is in the order that the news was taken in.
 pub type Memory {
@@ -52,6 +52,13 @@ pub fn Memory.new(capacity: Size) -> Memory {
   claim identical(result.ledger, Ledger())
 
   Memory { capacity, held: [], catalog: Catalog(), ledger: Ledger() }
+}
+
+pub fn Memory.room(self) -> Size { @capacity - @held.size }
+
+// How urgent the next report to be dropped is, or none if nothing is held.
+pub fn Memory.least_urgency(self) -> Urgency? {
+  @catalog.cards[try @catalog.least_urgent()].urgency
 }
 
 // What it has taken in since its catalog's next number was `number`, and still holds.

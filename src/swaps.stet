@@ -11,17 +11,18 @@ import ./report {
   BoatId, News, Report, Trip, Urgency, Tier, delivered_note_tier, routine_tier,
   undelivered_note_tier,
 }
+import ./swaps/acquaintances { Acquaintance, Acquaintances }
 
-// For each boat, by her position in the fleet, the others that she has heard. Those with no more
-// room than `small_memory` are left out, and are heard in full every time.
-pub type Swaps { acquaintances: List<Map<Size, Acquaintance>>, small_memory: Size }
+// Each boat has her acquaintances, by her position in the fleet. A boat with no more room than
+// `small_memory` isn't among anyone's, and is heard in full every time.
+pub type Swaps { acquaintances: List<Acquaintances>, small_memory: Size }
 
-// She has heard the reports that the other carries with numbers below `heard_below`. If she has
-// since wanted room for any of those, they were no more urgent to her than `ceiling`.
-type Acquaintance { heard_below: Size = 0, ceiling: Urgency? = none }
+// What a boat repeats to every neighbor, every minute. That's all that she has if `is_whole`, and
+// otherwise just her own news.
+type Speech { news: List<News> = [], is_whole: Bool = false }
 
-// One boat in range of a listener, as they stood before this minute's swap. `said` is handed over
-// every time. It's her own news, or her whole broadcast if `rest` is none.
+// One boat in range of a listener, as they stood before this minute's swap. `rest` is what she
+// carries, unless she has said it all.
 type Speaker { said: [News], rest: Backlog? }
 type Backlog { carried: read Memory, acquaintance: Acquaintance }
 
@@ -29,7 +30,7 @@ type Backlog { carried: read Memory, acquaintance: Acquaintance }
 pub const usual_small_memory = 16
 
 pub fn Swaps.new(boats: Size, small_memory: Size) -> Swaps {
-  Swaps { acquaintances: List.filled(boats, Map()), small_memory }
+  Swaps { acquaintances: List.filled(boats, Acquaintances()), small_memory }
 }
 
 // Each listener hears all of her neighbors, who have to be listeners too, before she chooses what
@@ -42,19 +43,15 @@ pub fn Swaps.run(
 ) -> List<Size> {
   in_company = listeners.filter(index => not neighbors[index].is_empty())
   if in_company.is_empty() { return [] }
-  var said = List.filled(boats.size, List<News>())
-  for index in in_company {
-    boat = boats[index]
-    is_small = boat.carried.capacity <= @small_memory
-    said[index] = if is_small { boat.broadcast() } else { boat.own_news() }
-  }
-
+  var speeches = List.filled(boats.size, Speech {})
+  for index in in_company { speeches[index] = @speech_of(boats[index]) }
   heard = in_company.map(index => {
     speakers = neighbors[index].map(other => {
+      said = speeches[other].news
+      if speeches[other].is_whole { return Speaker { said, rest: none } }
       carried = boats[other].carried
-      if carried.capacity <= @small_memory { return Speaker { said: said[other], rest: none } }
-      rest = Backlog { carried, acquaintance: @meet(index, other, carried) }
-      Speaker { said: said[other], rest }
+      acquaintance = @acquaintances[index].meet(other, carried)
+      Speaker { said, rest: Backlog { carried, acquaintance } }
     })
 
     worth_hearing(boats[index], speakers)
@@ -65,42 +62,23 @@ pub fn Swaps.run(
     edit boat = boats[index]
     if heard[turn].any(news => is_lesson(news.report, boat)) { learners.push(index) }
     boat.hear(heard[turn])
-    @raise_ceilings(index, boat.carried)
+    @acquaintances[index].note_crowding(boat.carried)
   }
 
   learners
 }
 
-// Returns how things stood, and counts all that the other carries as heard.
-fn Swaps.meet(edit self, index: Size, other: Size, carried: Memory) -> Acquaintance {
-  up_to_date = Acquaintance { heard_below: carried.catalog.next_number }
-  @acquaintances[index].put(other, up_to_date) else Acquaintance {}
-}
-
-// What a full memory has dropped or refused is no more urgent than anything that it holds.
-fn Swaps.raise_ceilings(edit self, index: Size, memory: Memory) {
-  if memory.held.size < memory.capacity { return }
-  floor = least_urgency(memory) else return
-  for _, edit acquaintance in @acquaintances[index] {
-    acquaintance.ceiling = max(acquaintance.ceiling else floor, floor)
-  }
-}
-
-fn least_urgency(memory: Memory) -> Urgency? {
-  memory.catalog.cards[try memory.catalog.least_urgent()].urgency
+fn Swaps.speech_of(self, boat: Boat) -> Speech {
+  is_whole = boat.carried.capacity <= @small_memory
+  Speech { news: if is_whole { boat.broadcast() } else { boat.own_news() }, is_whole }
 }
 
 // Gives a boat a station's answer. If that calls off a note, she may now take an all-clear that the
 // note superseded, so what others carry of that trip no longer counts as heard.
 pub fn Swaps.pass_notices(edit self, edit boats: [Boat], index: Size, notices: [Notice]) {
   for notice in notices {
-    if not holds_note(boats[index].carried, notice.trip()) { continue }
-    for other, edit acquaintance in @acquaintances[index] {
-      catalog = boats[other].carried.catalog
-      for position in catalog.positions_for(notice.trip()) {
-        acquaintance.heard_below = min(acquaintance.heard_below, catalog.cards[position].number)
-      }
-    }
+    trip = notice.trip()
+    if holds_note(boats[index].carried, trip) { @acquaintances[index].forget_trip(trip, boats) }
   }
 
   boats[index].hear_notices(notices)
@@ -115,7 +93,7 @@ fn holds_note(memory: Memory, trip: Trip) -> Bool {
 type Listener { boat: read Boat, lessons: Ledger = Ledger(), room: Size }
 
 fn worth_hearing(boat: Boat, speakers: [Speaker]) -> List<News> {
-  var listener = Listener { boat, room: boat.carried.capacity - boat.carried.held.size }
+  var listener = Listener { boat, room: boat.carried.room() }
   recent = first_copies(speakers, List.filled(speakers.size, []))
   for news in recent { listener.note_lesson(news.report) }
   again = speakers.map(speaker => speaker.rest.map(rest => listener.second_chances(rest)) else [])
@@ -211,7 +189,7 @@ fn Listener.could_take(self, report: Report) -> Bool {
 
 // The positions of the reports that she has heard from this speaker before, and may now keep.
 fn Listener.second_chances(self, speaker: Backlog) -> List<Size> {
-  ceiling = speaker.acquaintance.ceiling else return []
+  ceiling = speaker.acquaintance.crowded_out_up_to else return []
   catalog = speaker.carried.catalog
   first_unheard = catalog.position_of(speaker.acquaintance.heard_below)
   var positions = List<Size>()
@@ -228,7 +206,7 @@ fn Listener.second_chances(self, speaker: Backlog) -> List<Size> {
 // filled from the speaker's reports, going down from the ceiling.
 fn Listener.floor_after(self, speaker: Backlog, ceiling: Urgency) -> Urgency {
   memory = @boat.carried
-  var floor = least_urgency(memory) else ceiling, room = @room
+  var floor = memory.least_urgency() else ceiling, room = @room
   if room == 0 { return floor }
   is_filled = speaker.carried.catalog.any_down_from(ceiling, position => {
     report = speaker.carried.held[position].report
