@@ -1,29 +1,28 @@
 // The simulated network. It decides who can hear whom each minute, and leaves what they say and
 // keep to the boats, the stations and the runners.
 import ./area { Fix }
+import ./blackout { Blackout }
 import ./boat { Boat }
-import ./chart { Coordinate, Point }
 import ./clock { Minute }
+import ./contacts { Contacts }
+import ./groups
 import ./harbor { Harbor }
 import ./report { BeachId, BoatId, RunnerId }
 import ./runner { Runner }
-import ./scenario { Node, Outage, Scenario }
+import ./scenario { Node, Scenario }
 import ./shore { Message, Shore }
 import ./station { Delivery, Station }
 import ./swaps { Swaps }
-import ./track
 
-// `boats` has only those whose crews take part, and a boat is given by her position in it. The four
-// lists after `runners` have an item for each. A harbor goes by its first member, and `outside` has
-// the boats that aren't in one. `has_news_ashore` is whether any has come since calls last began.
+// `boats` has only those whose crews take part, and a boat is given by her position in it. A harbor
+// goes by its first member, `harbor_of` has each boat's, and `outside` has the boats that aren't in
+// one. `has_news_ashore` is whether any has come since calls last began.
 pub type Network {
   story: Scenario,
   pub readonly boats: List<Boat>,
   pub readonly stations: Map<BeachId, Station>,
   pub readonly runners: List<Runner>,
-  points: List<Point>,
-  neighbors: List<List<Size>>,
-  calls: List<List<BeachId>>,
+  contacts: Contacts,
   harbor_of: List<Size?>,
   harbors: Map<Size, Harbor> = Map(),
   outside: List<Size>,
@@ -32,38 +31,6 @@ pub type Network {
   shore: Shore,
   blackout: Blackout,
   next_minute: Int = 0,
-}
-
-// The outages that are in force. `upcoming` has the rest, with the next to begin at its end.
-type Blackout { upcoming: List<Outage>, lost_until: Map<(Node, Node?), Minute> = Map() }
-
-fn Blackout.new(outages: [Outage]) -> Blackout {
-  Blackout { upcoming: outages.sorted_by(outage => -outage.from) }
-}
-
-// Returns whether any outage began or ended.
-fn Blackout.advance_to(edit self, now: Minute) -> Bool {
-  before = (@upcoming.size, @lost_until.size)
-  @lost_until.retain((_, until) => now < until)
-  while @upcoming.last() is some(outage) and outage.from <= now {
-    edit until = @lost_until.get_or_insert((outage.node, outage.other), outage.until)
-    until = max(until, outage.until)
-    _ = @upcoming.pop()
-  }
-
-  (@upcoming.size, @lost_until.size) != before
-}
-
-fn Blackout.separates(self, a: Node, b: Node) -> Bool {
-  lost = @lost_until
-  if lost.is_empty() { return false }
-  lost.has((a, none)) or lost.has((b, none)) or lost.has((a, b)) or lost.has((b, a))
-}
-
-fn are_within(miles: Coordinate, a: Point, b: Point) -> Bool {
-  (east, south) = (a.east - b.east, a.south - b.south)
-  range = miles * chart.arcseconds_per_square
-  east * east + south * south <= range * range
 }
 
 // `small_memory` only changes how long it takes.
@@ -84,9 +51,7 @@ pub fn Network.new(story: Scenario, small_memory: Size = swaps.usual_small_memor
     boats,
     stations,
     runners,
-    points: boats.map(boat => story.crew(boat.id).track.point_at(0)),
-    neighbors: List.filled(boats.size, []),
-    calls: List.filled(boats.size, []),
+    contacts: Contacts(story, boats.map(boat => boat.id)),
     harbor_of: List.filled(boats.size, none),
     outside: List.filled_by(boats.size, index => index),
     swaps: Swaps(boats.size, small_memory),
@@ -129,8 +94,9 @@ fn Network.sail(edit self, now: Minute) {
   for index in @outside {
     edit boat = @boats[index]
     crew = @story.crew(boat.id)
-    @points[index] = crew.track.point_at(now)
-    fix = Fix { at: now, square: @points[index].square() }
+    point = crew.track.point_at(now)
+    @contacts.move(index, point)
+    fix = Fix { at: now, square: point.square() }
     for entry in crew.entries_at(now) { boat.act(entry.action, fix) }
     boat.check_in(fix)
   }
@@ -140,24 +106,9 @@ fn Network.sail(edit self, now: Minute) {
 fn Network.update_contacts(edit self) {
   var next = 0
   while @outside.get(next) is some(index) {
-    @find_contacts(index)
-    for other in copy @neighbors[index] { @disturb(other) }
+    @contacts.find(index, @blackout)
+    for other in copy @contacts.radios[index].neighbors { @disturb(other) }
     next += 1
-  }
-}
-
-fn Network.find_contacts(edit self, index: Size) {
-  (node, point) = (Node.boat(@boats[index].id), @points[index])
-  @neighbors[index].clear()
-  for other, boat in @boats {
-    is_near = other != index and are_within(@story.ranges.boats, point, @points[other])
-    if is_near and not @blackout.separates(node, :boat(boat.id)) { @neighbors[index].push(other) }
-  }
-
-  @calls[index].clear()
-  for station, _ in @stations {
-    is_near = are_within(@story.ranges.shore, point, track.middle(@story.beach(station).square))
-    if is_near and not @blackout.separates(node, :station(station)) { @calls[index].push(station) }
   }
 }
 
@@ -165,9 +116,14 @@ fn Network.find_contacts(edit self, index: Size) {
 // share it in that same minute, or else when an outage ends, which breaks up every harbor.
 fn Network.call_stations(edit self, now: Minute) {
   had_news = replace(edit @has_news_ashore, false)
-  if not had_news and @unpaused().all(index => @calls[index].is_empty()) { return }
+  if not had_news and @unpaused().all(index => @contacts.radios[index].stations.is_empty()) {
+    return
+  }
+
   for index in 0..@boats.size {
-    for call in 0..@calls[index].size { @call_station(index, @calls[index][call], now) }
+    for call in 0..@contacts.radios[index].stations.size {
+      @call_station(index, @contacts.radios[index].stations[call], now)
+    }
   }
 }
 
@@ -212,7 +168,7 @@ fn Network.send_runners(edit self, now: Minute) {
 }
 
 fn Network.swap_news(edit self, now: Minute) {
-  for learner in @swaps.run(edit @boats, @unpaused(), @neighbors) { @disturb(learner) }
+  for learner in @swaps.run(edit @boats, @unpaused(), @contacts.radios) { @disturb(learner) }
   for _, edit harbor in @harbors {
     if not harbor.is_paused() { harbor.watch(@boats, now) }
   }
@@ -236,11 +192,9 @@ fn Network.form_harbors(edit self, now: Minute) {
   var grouped = Set<Size>()
   for first in @outside {
     if @boats[first].is_at_sea() or not grouped.add(first) { continue }
-    var members: List<Size> = [first], next = 0
-    while members.get(next) is some(member) {
-      members.append(@neighbors[member].filter(other => grouped.add(other)))
-      next += 1
-    }
+    members = groups.linked_group(first, member => {
+      @contacts.radios[member].neighbors.filter(other => grouped.add(other))
+    })
 
     if members.any(index => @boats[index].is_at_sea()) { continue }
     for index in members { @harbor_of[index] = first }
@@ -255,7 +209,7 @@ fn Network.form_harbors(edit self, now: Minute) {
 fn Network.catch_up(edit self, id: Size) {
   edit harbor = @harbors[id]
   for _ in 0..harbor.catch_up(@next_minute - 1) {
-    _ = @swaps.run(edit @boats, harbor.members, @neighbors)
+    _ = @swaps.run(edit @boats, harbor.members, @contacts.radios)
   }
 }
 

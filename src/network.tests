@@ -15,7 +15,9 @@ pub fn force_call(edit network: Network, index: Size, station: BeachId, now: Min
 }
 
 pub fn force_swap(edit network: Network, neighbors: [List<Size>]) {
-  _ = network.swaps.run(edit network.boats, network.unpaused(), neighbors)
+  var radios = copy network.contacts.radios
+  for index, edit radio in radios { radio.neighbors = neighbors[index] }
+  _ = network.swaps.run(edit network.boats, network.unpaused(), radios)
 }
 
 pub fn force_sharing(edit network: Network) { network.shore.share(edit network.stations) }

@@ -1,6 +1,7 @@
 // Passes news between stations. What a station knows doesn't depend on the order that news came in,
 // or on who passed it on. So each message goes once to each station, as soon as any chain of links
 // leads there from one that has it.
+import ./groups
 import ./report { BeachId }
 import ./station { Delivery, Station }
 import ./visits { Visit }
@@ -24,12 +25,11 @@ pub fn Shore.set_links(edit self, are_linked: fn(Size, Size) -> Bool) {
   var rest = List.filled_by(@outboxes.size, position => Size(position))
   @groups.clear()
   while rest.pop() is some(first) {
-    var group: List<Size> = [first], next = 0
-    while group.get(next) is some(member) {
-      group.append(rest.filter(other => are_linked(member, other)))
+    group = groups.linked_group(first, member => {
+      linked = rest.filter(other => are_linked(member, other))
       rest.retain(other => not are_linked(member, other))
-      next += 1
-    }
+      linked
+    })
 
     @groups.push(group)
   }

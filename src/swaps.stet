@@ -9,6 +9,7 @@
 // This relies on the simulated clocks being right. A boat broadcasts after all of a minute's
 // entries, so a report is more urgent than any that it supersedes and that isn't cleared.
 import ./boat { Boat }
+import ./contacts { Radio }
 import ./ledger { Notice }
 import ./memory { Memory }
 import ./report { BoatId, News, Trip }
@@ -39,18 +40,13 @@ pub fn Swaps.new(boats: Size, small_memory: Size) -> Swaps {
 
 // Each listener hears all of her neighbors, who have to be listeners too, before she chooses what
 // to keep. Returns those who heard of a landing or an all-clear for the first time.
-pub fn Swaps.run(
-  edit self,
-  edit boats: [Boat],
-  listeners: [Size],
-  neighbors: [List<Size>],
-) -> List<Size> {
-  in_company = listeners.filter(index => not neighbors[index].is_empty())
+pub fn Swaps.run(edit self, edit boats: [Boat], listeners: [Size], radios: [Radio]) -> List<Size> {
+  in_company = listeners.filter(index => not radios[index].neighbors.is_empty())
   if in_company.is_empty() { return [] }
   var speeches = List.filled(boats.size, Speech {})
   for index in in_company { speeches[index] = @speech_of(boats[index]) }
   heard = in_company.map(index => {
-    speakers = neighbors[index].map(other => {
+    speakers = radios[index].neighbors.map(other => {
       said = speeches[other].news
       if speeches[other].is_whole { return Speaker { said, rest: none } }
       memory = boats[other].carried
