@@ -87,30 +87,33 @@ test "after a call or a swap, a boat has the most urgent of all that still matte
   }
 
   var world = Network(parser.parse(text + "00:00 bulletin"), small_memory: rng.below(5))
-  var learned = List.filled(world.boats.size, Learned {})
+  var learned = List.filled(world.fleet.boats.size, Learned {})
   for now in 0..600 by 20 {
     var passings = List<(Size, Size)>()
-    for index in 0..world.boats.size {
+    for index in 0..world.fleet.boats.size {
       var actions = List<Action>()
-      if rng.chance(0.4) { actions.push(any_action(world.boats[index], now, edit rng)) }
+      if rng.chance(0.4) {
+        actions.push(any_action(world.fleet.boats[index], now, edit rng))
+      }
+
       network.force_entries(edit world, index, actions, samples.fix(now))
       for other in 0..index {
         if rng.chance(0.2) { passings.push((index, other)) }
       }
     }
 
-    for index in 0..world.boats.size {
+    for index in 0..world.fleet.boats.size {
       for station in [west, east] {
         if not rng.chance(0.08) { continue }
-        held = world.boats[index].carried.held.map(news => news.report)
+        held = world.fleet.boats[index].carried.held.map(news => news.report)
         network.force_call(edit world, index, station, now)
         learned[index].call(world.stations[station])
-        expect_most_urgent(world.boats[index], held, learned[index])
+        expect_most_urgent(world.fleet.boats[index], held, learned[index])
       }
     }
 
     // A boat's broadcast has all that it holds.
-    told = world.boats.map(boat => boat.broadcast().map(news => news.report))
+    told = world.fleet.boats.map(boat => boat.broadcast().map(news => news.report))
     var known = copy told, neighbors = List.filled(told.size, List<Size>())
     for (a, b) in passings {
       neighbors[a].push(b)
@@ -120,7 +123,7 @@ test "after a call or a swap, a boat has the most urgent of all that still matte
     }
 
     network.force_swap(edit world, neighbors)
-    for index, boat in world.boats {
+    for index, boat in world.fleet.boats {
       for report in known[index] { learned[index].hear(report) }
       expect_most_urgent(boat, known[index], learned[index])
     }

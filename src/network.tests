@@ -1,13 +1,14 @@
+import ./area { Fix }
 import ./boat { Action }
 import ./invent
 import ./parser
+import ./report { BoatId }
 import ./samples
 import ./station { Alert }
 
 // These four let memory_model.tests take the steps of a minute one at a time, wherever boats are.
 pub fn force_entries(edit network: Network, index: Size, actions: [Action], fix: Fix) {
-  for action in actions { network.boats[index].act(action, fix) }
-  network.boats[index].check_in(fix)
+  fleet.force_entries(edit network.fleet, index, actions, fix)
 }
 
 pub fn force_call(edit network: Network, index: Size, station: BeachId, now: Minute) {
@@ -15,9 +16,7 @@ pub fn force_call(edit network: Network, index: Size, station: BeachId, now: Min
 }
 
 pub fn force_swap(edit network: Network, neighbors: [List<Size>]) {
-  var radios = copy network.contacts.radios
-  for index, edit radio in radios { radio.neighbors = neighbors[index] }
-  _ = network.swaps.run(edit network.boats, network.unpaused(), radios)
+  fleet.force_swap(edit network.fleet, neighbors)
 }
 
 pub fn force_sharing(edit network: Network) { network.shore.share(edit network.stations) }
@@ -132,7 +131,7 @@ test "with room for one report, a carrier brings the distress note and not a lat
 test "resolved distress notes don't pile up over a week" {
   var network = Network(parser.parse(invent.scenario_text(1, 12, 7)))
   network.run_through(6 * clock.minutes_per_day)
-  for boat in network.boats {
+  for boat in network.fleet.boats {
     notes = boat.carried.held.filter(news => news.report.is_distress())
     expect notes.all(news => news.report.fix.at >= 4 * clock.minutes_per_day)
   }
@@ -183,9 +182,11 @@ test "a boat is told of a landing only by the station that it calls" {
   position = samples.sample(Int(bela), 0, :check_in).report
   var network = Network(parser.parse(text))
   network.run_through(16 * 60 - 1)
-  expect network.boats.map(boat => boat.carried.ledger.clears(position)) == [false, true, false]
+  expect network.fleet.boats.map(boat => boat.carried.ledger.clears(position))
+    == [false, true, false]
   network.run_through(16 * 60 + 1)
-  expect network.boats.map(boat => boat.carried.ledger.clears(position)) == [false, true, true]
+  expect network.fleet.boats.map(boat => boat.carried.ledger.clears(position))
+    == [false, true, true]
 }
 
 // Devi meets Amal and Bela in distress, and then Cora, who has Bela's all-clear and a note of her

@@ -28,7 +28,7 @@ type PlainNetwork {
 fn PlainNetwork.new(story: Scenario) -> PlainNetwork {
   fresh = Network(story)
   errands: List<Errand?> = List.filled(story.runners.size, none)
-  PlainNetwork { story, boats: fresh.boats, stations: fresh.stations, errands }
+  PlainNetwork { story, boats: fresh.fleet.boats, stations: fresh.stations, errands }
 }
 
 fn PlainNetwork.run_minute(edit self, now: Minute) {
@@ -197,8 +197,8 @@ fn expect_plain_answers(story: Scenario, seed: Int, end: Minute) {
     next = now + rng.between(1, if rng.chance(0.1) { 200 } else { 10 })
     network.run_through(now)
     for index, boat in plain.boats {
-      expect network.boats[index].carried.held == boat.carried.held
-      expect network.boats[index].carried.ledger == boat.carried.ledger
+      expect network.fleet.boats[index].carried.held == boat.carried.held
+      expect network.fleet.boats[index].carried.ledger == boat.carried.ledger
     }
 
     for id, station in plain.stations {
