@@ -48,9 +48,9 @@ pub type Boat {
   // She never states more than her declared speed.
   claim if @voyage is some(voyage) { voyage.speed <= @speed }
   claim every report in @written { report.speed <= report.declared_speed }
-  claim every news in @carried.held { news.report.trip.boat != @id }
+  claim every news in @carried.held() { news.report.trip.boat != @id }
   // Any landing or all-clear that it carries is in its ledger too.
-  claim every kept in @carried.held {
+  claim every kept in @carried.held() {
     every report: Report {
       if ends(kept.report, report) { @carried.ledger.clears(report) }
     }
@@ -58,7 +58,7 @@ pub type Boat {
   // Whatever a boat does or hears, it loses no other crew's distress note. A later note from that
   // trip takes its place, and is ranked by its own time, even if a faulty clock made that earlier.
   claim every method {
-    every note in old @carried.held {
+    every note in old @carried.held() {
       if note.report.kind is :distress(_) {
         memory.accounts_for(@carried, note.report) or any later in @heard {
           is_backdated(later.report, note.report) and memory.accounts_for(@carried, later.report)
@@ -90,7 +90,7 @@ type Voyage { plan: Plan, speed: Knots, troubles: List<Text> = [], reports: List
 pub fn Boat.new(id: BoatId, speed: Knots, capacity: Size) -> Boat {
   claim result.id == id and result.speed == speed
   claim result.voyage is none and result.written.is_empty() and result.told.is_empty()
-  claim result.carried.capacity == capacity and result.carried.held.is_empty()
+  claim result.carried.capacity == capacity and result.carried.held().is_empty()
   claim identical(result.carried.ledger, Ledger()) and result.heard.is_empty()
 
   Boat { id, speed, carried: Memory(capacity) }
@@ -224,9 +224,9 @@ pub fn Boat.own_news(self) -> List<News> {
 // What a passing boat is told.
 pub fn Boat.broadcast(self) -> List<News> {
   claim tells_own(self, result) and makes_nothing_up(self, result)
-  claim every news in @carried.held { result.has(news) }
+  claim every news in @carried.held() { result.has(news) }
 
-  @own_news() + @carried.held
+  @own_news() + @carried.held()
 }
 
 pub fn Boat.bookmark(self) -> Bookmark {
@@ -239,7 +239,7 @@ pub fn Boat.bookmark(self) -> Bookmark {
 pub fn Boat.news_since(self, bookmark: Bookmark) -> List<News> {
   claim catches_up(self, bookmark, result)
   claim every news in result {
-    @carried.held.has(news) or (@landings.has(news.report) and news.carriers.is_empty())
+    @carried.held().has(news) or (@landings.has(news.report) and news.carriers.is_empty())
   }
 
   @landings[bookmark.landings..].map(report => News { report }) + @carried.since(bookmark.carried)
@@ -278,7 +278,7 @@ spec fn tells_own(boat: Boat, told: [News]) -> Bool {
 
 spec fn makes_nothing_up(boat: Boat, told: [News]) -> Bool {
   every news in told {
-    boat.carried.held.has(news) or (boat.written.has(news.report) and news.carriers.is_empty())
+    boat.carried.held().has(news) or (boat.written.has(news.report) and news.carriers.is_empty())
   }
 }
 
@@ -291,8 +291,8 @@ pub fn Boat.hear_notices(edit self, notices: [Notice]) {
   claim takes_in(old @carried, notices, :station, @carried)
 
   // Nothing that a station says makes her drop what could end a search at another.
-  claim every news in old @carried.held {
-    if news.report.kind is :all_clear | :landing(_) { @carried.held.has(news) }
+  claim every news in old @carried.held() {
+    if news.report.kind is :all_clear | :landing(_) { @carried.held().has(news) }
   }
 
   // Once a station has closed a trip, its landing never ranks above news that was written later.
@@ -309,7 +309,7 @@ pub fn Boat.hear_notices(edit self, notices: [Notice]) {
 
 // Takes in all that's heard at one time, from however many boats.
 pub fn Boat.hear(edit self, heard: [News]) {
-  spec known = old @carried.held + heard
+  spec known = old @carried.held() + heard
 
   // She remembers every landing and all-clear, whether or not she carries it, and nothing else.
   claim every report: Report {
@@ -323,9 +323,9 @@ pub fn Boat.hear(edit self, heard: [News]) {
 
   // Routine news never displaces a distress note, unless it calls off that very note.
   claim if every news in heard { news.report.kind is not :distress(_) } {
-    every note in old @carried.held {
+    every note in old @carried.held() {
       if note.report.kind is :distress(_) {
-        @carried.held.has(note) or is_ended(note.report, heard)
+        @carried.held().has(note) or is_ended(note.report, heard)
       }
     }
   }
@@ -343,8 +343,8 @@ pub fn Boat.hear(edit self, heard: [News]) {
   // A note that may not be ashore never gives way to one that she knows is, or knows is called off.
   claim every note in known {
     if is_unanswered(note.report, self) and stands(note.report, known) {
-      (any kept in @carried.held { renews(kept.report, note.report) })
-        or every kept in @carried.held { is_unanswered(kept.report, self) }
+      (any kept in @carried.held() { renews(kept.report, note.report) })
+        or every kept in @carried.held() { is_unanswered(kept.report, self) }
     }
   }
 
@@ -355,12 +355,12 @@ pub fn Boat.hear(edit self, heard: [News]) {
     is_of_no_use(news.report, old self)
       or is_superseded(news.report, heard)
       or is_ended(news.report, heard)
-      or includes(@carried.held, news.report)
+      or includes(@carried.held(), news.report)
       or is_outranked(news.report, @carried)
   }
 
-  claim every earlier in old @carried.held {
-    @carried.held.has(earlier)
+  claim every earlier in old @carried.held() {
+    @carried.held().has(earlier)
       or is_superseded(earlier.report, heard)
       or is_ended(earlier.report, heard)
       or is_outranked(earlier.report, @carried)
@@ -369,19 +369,19 @@ pub fn Boat.hear(edit self, heard: [News]) {
   // Whatever she knows, an all-clear gives way only to a report that supersedes it, or for room.
   claim every news in known {
     if news.report.kind is :all_clear and news.report.trip.boat != @id {
-      includes(@carried.held, news.report)
+      includes(@carried.held(), news.report)
         or is_superseded(news.report, known)
         or is_outranked(news.report, @carried)
     }
   }
 
   claim if every news in heard { is_of_no_use(news.report, old self) } {
-    @carried.held == old @carried.held
+    @carried.held() == old @carried.held()
   }
 
   // Nothing is made up or altered, except that this boat signs as a carrier.
-  claim every kept in @carried.held {
-    (old @carried.held).has(kept) or any news in heard {
+  claim every kept in @carried.held() {
+    (old @carried.held()).has(kept) or any news in heard {
       is_relay(kept, news, @id) and not is_of_no_use(news.report, old self)
     }
   }
@@ -414,22 +414,22 @@ pub fn Boat.hear(edit self, heard: [News]) {
       == ((old @carried).ledger.clears(report) or is_ended(report, heard))
   }
 
-  prove every earlier in old @carried.held {
-    learned.held.has(earlier) == (not is_ended(earlier.report, heard))
+  prove every earlier in old @carried.held() {
+    learned.held().has(earlier) == (not is_ended(earlier.report, heard))
   }
 
-  prove every earlier in learned.held { (old @carried.held).has(earlier) }
-  prove every news in learned.held + fresh { includes(known, news.report) }
+  prove every earlier in learned.held() { (old @carried.held()).has(earlier) }
+  prove every news in learned.held() + fresh { includes(known, news.report) }
   prove every note in known {
     if note.report.kind is :distress(_)
         and note.report.trip.boat != @id
         and stands(note.report, known) {
-      learned.ledger.clears(note.report) or includes(learned.held + fresh, note.report)
+      learned.ledger.clears(note.report) or includes(learned.held() + fresh, note.report)
     }
   }
 
   prove every note in known {
-    if stands(note.report, known) { stands(note.report, learned.held + fresh) }
+    if stands(note.report, known) { stands(note.report, learned.held() + fresh) }
   }
 
   prove every news in fresh {
@@ -437,18 +437,18 @@ pub fn Boat.hear(edit self, heard: [News]) {
   }
 
   prove if every news in heard { is_of_no_use(news.report, old self) } {
-    every earlier in old @carried.held { not is_ended(earlier.report, heard) }
+    every earlier in old @carried.held() { not is_ended(earlier.report, heard) }
   }
 
   prove if every news in heard { is_of_no_use(news.report, old self) } {
-    learned.held == old @carried.held and fresh.is_empty()
+    learned.held() == old @carried.held() and fresh.is_empty()
   }
 
   @carried.keep(fresh)
   @heard = proof_only(@heard + heard)
 
   // What outranks a later note also outranks the one that it replaced, unless it was backdated.
-  prove every note in learned.held {
+  prove every note in learned.held() {
     if note.report.kind is :distress(_) {
       memory.accounts_for(@carried, note.report) or any later in fresh {
         later.report.kind is :distress(_)
@@ -458,7 +458,7 @@ pub fn Boat.hear(edit self, heard: [News]) {
     }
   }
 
-  prove every note in learned.held {
+  prove every note in learned.held() {
     if note.report.kind is :distress(_) {
       memory.accounts_for(@carried, note.report) or any later in fresh {
         is_backdated(later.report, note.report) and is_outranked(later.report, @carried)
@@ -471,21 +471,21 @@ pub fn Boat.hear(edit self, heard: [News]) {
   // No ledger clears an all-clear, so each one is still there for `keep` to rank.
   prove every news in known {
     if news.report.kind is :all_clear and news.report.trip.boat != @id {
-      includes(learned.held, news.report)
+      includes(learned.held(), news.report)
         or includes(fresh, news.report)
         or is_superseded(news.report, known)
     }
   }
 
-  prove every news in learned.held {
-    @carried.held.has(news)
+  prove every news in learned.held() {
+    @carried.held().has(news)
       or is_superseded(news.report, known)
       or is_outranked(news.report, @carried)
   }
 
   prove every news in fresh {
     if news.report.kind is :all_clear {
-      includes(@carried.held, news.report)
+      includes(@carried.held(), news.report)
         or is_superseded(news.report, known)
         or is_outranked(news.report, @carried)
     }

@@ -101,7 +101,7 @@ test "each station is told once of each report that she carries" {
     expect boat.call_station(home).is_empty()
   }
 
-  expect boat.call_station(BeachId(1)) == boat.carried.held
+  expect boat.call_station(BeachId(1)) == boat.carried.held()
 }
 
 test "news names its carriers in order, and a boat doesn't carry its own" {
@@ -109,14 +109,14 @@ test "news names its carriers in order, and a boat doesn't carry its own" {
   tell(first, edit second)
   tell(second, edit third)
   tell(third, edit first)
-  expect third.carried.held.map(news => news.carriers) == [[third.id], [second.id, third.id]]
-  expect first.carried.held.map(news => news.report.trip.boat) == [third.id, second.id]
+  expect third.carried.held().map(news => news.carriers) == [[third.id], [second.id, third.id]]
+  expect first.carried.held().map(news => news.report.trip.boat) == [third.id, second.id]
 }
 
 test "news that comes back around doesn't name a carrier twice" {
   var boat = sailing(2)
   boat.hear([News { ..samples.sample(1, 0, :check_in), carriers: [BoatId(4), boat.id, BoatId(3)] }])
-  expect boat.carried.held[0].carriers == [BoatId(4), boat.id]
+  expect boat.carried.held()[0].carriers == [BoatId(4), boat.id]
 }
 
 test "nothing that a crew does wipes the distress note that it carries for another" {
@@ -141,7 +141,7 @@ test "news is carried however many boats it has been through" {
   heard = samples.sample(1, 0, each(:check_in, :distress("leak"))).report
   var boat = sailing(2)
   boat.hear([News { report: heard, carriers }])
-  expect boat.carried.held == [News { report: heard, carriers: carriers + [boat.id] }]
+  expect boat.carried.held() == [News { report: heard, carriers: carriers + [boat.id] }]
 }
 
 test "a boat passes on its last landing, its own distress note and those it holds" {

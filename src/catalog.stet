@@ -1,18 +1,21 @@
-// Indexes a memory's reports, so that finding a few doesn't take longer the more that it holds.
+// A memory's reports, indexed so that finding a few doesn't take longer the more that it holds.
 import sorted { SortedMap }
-import ./report { Trip, Urgency }
+import ./report { News, Report, Trip, Urgency }
 
-// A memory numbers the reports as it takes them in.
+// Reports are numbered as they're taken in.
 pub data Card { number: Size, trip: Trip, urgency: Urgency }
 
-// `cards` has one for each report, in the same order as the memory. The two indexes have their
-// numbers, which don't change when an earlier card is removed.
+// `held` is in the order that the news was taken in, and `cards` has one for each. The two indexes
+// have their numbers, which don't change when an earlier card is removed.
 pub type Catalog {
+  pub readonly held: List<News>,
   pub readonly cards: List<Card>,
   pub readonly next_number: Size,
   by_trip: Map<Trip, List<Size>>,
   by_urgency: SortedMap<(Urgency, Size), ()>,
 }
+  claim @cards.size == @held.size
+  claim every index, news in @held { @cards[index].trip == news.report.trip }
   claim every card in @cards { card.number < @next_number }
   claim every later in 0..@cards.size {
     every earlier in 0..later { @cards[earlier].number < @cards[later].number }
@@ -30,19 +33,32 @@ pub type Catalog {
   claim every entry in @by_urgency.entries() {
     any card in @cards { (card.urgency, card.number) == entry.key }
   }
+  claim every method { keeps_numbers(self, old self) }
 
-pub fn Catalog.new() -> Catalog {
-  claim result.cards.is_empty() and result.next_number == 0
-
-  Catalog { cards: [], next_number: 0, by_trip: Map(), by_urgency: SortedMap.new() }
+// News keeps its number, and what's taken in gets a new one.
+pub spec fn keeps_numbers(catalog: Catalog, before: Catalog) -> Bool {
+  catalog.next_number >= before.next_number and every index, card in catalog.cards {
+    card.number >= before.next_number or any was, old_card in before.cards {
+      old_card.number == card.number and before.held[was] == catalog.held[index]
+    }
+  }
 }
 
-pub fn Catalog.push(edit self, trip: Trip, urgency: Urgency) {
-  claim @cards == old @cards + [Card { number: old @next_number, trip, urgency }]
+pub fn Catalog.new() -> Catalog {
+  claim result.held.is_empty() and result.next_number == 0
+
+  Catalog { held: [], cards: [], next_number: 0, by_trip: Map(), by_urgency: SortedMap.new() }
+}
+
+pub fn Catalog.push(edit self, news: News, urgency: Urgency) {
+  spec card = Card { number: old @next_number, trip: news.report.trip, urgency }
+
+  claim @held == old @held + [news] and @cards == old @cards + [card]
   claim @next_number == old @next_number + 1
 
-  number = @next_number
+  (number, trip) = (@next_number, news.report.trip)
   @next_number += 1
+  @held.push(news)
   @cards.push(Card { number, trip, urgency })
   @by_trip.get_or_insert(trip, []).push(number)
   _ = @by_urgency.put((urgency, number), ())
@@ -51,9 +67,11 @@ pub fn Catalog.push(edit self, trip: Trip, urgency: Urgency) {
 pub fn Catalog.remove(edit self, position: Size) {
   require position < @cards.size
 
+  claim @held == (old @held).without(position)
   claim @cards == (old @cards)[..position] + (old @cards)[position + 1..]
   claim @next_number == old @next_number
 
+  _ = @held.remove(position)
   card = @cards.remove(position)
   edit numbers = @by_trip[card.trip]
   numbers.retain(number => number != card.number)
@@ -64,7 +82,7 @@ pub fn Catalog.remove(edit self, position: Size) {
 pub fn Catalog.set_urgency(edit self, position: Size, urgency: Urgency) {
   require position < @cards.size
 
-  claim @cards.size == (old @cards).size and @next_number == old @next_number
+  claim @held == old @held and @next_number == old @next_number
   claim every index, card in old @cards {
     @cards[index] == if index == position { Card { ..card, urgency } } else { card }
   }
@@ -89,6 +107,22 @@ pub fn Catalog.positions_for(self, trip: Trip) -> List<Size> {
 
   numbers = @by_trip.get(trip) else return []
   numbers.map(number => @position_of(number))
+}
+
+// The position of one of this trip's reports that passes the test.
+pub fn Catalog.find(self, trip: Trip, is_wanted: fn(Report) -> Bool) -> Size? {
+  claim if result is some(found) {
+    found < @held.size and @held[found].report.trip == trip and is_wanted(@held[found].report)
+  } else {
+    every news in @held { news.report.trip != trip or not is_wanted(news.report) }
+  }
+
+  for number in try @by_trip.get(trip) {
+    position = @position_of(number)
+    if is_wanted(@held[position].report) { return position }
+  }
+
+  none
 }
 
 // The position of the least urgent card, or of the first if several tie.

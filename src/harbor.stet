@@ -125,7 +125,7 @@ fn Harbor.new(take members: List<Size>, until: Minute?, boats: [Boat], now: Minu
 fn Harbor.holdings(self, boats: [Boat]) -> List<Holding> {
   List.filled_by(@members.size, at => {
     memory = boats[@members[at]].carried
-    Holding { size: memory.held.size, recent: memory.since(@first_numbers[at]) }
+    Holding { size: memory.held().size, recent: memory.since(@first_numbers[at]) }
   })
 }
 

@@ -1,41 +1,20 @@
 // The limited memory in which a boat carries other boats' news.
-import ./catalog { Catalog }
+import ./catalog { Card, Catalog, keeps_numbers }
 import ./ledger { Ledger, Notice, Source, is_extended_by, ranks_as_high }
 import ./report { News, Report, Trip, Urgency, makes_obsolete, renews, resolves }
 
-// `held` is in the order that the news was taken in.
 pub type Memory {
   pub readonly capacity: Size,
-  pub readonly held: List<News>,
   pub readonly catalog: Catalog,
   pub readonly ledger: Ledger,
 }
-  claim @held.size <= @capacity
-  claim is_tidy(@held, @ledger)
-  claim describes(@catalog, @held, @ledger)
-  claim every method { keeps_numbers(@held, @catalog, old @held, old @catalog) }
+  claim @catalog.held.size <= @capacity
+  claim is_tidy(@catalog.held, @ledger)
+  claim is_ranked(@catalog, @ledger)
+  claim every method { keeps_numbers(@catalog, old @catalog) }
 
-spec fn describes(catalog: Catalog, held: [News], ledger: Ledger) -> Bool {
-  lists_trips(catalog, held)
-    and every index, news in held { catalog.cards[index].urgency == ledger.urgency(news.report) }
-}
-
-spec fn lists_trips(catalog: Catalog, held: [News]) -> Bool {
-  catalog.cards.size == held.size
-    and every index, news in held { catalog.cards[index].trip == news.report.trip }
-}
-
-// News keeps its number, and what's taken in gets a new one. So whoever was told all that was held
-// before has had everything that's now held with an old number.
-spec fn keeps_numbers(held: [News], catalog: Catalog, earlier: [News], before: Catalog) -> Bool {
-  catalog.next_number >= before.next_number
-    and catalog.cards.size == held.size
-    and before.cards.size == earlier.size
-    and every index, card in catalog.cards {
-      card.number >= before.next_number or any was, old_card in before.cards {
-        old_card.number == card.number and earlier[was] == held[index]
-      }
-    }
+spec fn is_ranked(catalog: Catalog, ledger: Ledger) -> Bool {
+  every index, news in catalog.held { catalog.cards[index].urgency == ledger.urgency(news.report) }
 }
 
 // No room is wasted, so a memory is only ever full of news that still matters.
@@ -48,13 +27,16 @@ spec fn is_tidy(held: [News], ledger: Ledger) -> Bool {
 }
 
 pub fn Memory.new(capacity: Size) -> Memory {
-  claim result.capacity == capacity and result.held.is_empty()
+  claim result.capacity == capacity and result.held().is_empty()
   claim identical(result.ledger, Ledger())
 
-  Memory { capacity, held: [], catalog: Catalog(), ledger: Ledger() }
+  Memory { capacity, catalog: Catalog(), ledger: Ledger() }
 }
 
-pub fn Memory.room(self) -> Size { @capacity - @held.size }
+// In the order that it was taken in.
+pub fn Memory.held(self) -> [News] { @catalog.held }
+
+pub fn Memory.room(self) -> Size { @capacity - @held().size }
 
 // How urgent the next report to be dropped is, or none if nothing is held.
 pub fn Memory.least_urgency(self) -> Urgency? {
@@ -64,13 +46,13 @@ pub fn Memory.least_urgency(self) -> Urgency? {
 // What it has taken in since its catalog's next number was `number`, and still holds.
 pub fn Memory.since(self, number: Size) -> [News] {
   claim tells_since(self, number, result)
-  claim every news in result { @held.has(news) }
+  claim every news in result { @held().has(news) }
 
-  @held[@catalog.position_of(number)..]
+  @held()[@catalog.position_of(number)..]
 }
 
 pub spec fn tells_since(memory: Memory, number: Int, told: [News]) -> Bool {
-  every index, news in memory.held {
+  every index, news in memory.held() {
     memory.catalog.cards[index].number < number or told.has(news)
   }
 }
@@ -79,21 +61,18 @@ pub spec fn tells_since(memory: Memory, number: Int, told: [News]) -> Bool {
 pub fn Memory.knows(self, report: Report) -> Bool {
   claim result == is_redundant(report, self)
 
-  is_known(report, @held, @catalog, @ledger)
+  is_known(report, @catalog, @ledger)
 }
 
-fn is_known(report: Report, held: [News], catalog: Catalog, ledger: Ledger) -> Bool {
-  proved require describes(catalog, held, ledger)
+fn is_known(report: Report, catalog: Catalog, ledger: Ledger) -> Bool {
+  claim result == is_covered(report, catalog.held, ledger)
 
-  claim result == is_covered(report, held, ledger)
-
-  ledger.clears(report) or catalog.positions_for(report.trip).any(position => {
-    held[position].report == report or held[position].report.supersedes(report)
-  })
+  ledger.clears(report)
+    or catalog.find(report.trip, kept => kept == report or kept.supersedes(report)) is not none
 }
 
 pub spec fn is_redundant(report: Report, memory: Memory) -> Bool {
-  is_covered(report, memory.held, memory.ledger)
+  is_covered(report, memory.held(), memory.ledger)
 }
 
 spec fn is_covered(report: Report, held: [News], ledger: Ledger) -> Bool {
@@ -105,19 +84,19 @@ spec fn is_covered(report: Report, held: [News], ledger: Ledger) -> Bool {
 pub spec fn accounts_for(memory: Memory, distress: Report) -> Bool {
   is_outranked(distress, memory)
     or memory.ledger.clears(distress)
-    or any kept in memory.held { renews(kept.report, distress) }
+    or any kept in memory.held() { renews(kept.report, distress) }
 }
 
 // Keeps the news in place of whatever it supersedes, and then drops the least urgent of what
 // doesn't fit. All that's heard at one time has to come in one call, since any of it may free some
 // room, or show that a distress note has been called off.
 pub fn Memory.keep(edit self, heard: [News]) {
-  spec known = old @held + heard
+  spec known = old @held() + heard
 
   // Routine news never displaces a distress note, unless it resolves that very note.
   claim if every news in heard { news.report.kind is not :distress(_) } {
-    every note in old @held {
-      if note.report.kind is :distress(_) { @held.has(note) or is_resolved(note.report, heard) }
+    every note in old @held() {
+      if note.report.kind is :distress(_) { @held().has(note) or is_resolved(note.report, heard) }
     }
   }
 
@@ -131,68 +110,73 @@ pub fn Memory.keep(edit self, heard: [News]) {
   claim holds_nothing_superseded(self, known)
 
   // News that still matters is dropped only from a full memory, and only if it's the least urgent.
-  claim every earlier in old @held {
-    @held.has(earlier) or is_outranked(earlier.report, self) or any news in heard {
+  claim every earlier in old @held() {
+    @held().has(earlier) or is_outranked(earlier.report, self) or any news in heard {
       makes_obsolete(news.report, earlier.report)
-        and (@held.has(news) or is_outranked(news.report, self))
+        and (@held().has(news) or is_outranked(news.report, self))
     }
   }
 
   claim every news in heard {
     is_redundant(news.report, old self)
       or is_superseded(news.report, heard)
-      or includes(@held, news.report)
+      or includes(@held(), news.report)
       or is_outranked(news.report, self)
   }
 
   // A second copy changes nothing, so the first goes on naming its carriers.
-  claim if every news in heard { is_redundant(news.report, old self) } { @held == old @held }
+  claim if every news in heard { is_redundant(news.report, old self) } { @held() == old @held() }
 
   // Nothing is made up or altered.
-  claim every kept in @held {
-    (old @held).has(kept) or (heard.has(kept) and not is_redundant(kept.report, old self))
+  claim every kept in @held() {
+    (old @held()).has(kept) or (heard.has(kept) and not is_redundant(kept.report, old self))
   }
 
   claim @capacity == old @capacity and identical(@ledger, old @ledger)
 
-  merge(edit @held, edit @catalog, heard, @ledger)
-  drop_least_urgent(edit @held, edit @catalog, @capacity, @ledger)
+  merge(edit @catalog, heard, @ledger)
+
+  // Nothing supersedes a note that stands, so only lack of room can lose it.
+  prove every note in known {
+    if note.report.kind is :distress(_) and stands(note.report, known) {
+      @ledger.clears(note.report) or includes(@catalog.held, note.report)
+    }
+  }
+
+  drop_least_urgent(edit @catalog, @capacity, @ledger)
 }
 
 // Leaves one copy of each report that still matters, however many that is.
-fn merge(edit held: List<News>, edit catalog: Catalog, heard: [News], ledger: Ledger) {
-  proved require is_tidy(held, ledger), describes(catalog, held, ledger)
+fn merge(edit catalog: Catalog, heard: [News], ledger: Ledger) {
+  proved require is_tidy(catalog.held, ledger), is_ranked(catalog, ledger)
 
-  claim is_tidy(held, ledger) and describes(catalog, held, ledger)
-  claim is_merge(old held, heard, ledger, held)
-  claim keeps_numbers(held, catalog, old held, old catalog)
+  claim is_tidy(catalog.held, ledger) and is_ranked(catalog, ledger)
+  claim is_merge(old catalog.held, heard, ledger, catalog.held)
+  claim keeps_numbers(catalog, old catalog)
 
   for index, news in heard {
-    invariant is_tidy(held, ledger) and describes(catalog, held, ledger)
-    invariant is_merge(old held, heard[..index], ledger, held)
-    invariant keeps_numbers(held, catalog, old held, old catalog)
+    invariant is_tidy(catalog.held, ledger) and is_ranked(catalog, ledger)
+    invariant is_merge(old catalog.held, heard[..index], ledger, catalog.held)
+    invariant keeps_numbers(catalog, old catalog)
 
-    if is_known(news.report, held, catalog, ledger) { continue }
-    drop_superseded(edit held, edit catalog, news.report, ledger)
-    prove every kept in held { copies(held, kept.report) == 1 }
-    prove copies(held, news.report) == 0
-    held.push(news)
-    catalog.push(news.report.trip, ledger.urgency(news.report))
+    if is_known(news.report, catalog, ledger) { continue }
+    drop_superseded(edit catalog, news.report, ledger)
+    prove every kept in catalog.held { copies(catalog.held, kept.report) == 1 }
+    prove copies(catalog.held, news.report) == 0
+    catalog.push(news, ledger.urgency(news.report))
   }
 }
 
-fn drop_superseded(edit held: List<News>, edit catalog: Catalog, later: Report, ledger: Ledger) {
-  proved require describes(catalog, held, ledger)
+fn drop_superseded(edit catalog: Catalog, later: Report, ledger: Ledger) {
+  proved require is_ranked(catalog, ledger)
 
-  claim describes(catalog, held, ledger) and keeps_numbers(held, catalog, old held, old catalog)
-  claim held == (old held).filter(news => not makes_obsolete(later, news.report))
+  claim is_ranked(catalog, ledger) and keeps_numbers(catalog, old catalog)
+  claim catalog.held == (old catalog.held).filter(news => not makes_obsolete(later, news.report))
 
-  while catalog.positions_for(later.trip).first_where(at => later.supersedes(held[at].report))
-      is some(position) {
-    invariant held.filter(news => not makes_obsolete(later, news.report))
-      == (old held).filter(news => not makes_obsolete(later, news.report))
+  while catalog.find(later.trip, report => later.supersedes(report)) is some(position) {
+    invariant catalog.held.filter(news => not makes_obsolete(later, news.report))
+      == (old catalog.held).filter(news => not makes_obsolete(later, news.report))
 
-    _ = held.remove(position)
     catalog.remove(position)
   }
 }
@@ -210,20 +194,17 @@ spec fn is_merge(before: [News], heard: [News], ledger: Ledger, after: [News]) -
     }
 }
 
-fn drop_least_urgent(edit held: List<News>, edit catalog: Catalog, capacity: Size, ledger: Ledger) {
-  proved require describes(catalog, held, ledger)
+fn drop_least_urgent(edit catalog: Catalog, capacity: Size, ledger: Ledger) {
+  proved require is_ranked(catalog, ledger)
 
-  claim describes(catalog, held, ledger)
-  claim held.size == min((old held).size, capacity)
-  claim is_most_urgent_part(held, old held, capacity, ledger)
-  claim keeps_numbers(held, catalog, old held, old catalog)
+  claim is_ranked(catalog, ledger) and keeps_numbers(catalog, old catalog)
+  claim catalog.held.size == min((old catalog.held).size, capacity)
+  claim is_most_urgent_part(catalog.held, old catalog.held, capacity, ledger)
 
-  while held.size > capacity and catalog.least_urgent() is some(least) {
-    invariant describes(catalog, held, ledger)
-    invariant is_most_urgent_part(held, old held, capacity, ledger)
-    invariant keeps_numbers(held, catalog, old held, old catalog)
+  while catalog.held.size > capacity and catalog.least_urgent() is some(least) {
+    invariant is_ranked(catalog, ledger) and keeps_numbers(catalog, old catalog)
+    invariant is_most_urgent_part(catalog.held, old catalog.held, capacity, ledger)
 
-    _ = held.remove(least)
     catalog.remove(least)
   }
 }
@@ -257,7 +238,7 @@ pub spec fn is_superseded(report: Report, known: [News]) -> Bool {
 
 // A note that's refused as called off supersedes nothing, so an all-clear from before it may stay.
 pub spec fn holds_nothing_superseded(memory: Memory, known: [News]) -> Bool {
-  every kept in memory.held {
+  every kept in memory.held() {
     every later in known {
       if makes_obsolete(later.report, kept.report) {
         kept.report.kind is :all_clear and memory.ledger.clears(later.report)
@@ -282,95 +263,83 @@ pub fn Memory.learn(edit self, notices: [Notice], source: Source) {
   claim takes_in(old self, notices, source, self)
 
   @ledger.add(notices, source)
-  drop_cleared(edit @held, edit @catalog, notices, @ledger)
-  rank_again(@held, edit @catalog, notices, @ledger)
+  for done, notice in notices {
+    invariant is_up_to_date_except(notices[done..], @catalog, @ledger)
+    invariant uncleared(@catalog.held, @ledger) == uncleared(old @catalog.held, @ledger)
+    invariant keeps_numbers(@catalog, old @catalog)
+
+    drop_cleared(edit @catalog, notice.trip(), @ledger)
+    rank_again(edit @catalog, notice.trip(), @ledger)
+  }
+
+  // Nothing that's cleared is left, so what remains is as tidy as it was.
+  prove @catalog.held == uncleared(old @catalog.held, @ledger)
+  prove every news in @catalog.held { copies(@catalog.held, news.report) == 1 }
 }
 
-// The ledger has changed, but only for the trips that the notices are about.
-fn drop_cleared(edit held: List<News>, edit catalog: Catalog, notices: [Notice], ledger: Ledger) {
-  proved require lists_trips(catalog, held)
-  proved require every index, news in held {
-    is_mentioned(news.report.trip, notices)
+// A notice only changes what the ledger says of its own trip.
+spec fn is_up_to_date_except(notices: [Notice], catalog: Catalog, ledger: Ledger) -> Bool {
+  every index, news in catalog.held {
+    (any notice in notices { notice.trip() == news.report.trip })
       or (not ledger.clears(news.report)
         and catalog.cards[index].urgency == ledger.urgency(news.report))
   }
+}
 
-  claim lists_trips(catalog, held) and keeps_numbers(held, catalog, old held, old catalog)
-  claim held == (old held).filter(news => not ledger.clears(news.report))
-  claim is_ranked_except(notices, catalog, held, ledger)
+spec fn uncleared(held: [News], ledger: Ledger) -> [News] {
+  held.filter(news => not ledger.clears(news.report))
+}
 
-  for done, notice in notices {
-    invariant lists_trips(catalog, held) and keeps_numbers(held, catalog, old held, old catalog)
-    invariant is_ranked_except(notices, catalog, held, ledger)
-    invariant held.filter(news => not ledger.clears(news.report))
-      == (old held).filter(news => not ledger.clears(news.report))
-    invariant every news in held {
-      is_mentioned(news.report.trip, notices[done..]) or not ledger.clears(news.report)
-    }
+fn drop_cleared(edit catalog: Catalog, trip: Trip, ledger: Ledger) {
+  claim is_part_of(catalog, old catalog)
+  claim uncleared(catalog.held, ledger) == uncleared(old catalog.held, ledger)
+  claim every news in catalog.held { news.report.trip != trip or not ledger.clears(news.report) }
 
-    while catalog.positions_for(notice.trip()).first_where(at => ledger.clears(held[at].report))
-        is some(position) {
-      invariant lists_trips(catalog, held) and keeps_numbers(held, catalog, old held, old catalog)
-      invariant is_ranked_except(notices, catalog, held, ledger)
-      invariant held.filter(news => not ledger.clears(news.report))
-        == (old held).filter(news => not ledger.clears(news.report))
-      invariant every news in held {
-        is_mentioned(news.report.trip, notices[done..]) or not ledger.clears(news.report)
-      }
+  while catalog.find(trip, report => ledger.clears(report)) is some(position) {
+    invariant is_part_of(catalog, old catalog)
+    invariant uncleared(catalog.held, ledger) == uncleared(old catalog.held, ledger)
 
-      _ = held.remove(position)
-      catalog.remove(position)
+    catalog.remove(position)
+  }
+}
+
+// Whatever is left has the card that it had.
+spec fn is_part_of(catalog: Catalog, before: Catalog) -> Bool {
+  catalog.next_number == before.next_number and every index, card in catalog.cards {
+    any was, old_card in before.cards {
+      old_card == card and before.held[was] == catalog.held[index]
     }
   }
 }
 
-fn rank_again(held: [News], edit catalog: Catalog, notices: [Notice], ledger: Ledger) {
-  proved require is_ranked_except(notices, catalog, held, ledger)
+fn rank_again(edit catalog: Catalog, trip: Trip, ledger: Ledger) {
+  claim is_ranked_again(catalog, old catalog, (old catalog).positions_for(trip), ledger)
 
-  claim describes(catalog, held, ledger) and has_same_numbers(catalog, old catalog)
+  positions = catalog.positions_for(trip)
+  for done, position in positions {
+    invariant is_ranked_again(catalog, old catalog, positions[..done], ledger)
 
-  for done, notice in notices {
-    positions = catalog.positions_for(notice.trip())
-    for next, position in positions {
-      invariant is_ranked_except(notices[done..], catalog, held, ledger)
-      invariant every at in positions[..next] {
-        catalog.cards[at].urgency == ledger.urgency(held[at].report)
-      }
+    catalog.set_urgency(position, ledger.urgency(catalog.held[position].report))
+  }
+}
 
-      catalog.set_urgency(position, ledger.urgency(held[position].report))
+// The cards at these positions have the urgency that the ledger gives, and nothing else changes.
+spec fn is_ranked_again(catalog: Catalog, before: Catalog, at: [Size], ledger: Ledger) -> Bool {
+  catalog.held == before.held
+    and catalog.next_number == before.next_number
+    and every index, card in before.cards {
+      urgency = if at.has(index) { ledger.urgency(before.held[index].report) } else { card.urgency }
+      catalog.cards[index] == Card { ..card, urgency }
     }
-  }
-}
-
-spec fn is_mentioned(trip: Trip, notices: [Notice]) -> Bool {
-  any notice in notices { notice.trip() == trip }
-}
-
-spec fn is_ranked_except(
-  notices: [Notice],
-  catalog: Catalog,
-  held: [News],
-  ledger: Ledger,
-) -> Bool {
-  lists_trips(catalog, held) and every index, news in held {
-    is_mentioned(news.report.trip, notices)
-      or catalog.cards[index].urgency == ledger.urgency(news.report)
-  }
-}
-
-spec fn has_same_numbers(catalog: Catalog, before: Catalog) -> Bool {
-  catalog.next_number == before.next_number
-    and catalog.cards.size == before.cards.size
-    and every index, card in catalog.cards { card.number == before.cards[index].number }
 }
 
 pub spec fn takes_in(before: Memory, notices: [Notice], source: Source, after: Memory) -> Bool {
   after.capacity == before.capacity
     and is_extended_by(before.ledger, notices, source, after.ledger)
-    and after.held == before.held.filter(news => not after.ledger.clears(news.report))
+    and after.held() == uncleared(before.held(), after.ledger)
 }
 
 pub spec fn is_outranked(report: Report, memory: Memory) -> Bool {
-  memory.held.size == memory.capacity
-    and every kept in memory.held { ranks_as_high(kept.report, report, memory.ledger) }
+  memory.held().size == memory.capacity
+    and every kept in memory.held() { ranks_as_high(kept.report, report, memory.ledger) }
 }

@@ -4,7 +4,7 @@ import ./samples { sample }
 fn held_after(capacity: Size, heard: [News]) -> List<News> {
   var memory = Memory(capacity)
   for news in heard { memory.keep([news]) }
-  memory.held
+  memory.held()
 }
 
 const leak = sample(1, 10, :distress("leak"))
@@ -85,9 +85,9 @@ test "the head start ends just when a station's word shows the report to be asho
   var memory = Memory(1)
   memory.learn([notice], source)
   memory.keep([favored, just_before])
-  expect memory.held == [favored]
+  expect memory.held() == [favored]
   memory.keep([just_after])
-  expect memory.held == [if shows_it and source is :station { just_after } else { favored }]
+  expect memory.held() == [if shows_it and source is :station { just_after } else { favored }]
 }
 
 test "of equally urgent reports, the one held longest is dropped" {
@@ -101,14 +101,14 @@ test "a note that's heard along with its all-clear takes no room, in either orde
   var memory = Memory(1)
   memory.keep([leak])
   memory.keep(each(heard, heard.reversed()))
-  expect memory.held == [leak]
+  expect memory.held() == [leak]
 }
 
 test "of news that's heard together, the first copy counts, and is the first to go in a tie" {
   heard = [1, 2, 3].map(boat => sample(boat, 10, :check_in))
   var memory = Memory(2)
   memory.keep(heard + heard.map(news => News { ..news, carriers: [report.BoatId(9)] }))
-  expect memory.held == heard[1..]
+  expect memory.held() == heard[1..]
 }
 
 test "a radio with no memory carries nothing" { expect held_after(0, [leak]).is_empty() }
@@ -121,7 +121,7 @@ test "a notice clears a landed trip's distress note for good, but not the next t
   memory.learn([:landed(leak.report.trip)], :station)
   memory.learn([], :station)
   memory.keep([leak])
-  expect memory.held == [fire]
+  expect memory.held() == [fire]
 }
 
 test "a landing or an all-clear is carried though its trip has landed, whichever came first" {
@@ -131,7 +131,7 @@ test "a landing or an all-clear is carried though its trip has landed, whichever
   if not is_notice_first { memory.keep([news]) }
   memory.learn([:landed(news.report.trip)], each(Source.all))
   if is_notice_first { memory.keep([news]) }
-  expect memory.held == [news]
+  expect memory.held() == [news]
 }
 
 test "a note is ashore if a station has it or a later one, whichever station spoke last" {
@@ -141,7 +141,7 @@ test "a note is ashore if a station has it or a later one, whichever station spo
   var memory = Memory(1)
   memory.learn(each(notices, notices.reversed()), :station)
   for news in each([leak, fire], [fire, leak]) { memory.keep([news]) }
-  expect memory.held == [if told >= 20 { leak } else { fire }]
+  expect memory.held() == [if told >= 20 { leak } else { fire }]
 }
 
 test "of notes that are ashore the newest is kept, and it outranks routine news" {
@@ -149,5 +149,5 @@ test "of notes that are ashore the newest is kept, and it outranks routine news"
   var memory = Memory(1)
   memory.learn([:note_ashore(leak.report.trip, 10), :note_ashore(fire.report.trip, 20)], :station)
   for news in [leak, fire, leak, sample(3, 9000, :all_clear)] { memory.keep([news]) }
-  expect memory.held == [fire]
+  expect memory.held() == [fire]
 }

@@ -72,7 +72,7 @@ fn Learned.rank(self, report: Report) -> (Int, Int) {
 fn expect_most_urgent(boat: Boat, known: [Report], learned: Learned) {
   taken = known.filter(report => report.trip.boat != boat.id and not learned.refuses(report))
   live = Set.of(taken.filter(report => not taken.any(later => later.supersedes(report))))
-  kept = Set.of(boat.carried.held.map(news => news.report))
+  kept = Set.of(boat.carried.held().map(news => news.report))
   expect live.has_all(kept) and kept.size == min(live.size, boat.carried.capacity)
   for dropped in live.difference(kept) {
     expect kept.all(report => learned.rank(report) >= learned.rank(dropped))
@@ -105,7 +105,7 @@ test "after a call or a swap, a boat has the most urgent of all that still matte
     for index in 0..world.fleet.boats.size {
       for station in [west, east] {
         if not rng.chance(0.08) { continue }
-        held = world.fleet.boats[index].carried.held.map(news => news.report)
+        held = world.fleet.boats[index].carried.held().map(news => news.report)
         network.force_call(edit world, index, station, now)
         learned[index].call(world.stations[station])
         expect_most_urgent(world.fleet.boats[index], held, learned[index])

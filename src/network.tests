@@ -132,7 +132,7 @@ test "resolved distress notes don't pile up over a week" {
   var network = Network(parser.parse(invent.scenario_text(1, 12, 7)))
   network.run_through(6 * clock.minutes_per_day)
   for boat in network.fleet.boats {
-    notes = boat.carried.held.filter(news => news.report.is_distress())
+    notes = boat.carried.held().filter(news => news.report.is_distress())
     expect notes.all(news => news.report.fix.at >= 4 * clock.minutes_per_day)
   }
 }

@@ -57,7 +57,7 @@ pub fn Runner.ask(edit self, boat: Boat) {
   // Nothing is made up or altered.
   claim every news in @bag {
     (old @bag).has(news)
-      or boat.carried.held.has(news)
+      or boat.carried.held().has(news)
       or (boat.landings.has(news.report) and news.carriers.is_empty())
   }
 

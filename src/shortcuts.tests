@@ -75,7 +75,7 @@ fn PlainNetwork.advance_runner(edit self, id: Size, now: Minute) {
   if now == asks_at {
     for boat in @boats {
       if @story.crew(boat.id).beach_at(now) != route.beach { continue }
-      errand.bag += boat.landings.map(report => News { report }) + boat.carried.held
+      errand.bag += boat.landings.map(report => News { report }) + boat.carried.held()
     }
   } else if now == errand.round.back_at {
     bag = replace(edit errand.bag, [])
@@ -197,7 +197,7 @@ fn expect_plain_answers(story: Scenario, seed: Int, end: Minute) {
     next = now + rng.between(1, if rng.chance(0.1) { 200 } else { 10 })
     network.run_through(now)
     for index, boat in plain.boats {
-      expect network.fleet.boats[index].carried.held == boat.carried.held
+      expect network.fleet.boats[index].carried.held() == boat.carried.held()
       expect network.fleet.boats[index].carried.ledger == boat.carried.ledger
     }
 

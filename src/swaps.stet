@@ -85,7 +85,7 @@ pub fn Swaps.pass_notices(edit self, edit boats: [Boat], index: Size, notices: [
 }
 
 fn holds_note(memory: Memory, trip: Trip) -> Bool {
-  memory.catalog.positions_for(trip).any(position => memory.held[position].report.is_distress())
+  memory.catalog.positions_for(trip).any(position => memory.held()[position].report.is_distress())
 }
 
 fn worth_hearing(boat: Boat, speakers: [Speaker]) -> List<News> {
@@ -109,7 +109,7 @@ fn first_copies(speakers: [Speaker], again: [List<Size>]) -> List<read News> {
   for index, speaker in speakers {
     for news in speaker.said { copies.add(news) }
     rest = speaker.rest else continue
-    for position in again[index] { copies.add(rest.memory.held[position]) }
+    for position in again[index] { copies.add(rest.memory.held()[position]) }
     for news in rest.memory.since(rest.acquaintance.heard_below) { copies.add(news) }
   }
 

@@ -17,7 +17,7 @@ pub fn second_chances(listener: Listener, theirs: Memory, known: Acquaintance) -
   }
 
   first_unheard = theirs.catalog.position_of(known.heard_below)
-  positions.retain(at => at < first_unheard and listener.could_take(theirs.held[at].report))
+  positions.retain(at => at < first_unheard and listener.could_take(theirs.held()[at].report))
   positions.sorted()
 }
 
@@ -28,7 +28,7 @@ fn least_she_will_keep(listener: Listener, theirs: Memory, high: Urgency) -> Urg
   var least = own.least_urgency() else high, room = listener.room
   if room == 0 { return least }
   is_filled = theirs.catalog.any_down_from(high, position => {
-    report = theirs.held[position].report
+    report = theirs.held()[position].report
     if listener.could_take(report) and own.catalog.positions_for(report.trip).is_empty() {
       least = min(least, own.ledger.urgency(report))
       room -= 1
