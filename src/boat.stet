@@ -3,8 +3,11 @@ import ./area { Fix }
 import ./chart { Knots }
 import ./clock { Minute }
 import ./ledger { Ledger, Notice }
-import ./memory { Memory, includes, is_outranked, is_redundant, is_superseded, stands, takes_in }
-import ./report { BeachId, BoatId, Kind, News, Plan, Report, Trip, ends, makes_obsolete, renews }
+import ./memory { Memory, includes, is_already_known, is_outranked, stands, takes_in }
+import ./report {
+  BeachId, BoatId, Kind, News, Plan, Report, Trip, ends, is_called_off_or_landed,
+  is_superseded_by_news, is_superseded_in_logbook, makes_obsolete, renews,
+}
 
 // What a crew enters in its radio.
 pub type Action =
@@ -37,7 +40,7 @@ pub type Boat {
   // Any other report is forgotten only once the boat has written one that makes it obsolete.
   claim every report in @written {
     report.kind is :landing(_)
-      or is_obsolete(report, @written)
+      or is_superseded_in_logbook(report, @written)
       or (@voyage is some(voyage) and voyage.reports.has(report))
   }
   claim if @voyage is some(voyage) {
@@ -272,7 +275,9 @@ pub fn Boat.call_station(edit self, station: BeachId) -> List<News> {
 spec fn tells_own(boat: Boat, told: [News]) -> Bool {
   (if boat.landings.last() is some(landing) { includes(told, landing) })
     and every report in boat.written {
-      report.kind is :landing(_) or is_obsolete(report, boat.written) or includes(told, report)
+      report.kind is :landing(_)
+        or is_superseded_in_logbook(report, boat.written)
+        or includes(told, report)
     }
 }
 
@@ -280,10 +285,6 @@ spec fn makes_nothing_up(boat: Boat, told: [News]) -> Bool {
   every news in told {
     boat.carried.held().has(news) or (boat.written.has(news.report) and news.carriers.is_empty())
   }
-}
-
-spec fn is_obsolete(report: Report, written: [Report]) -> Bool {
-  any later in written { makes_obsolete(later, report) }
 }
 
 // Takes in a station's answer to her call.
@@ -314,7 +315,7 @@ pub fn Boat.hear(edit self, heard: [News]) {
   // She remembers every landing and all-clear, whether or not she carries it, and nothing else.
   claim every report: Report {
     @carried.ledger.clears(report)
-      == ((old @carried).ledger.clears(report) or is_ended(report, heard))
+      == ((old @carried).ledger.clears(report) or is_called_off_or_landed(report, heard))
   }
 
   claim every report: Report {
@@ -325,7 +326,7 @@ pub fn Boat.hear(edit self, heard: [News]) {
   claim if every news in heard { news.report.kind is not :distress(_) } {
     every note in old @carried.held() {
       if note.report.kind is :distress(_) {
-        @carried.held().has(note) or is_ended(note.report, heard)
+        @carried.held().has(note) or is_called_off_or_landed(note.report, heard)
       }
     }
   }
@@ -352,17 +353,17 @@ pub fn Boat.hear(edit self, heard: [News]) {
 
   // News that still matters is refused or dropped only by a full memory, as its least urgent.
   claim every news in heard {
-    is_of_no_use(news.report, old self)
-      or is_superseded(news.report, heard)
-      or is_ended(news.report, heard)
+    is_own_or_already_known(news.report, old self)
+      or is_superseded_by_news(news.report, heard)
+      or is_called_off_or_landed(news.report, heard)
       or includes(@carried.held(), news.report)
       or is_outranked(news.report, @carried)
   }
 
   claim every earlier in old @carried.held() {
     @carried.held().has(earlier)
-      or is_superseded(earlier.report, heard)
-      or is_ended(earlier.report, heard)
+      or is_superseded_by_news(earlier.report, heard)
+      or is_called_off_or_landed(earlier.report, heard)
       or is_outranked(earlier.report, @carried)
   }
 
@@ -370,19 +371,19 @@ pub fn Boat.hear(edit self, heard: [News]) {
   claim every news in known {
     if news.report.kind is :all_clear and news.report.trip.boat != @id {
       includes(@carried.held(), news.report)
-        or is_superseded(news.report, known)
+        or is_superseded_by_news(news.report, known)
         or is_outranked(news.report, @carried)
     }
   }
 
-  claim if every news in heard { is_of_no_use(news.report, old self) } {
+  claim if every news in heard { is_own_or_already_known(news.report, old self) } {
     @carried.held() == old @carried.held()
   }
 
   // Nothing is made up or altered, except that this boat signs as a carrier.
   claim every kept in @carried.held() {
     (old @carried.held()).has(kept) or any news in heard {
-      is_relay(kept, news, @id) and not is_of_no_use(news.report, old self)
+      is_relay(kept, news, @id) and not is_own_or_already_known(news.report, old self)
     }
   }
 
@@ -392,12 +393,12 @@ pub fn Boat.hear(edit self, heard: [News]) {
   for index, news in heard {
     invariant every relayed in fresh {
       any told in heard {
-        is_relay(relayed, told, @id) and not is_of_no_use(told.report, self)
+        is_relay(relayed, told, @id) and not is_own_or_already_known(told.report, self)
       }
     }
 
     invariant every told in heard[..index] {
-      is_of_no_use(told.report, self) or includes(fresh, told.report)
+      is_own_or_already_known(told.report, self) or includes(fresh, told.report)
     }
 
     if news.report.trip.boat != @id and not @carried.knows(news.report) {
@@ -411,11 +412,11 @@ pub fn Boat.hear(edit self, heard: [News]) {
   spec learned = @carried
   prove every report: Report {
     learned.ledger.clears(report)
-      == ((old @carried).ledger.clears(report) or is_ended(report, heard))
+      == ((old @carried).ledger.clears(report) or is_called_off_or_landed(report, heard))
   }
 
   prove every earlier in old @carried.held() {
-    learned.held().has(earlier) == (not is_ended(earlier.report, heard))
+    learned.held().has(earlier) == (not is_called_off_or_landed(earlier.report, heard))
   }
 
   prove every earlier in learned.held() { (old @carried.held()).has(earlier) }
@@ -433,14 +434,16 @@ pub fn Boat.hear(edit self, heard: [News]) {
   }
 
   prove every news in fresh {
-    if is_redundant(news.report, learned) { is_ended(news.report, heard) }
+    if is_already_known(news.report, learned.held(), learned.ledger) {
+      is_called_off_or_landed(news.report, heard)
+    }
   }
 
-  prove if every news in heard { is_of_no_use(news.report, old self) } {
-    every earlier in old @carried.held() { not is_ended(earlier.report, heard) }
+  prove if every news in heard { is_own_or_already_known(news.report, old self) } {
+    every earlier in old @carried.held() { not is_called_off_or_landed(earlier.report, heard) }
   }
 
-  prove if every news in heard { is_of_no_use(news.report, old self) } {
+  prove if every news in heard { is_own_or_already_known(news.report, old self) } {
     learned.held() == old @carried.held() and fresh.is_empty()
   }
 
@@ -473,20 +476,20 @@ pub fn Boat.hear(edit self, heard: [News]) {
     if news.report.kind is :all_clear and news.report.trip.boat != @id {
       includes(learned.held(), news.report)
         or includes(fresh, news.report)
-        or is_superseded(news.report, known)
+        or is_superseded_by_news(news.report, known)
     }
   }
 
   prove every news in learned.held() {
     @carried.held().has(news)
-      or is_superseded(news.report, known)
+      or is_superseded_by_news(news.report, known)
       or is_outranked(news.report, @carried)
   }
 
   prove every news in fresh {
     if news.report.kind is :all_clear {
       includes(@carried.held(), news.report)
-        or is_superseded(news.report, known)
+        or is_superseded_by_news(news.report, known)
         or is_outranked(news.report, @carried)
     }
   }
@@ -500,12 +503,8 @@ spec fn is_unanswered(report: Report, boat: Boat) -> Bool {
     and not boat.carried.ledger.clears(report)
 }
 
-spec fn is_ended(report: Report, heard: [News]) -> Bool {
-  any news in heard { ends(news.report, report) }
-}
-
-spec fn is_of_no_use(report: Report, boat: Boat) -> Bool {
-  report.trip.boat == boat.id or is_redundant(report, boat.carried)
+spec fn is_own_or_already_known(report: Report, boat: Boat) -> Bool {
+  report.trip.boat == boat.id or is_already_known(report, boat.carried.held(), boat.carried.ledger)
 }
 
 // If the news has come back around, the loop is left out, so that the list can't keep growing.

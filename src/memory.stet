@@ -1,7 +1,9 @@
 // The limited memory in which a boat carries other boats' news.
 import ./catalog { Card, Catalog, keeps_numbers }
 import ./ledger { Ledger, Notice, Source, is_extended_by, ranks_as_high }
-import ./report { News, Report, Trip, Urgency, makes_obsolete, renews, resolves }
+import ./report {
+  News, Report, Trip, Urgency, is_called_off, is_superseded_by_news, makes_obsolete, renews,
+}
 
 pub type Memory {
   pub readonly capacity: Size,
@@ -22,7 +24,7 @@ spec fn is_tidy(held: [News], ledger: Ledger) -> Bool {
   every news in held {
     not ledger.clears(news.report)
       and copies(held, news.report) == 1
-      and not is_superseded(news.report, held)
+      and not is_superseded_by_news(news.report, held)
   }
 }
 
@@ -59,24 +61,21 @@ pub spec fn tells_since(memory: Memory, number: Int, told: [News]) -> Bool {
 
 // Whether this report, or one that stands in for it, is already held, or the ledger clears it.
 pub fn Memory.knows(self, report: Report) -> Bool {
-  claim result == is_redundant(report, self)
+  claim result == is_already_known(report, @held(), @ledger)
 
   is_known(report, @catalog, @ledger)
 }
 
 fn is_known(report: Report, catalog: Catalog, ledger: Ledger) -> Bool {
-  claim result == is_covered(report, catalog.held, ledger)
+  claim result == is_already_known(report, catalog.held, ledger)
 
   ledger.clears(report)
     or catalog.find(report.trip, kept => kept == report or kept.supersedes(report)) is not none
 }
 
-pub spec fn is_redundant(report: Report, memory: Memory) -> Bool {
-  is_covered(report, memory.held(), memory.ledger)
-}
-
-spec fn is_covered(report: Report, held: [News], ledger: Ledger) -> Bool {
-  ledger.clears(report) or includes(held, report) or is_superseded(report, held)
+// The ledger clears it, or `held` has it or one that supersedes it.
+pub spec fn is_already_known(report: Report, held: [News], ledger: Ledger) -> Bool {
+  ledger.clears(report) or includes(held, report) or is_superseded_by_news(report, held)
 }
 
 // The memory holds this distress note or a later one from that trip. Or else the note is known to
@@ -96,7 +95,7 @@ pub fn Memory.keep(edit self, heard: [News]) {
   // Routine news never displaces a distress note, unless it resolves that very note.
   claim if every news in heard { news.report.kind is not :distress(_) } {
     every note in old @held() {
-      if note.report.kind is :distress(_) { @held().has(note) or is_resolved(note.report, heard) }
+      if note.report.kind is :distress(_) { @held().has(note) or is_called_off(note.report, heard) }
     }
   }
 
@@ -118,18 +117,21 @@ pub fn Memory.keep(edit self, heard: [News]) {
   }
 
   claim every news in heard {
-    is_redundant(news.report, old self)
-      or is_superseded(news.report, heard)
+    is_already_known(news.report, old @held(), old @ledger)
+      or is_superseded_by_news(news.report, heard)
       or includes(@held(), news.report)
       or is_outranked(news.report, self)
   }
 
   // A second copy changes nothing, so the first goes on naming its carriers.
-  claim if every news in heard { is_redundant(news.report, old self) } { @held() == old @held() }
+  claim if every news in heard { is_already_known(news.report, old @held(), old @ledger) } {
+    @held() == old @held()
+  }
 
   // Nothing is made up or altered.
   claim every kept in @held() {
-    (old @held()).has(kept) or (heard.has(kept) and not is_redundant(kept.report, old self))
+    (old @held()).has(kept)
+      or (heard.has(kept) and not is_already_known(kept.report, old @held(), old @ledger))
   }
 
   claim @capacity == old @capacity and identical(@ledger, old @ledger)
@@ -183,12 +185,16 @@ fn drop_superseded(edit catalog: Catalog, later: Report, ledger: Ledger) {
 
 // All the news is there or has a stand-in, nothing is made up, and a repeat changes nothing.
 spec fn is_merge(before: [News], heard: [News], ledger: Ledger, after: [News]) -> Bool {
-  (every earlier in before { after.has(earlier) or is_superseded(earlier.report, after) })
-    and (every news in heard { is_covered(news.report, after, ledger) })
+  (every earlier in before {
+    after.has(earlier) or is_superseded_by_news(earlier.report, after)
+  })
+    and (every news in heard { is_already_known(news.report, after, ledger) })
     and (every kept in after {
-      before.has(kept) or (heard.has(kept) and not is_covered(kept.report, before, ledger))
+      before.has(kept) or (heard.has(kept) and not is_already_known(kept.report, before, ledger))
     })
-    and (if every news in heard { is_covered(news.report, before, ledger) } { after == before })
+    and (if every news in heard { is_already_known(news.report, before, ledger) } {
+      after == before
+    })
     and if every news in heard { news.report.kind is not :distress(_) } {
       count_distress(after) <= count_distress(before)
     }
@@ -232,10 +238,6 @@ pub spec fn includes(known: [News], report: Report) -> Bool {
   any news in known { news.report == report }
 }
 
-pub spec fn is_superseded(report: Report, known: [News]) -> Bool {
-  any later in known { makes_obsolete(later.report, report) }
-}
-
 // A note that's refused as called off supersedes nothing, so an all-clear from before it may stay.
 pub spec fn holds_nothing_superseded(memory: Memory, known: [News]) -> Bool {
   every kept in memory.held() {
@@ -247,13 +249,9 @@ pub spec fn holds_nothing_superseded(memory: Memory, known: [News]) -> Bool {
   }
 }
 
-pub spec fn is_resolved(distress: Report, known: [News]) -> Bool {
-  any later in known { resolves(later.report, distress) }
-}
-
 // As far as `known` goes, the crew hasn't called this note off or written another.
 pub spec fn stands(distress: Report, known: [News]) -> Bool {
-  not is_resolved(distress, known) and every later in known {
+  not is_called_off(distress, known) and every later in known {
     if renews(later.report, distress) { later.report.serial == distress.serial }
   }
 }

@@ -85,11 +85,24 @@ pub spec fn makes_obsolete(later: Report, earlier: Report) -> Bool {
   }
 }
 
+// These two ask the same thing, of news that a boat has heard and of reports that she has written.
+pub spec fn is_superseded_by_news(report: Report, known: [News]) -> Bool {
+  any later in known { makes_obsolete(later.report, report) }
+}
+
+pub spec fn is_superseded_in_logbook(report: Report, written: [Report]) -> Bool {
+  any later in written { makes_obsolete(later, report) }
+}
+
 // Only the crew that sent a distress note can call it off, and only on that trip.
 pub spec fn resolves(report: Report, distress: Report) -> Bool {
   report.kind is :all_clear | :landing(_)
     and report.trip == distress.trip
     and report.serial > distress.serial
+}
+
+pub spec fn is_called_off(distress: Report, known: [News]) -> Bool {
+  any later in known { resolves(later.report, distress) }
 }
 
 // A landing ends its trip's check-ins and notes, and an all-clear the notes that came before it.
@@ -99,6 +112,11 @@ pub spec fn ends(report: Report, other: Report) -> Bool {
     :all_clear => other.kind is :distress(_) and other.serial < report.serial
     :check_in | :distress(_) => false
   }
+}
+
+// Unlike `is_called_off`, this covers a landed trip's check-ins too, and whatever their numbers.
+pub spec fn is_called_off_or_landed(report: Report, known: [News]) -> Bool {
+  any news in known { ends(news.report, report) }
 }
 
 // The same distress note, or a later one from that trip.
