@@ -1,4 +1,6 @@
 // The rules that a participating boat follows: what it writes, what it keeps and what it passes on.
+part boat_hearing, boat_proofs
+
 import ./area { Fix }
 import ./chart { Knots }
 import ./clock { Minute }
@@ -306,218 +308,4 @@ pub fn Boat.hear_notices(edit self, notices: [Notice]) {
   }
 
   @carried.learn(notices, :station)
-}
-
-// Takes in all that's heard at one time, from however many boats.
-pub fn Boat.hear(edit self, heard: [News]) {
-  spec known = old @carried.held() + heard
-
-  // She remembers every landing and all-clear, whether or not she carries it, and nothing else.
-  claim every report: Report {
-    @carried.ledger.clears(report)
-      == ((old @carried).ledger.clears(report) or is_called_off_or_landed(report, heard))
-  }
-
-  claim every report: Report {
-    @carried.ledger.has_ashore(report) == (old @carried).ledger.has_ashore(report)
-  }
-
-  // Routine news never displaces a distress note, unless it calls off that very note.
-  claim if every news in heard { news.report.kind is not :distress(_) } {
-    every note in old @carried.held() {
-      if note.report.kind is :distress(_) {
-        @carried.held().has(note) or is_called_off_or_landed(note.report, heard)
-      }
-    }
-  }
-
-  // Another crew's distress note is taken in and kept, however it came. While it stands, it gives
-  // way only to others that stand.
-  claim every note in known {
-    if note.report.kind is :distress(_)
-        and note.report.trip.boat != @id
-        and stands(note.report, known) {
-      memory.accounts_for(@carried, note.report)
-    }
-  }
-
-  // A note that may not be ashore never gives way to one that she knows is, or knows is called off.
-  claim every note in known {
-    if is_unanswered(note.report, self) and stands(note.report, known) {
-      (any kept in @carried.held() { renews(kept.report, note.report) })
-        or every kept in @carried.held() { is_unanswered(kept.report, self) }
-    }
-  }
-
-  claim memory.holds_nothing_superseded(@carried, known)
-
-  // News that still matters is refused or dropped only by a full memory, as its least urgent.
-  claim every news in heard {
-    is_own_or_already_known(news.report, old self)
-      or is_superseded_by_news(news.report, heard)
-      or is_called_off_or_landed(news.report, heard)
-      or includes(@carried.held(), news.report)
-      or is_outranked(news.report, @carried)
-  }
-
-  claim every earlier in old @carried.held() {
-    @carried.held().has(earlier)
-      or is_superseded_by_news(earlier.report, heard)
-      or is_called_off_or_landed(earlier.report, heard)
-      or is_outranked(earlier.report, @carried)
-  }
-
-  // Whatever she knows, an all-clear gives way only to a report that supersedes it, or for room.
-  claim every news in known {
-    if news.report.kind is :all_clear and news.report.trip.boat != @id {
-      includes(@carried.held(), news.report)
-        or is_superseded_by_news(news.report, known)
-        or is_outranked(news.report, @carried)
-    }
-  }
-
-  claim if every news in heard { is_own_or_already_known(news.report, old self) } {
-    @carried.held() == old @carried.held()
-  }
-
-  // Nothing is made up or altered, except that this boat signs as a carrier.
-  claim every kept in @carried.held() {
-    (old @carried.held()).has(kept) or any news in heard {
-      is_relay(kept, news, @id) and not is_own_or_already_known(news.report, old self)
-    }
-  }
-
-  claim @heard == old @heard + heard
-
-  var fresh = List<News>()
-  for index, news in heard {
-    invariant every relayed in fresh {
-      any told in heard {
-        is_relay(relayed, told, @id) and not is_own_or_already_known(told.report, self)
-      }
-    }
-
-    invariant every told in heard[..index] {
-      is_own_or_already_known(told.report, self) or includes(fresh, told.report)
-    }
-
-    if news.report.trip.boat != @id and not @carried.knows(news.report) {
-      fresh.push(relay(news, @id))
-    }
-  }
-
-  @carried.learn(heard.filter_map(news => ledger.notice_in(news.report)), :boat)
-
-  // Learning drops just what the news ends, so what `keep` claims holds for the whole call.
-  spec learned = @carried
-  prove every report: Report {
-    learned.ledger.clears(report)
-      == ((old @carried).ledger.clears(report) or is_called_off_or_landed(report, heard))
-  }
-
-  prove every earlier in old @carried.held() {
-    learned.held().has(earlier) == (not is_called_off_or_landed(earlier.report, heard))
-  }
-
-  prove every earlier in learned.held() { (old @carried.held()).has(earlier) }
-  prove every news in learned.held() + fresh { includes(known, news.report) }
-  prove every note in known {
-    if note.report.kind is :distress(_)
-        and note.report.trip.boat != @id
-        and stands(note.report, known) {
-      learned.ledger.clears(note.report) or includes(learned.held() + fresh, note.report)
-    }
-  }
-
-  prove every note in known {
-    if stands(note.report, known) { stands(note.report, learned.held() + fresh) }
-  }
-
-  prove every news in fresh {
-    if is_already_known(news.report, learned.held(), learned.ledger) {
-      is_called_off_or_landed(news.report, heard)
-    }
-  }
-
-  prove if every news in heard { is_own_or_already_known(news.report, old self) } {
-    every earlier in old @carried.held() { not is_called_off_or_landed(earlier.report, heard) }
-  }
-
-  prove if every news in heard { is_own_or_already_known(news.report, old self) } {
-    learned.held() == old @carried.held() and fresh.is_empty()
-  }
-
-  @carried.keep(fresh)
-  @heard = proof_only(@heard + heard)
-
-  // What outranks a later note also outranks the one that it replaced, unless it was backdated.
-  prove every note in learned.held() {
-    if note.report.kind is :distress(_) {
-      memory.accounts_for(@carried, note.report) or any later in fresh {
-        later.report.kind is :distress(_)
-          and makes_obsolete(later.report, note.report)
-          and is_outranked(later.report, @carried)
-      }
-    }
-  }
-
-  prove every note in learned.held() {
-    if note.report.kind is :distress(_) {
-      memory.accounts_for(@carried, note.report) or any later in fresh {
-        is_backdated(later.report, note.report) and is_outranked(later.report, @carried)
-      }
-    }
-  }
-
-  prove every news in fresh { includes(@heard, news.report) }
-
-  // No ledger clears an all-clear, so each one is still there for `keep` to rank.
-  prove every news in known {
-    if news.report.kind is :all_clear and news.report.trip.boat != @id {
-      includes(learned.held(), news.report)
-        or includes(fresh, news.report)
-        or is_superseded_by_news(news.report, known)
-    }
-  }
-
-  prove every news in learned.held() {
-    @carried.held().has(news)
-      or is_superseded_by_news(news.report, known)
-      or is_outranked(news.report, @carried)
-  }
-
-  prove every news in fresh {
-    if news.report.kind is :all_clear {
-      includes(@carried.held(), news.report)
-        or is_superseded_by_news(news.report, known)
-        or is_outranked(news.report, @carried)
-    }
-  }
-}
-
-// Another crew's distress note, which as far as the boat knows is neither ashore nor called off.
-spec fn is_unanswered(report: Report, boat: Boat) -> Bool {
-  report.kind is :distress(_)
-    and report.trip.boat != boat.id
-    and not boat.carried.ledger.has_ashore(report)
-    and not boat.carried.ledger.clears(report)
-}
-
-spec fn is_own_or_already_known(report: Report, boat: Boat) -> Bool {
-  report.trip.boat == boat.id or is_already_known(report, boat.carried.held(), boat.carried.ledger)
-}
-
-// If the news has come back around, the loop is left out, so that the list can't keep growing.
-fn relay(news: News, carrier: BoatId) -> News {
-  claim is_relay(result, news, carrier)
-
-  earlier_carriers = news.carriers[..news.carriers.find(carrier) else news.carriers.size]
-  News { report: news.report, carriers: earlier_carriers + [carrier] }
-}
-
-// The same report, which names the boats that had it before `carrier` first did, and then that one.
-pub spec fn is_relay(kept: News, heard: News, carrier: BoatId) -> Bool {
-  kept.report == heard.report
-    and kept.carriers.is_prefix_of(heard.carriers + [carrier])
-    and kept.carriers.find(carrier) == kept.carriers.size - 1
 }
