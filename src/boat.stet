@@ -22,8 +22,9 @@ pub type Action =
 
 // A boat's own reports are its logbook, and take no room from the news that it carries for others.
 // `speed` is the declared one, at which each trip begins.
-// `written` is every report that it has ever written, and `heard` is all that boats have told it.
-// Only claims read those two, and they aren't stored.
+// `written` is every report that it has ever written, `heard` is all that boats have told it, and
+// `given` is all that it has told each station. Only claims read those three, and they aren't
+// stored.
 pub type Boat {
   pub readonly id: BoatId,
   pub readonly carried: Memory,
@@ -34,6 +35,7 @@ pub type Boat {
   told: Map<BeachId, Bookmark> = Map(),
   written: ProofOnly<List<Report>> = proof_only([]),
   heard: ProofOnly<List<News>> = proof_only([]),
+  given: ProofOnly<List<(BeachId, News)>> = proof_only([]),
 }
   // Serial numbers count the reports, so a later report always has a higher one.
   claim @serial == @written.size
@@ -79,11 +81,32 @@ pub type Boat {
   claim every pub method except [act, check_in] {
     @written == old @written and @voyage == old @voyage
   }
-  claim every method except [call_station] { identical(@told, old @told) }
+  claim every method except [call_station] { identical(@told, old @told) and @given == old @given }
+  // A station has been given whatever she would leave out of her next call to it.
+  claim every station, bookmark in @told {
+    has_had_all_before(bookmark, @landings, @carried, news => @given.has((station, news)))
+  }
 
 // How far someone has got with a boat's news: how many of her landings they've had, and the number
 // that her memory would then have given its next report.
 pub data Bookmark { landings: Size = 0, carried: Size = 0 }
+
+// `was_given` holds for each landing before the bookmark, and all that's carried from before it.
+pub spec fn has_had_all_before(
+  bookmark: Bookmark,
+  landings: [Report],
+  carried: Memory,
+  was_given: fn(News) -> Bool,
+) -> Bool {
+  bookmark.landings <= landings.size
+    and bookmark.carried <= carried.catalog.next_number
+    and (every index, report in landings {
+      index >= bookmark.landings or was_given(News { report })
+    })
+    and every index, news in carried.held() {
+      carried.catalog.cards[index].number >= bookmark.carried or was_given(news)
+    }
+}
 
 spec fn is_backdated(later: Report, note: Report) -> Bool {
   later.kind is :distress(_) and makes_obsolete(later, note) and later.fix.at < note.fix.at
@@ -97,6 +120,7 @@ pub fn Boat.new(id: BoatId, speed: Knots, capacity: Size) -> Boat {
   claim result.voyage is none and result.written.is_empty() and result.told.is_empty()
   claim result.carried.capacity == capacity and result.carried.held().is_empty()
   claim identical(result.carried.ledger, Ledger()) and result.heard.is_empty()
+  claim result.given.is_empty()
 
   Boat { id, speed, carried: Memory(capacity) }
 }
@@ -260,6 +284,11 @@ pub spec fn catches_up(boat: Boat, bookmark: Bookmark, told: [News]) -> Bool {
 // A station is told of every landing since the boat last called it, so a landing report that was
 // lost on the way leaves its trip open only until then. It already has what she carried then.
 pub fn Boat.call_station(edit self, station: BeachId) -> List<News> {
+  // By now the station has been given all that she carries, and all her landings.
+  claim every news in @carried.held() { @given.has((station, news)) }
+  claim every report in @landings { @given.has((station, News { report })) }
+  claim @given == old @given + result.map(news => (station, news))
+
   claim tells_own(self, result) and makes_nothing_up(self, result)
   claim catches_up(self, (old @told).get(station) else Bookmark {}, result)
   claim every other: BeachId {
@@ -268,8 +297,10 @@ pub fn Boat.call_station(edit self, station: BeachId) -> List<News> {
 
   claim identical(@carried, old @carried)
 
-  last_call = @told.put(station, @bookmark()) else Bookmark {}
-  @own_news() + @news_since(last_call)
+  told = @own_news() + @news_since(@told.get(station) else Bookmark {})
+  @told[station] = @bookmark()
+  @given = proof_only(@given + told.map(news => (station, news)))
+  told
 }
 
 // Her last landing, and her other reports that aren't obsolete. Those include a distress note,
