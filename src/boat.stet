@@ -2,6 +2,7 @@
 part boat_hearing, boat_proofs
 
 import ./area { Fix }
+import ./catalog { keeps_numbers }
 import ./chart { Knots }
 import ./clock { Minute }
 import ./ledger { Ledger, Notice }
@@ -82,6 +83,7 @@ pub type Boat {
     @written == old @written and @voyage == old @voyage
   }
   claim every method except [call_station] { identical(@told, old @told) and @given == old @given }
+  claim every method { carries_on(self, old self) }
   // A station has been given whatever she would leave out of her next call to it.
   claim every station, bookmark in @told {
     has_had_all_before(bookmark, @landings, @carried, news => @given.has((station, news)))
@@ -106,6 +108,18 @@ pub spec fn has_had_all_before(
     and every index, news in carried.held() {
       carried.catalog.cards[index].number >= bookmark.carried or was_given(news)
     }
+}
+
+// The same boat at a later time. Nothing is added before a bookmark that was made at the earlier
+// one.
+pub spec fn carries_on(boat: Boat, earlier: Boat) -> Bool {
+  boat.id == earlier.id
+    and earlier.landings.is_prefix_of(boat.landings)
+    and keeps_numbers(boat.carried.catalog, earlier.carried.catalog)
+}
+
+pub spec fn all_carry_on(boats: [Boat], earlier: [Boat]) -> Bool {
+  boats.size == earlier.size and every index, boat in boats { carries_on(boat, earlier[index]) }
 }
 
 spec fn is_backdated(later: Report, note: Report) -> Bool {

@@ -1,7 +1,7 @@
 // The simulated boats whose crews take part. A boat is given by her position in `boats`.
 import ./area { Fix }
 import ./blackout { Blackout }
-import ./boat { Boat }
+import ./boat { Boat, all_carry_on }
 import ./clock { Minute }
 import ./contacts { Contacts }
 import ./ledger { Notice }
@@ -10,6 +10,10 @@ import ./scenario { Scenario }
 import ./swaps { Swaps }
 
 pub type Fleet { pub readonly boats: List<Boat>, pub readonly contacts: Contacts, swaps: Swaps }
+  claim every later in 0..@boats.size {
+    every earlier in 0..later { @boats[earlier].id != @boats[later].id }
+  }
+  claim every method { all_carry_on(@boats, old @boats) }
 
 pub fn Fleet.new(story: Scenario, small_memory: Size) -> Fleet {
   var boats = List<Boat>()

@@ -4,7 +4,7 @@
 //
 // That only holds while a harbor's contacts stay the same and its boats learn nothing. So it's
 // broken up by anything that could change those, and forms again after that minute's swap.
-import ./boat { Boat }
+import ./boat { Boat, all_carry_on }
 import ./clock { Minute }
 import ./fleet { Fleet }
 import ./groups
@@ -40,6 +40,8 @@ pub fn Harbors.unpaused(self) -> List<Size> {
 
 // Breaks up the harbors that a boat leaves now, or all of them if a contact was lost or regained.
 pub fn Harbors.begin_minute(edit self, edit fleet: Fleet, now: Minute, have_outages_changed: Bool) {
+  claim all_carry_on(fleet.boats, old fleet.boats)
+
   ended = @by_first_member.filter_map((id, harbor) => {
     if have_outages_changed or harbor.until == now { id } else { none }
   })
@@ -49,15 +51,21 @@ pub fn Harbors.begin_minute(edit self, edit fleet: Fleet, now: Minute, have_outa
 
 // Breaks up this boat's harbor, if she's in one. Its boats are added to the end of `outside`.
 pub fn Harbors.disturb(edit self, edit fleet: Fleet, index: Size) {
+  claim all_carry_on(fleet.boats, old fleet.boats)
+
   if @harbor_of[index] is some(id) { @break_up(edit fleet, id) }
 }
 
 // Brings this boat's memory up to date, and leaves her harbor as it is.
 pub fn Harbors.catch_up(edit self, edit fleet: Fleet, index: Size) {
+  claim all_carry_on(fleet.boats, old fleet.boats)
+
   if @harbor_of[index] is some(id) { @by_first_member[id].catch_up(edit fleet, @last_swap) }
 }
 
 pub fn Harbors.catch_up_all(edit self, edit fleet: Fleet) {
+  claim all_carry_on(fleet.boats, old fleet.boats)
+
   for _, edit harbor in @by_first_member { harbor.catch_up(edit fleet, @last_swap) }
 }
 
@@ -91,6 +99,8 @@ fn Harbors.form(edit self, fleet: Fleet, story: Scenario, now: Minute) {
 }
 
 fn Harbors.break_up(edit self, edit fleet: Fleet, id: Size) {
+  claim all_carry_on(fleet.boats, old fleet.boats)
+
   var harbor = @by_first_member.swap_remove(id) else panic("a member's harbor exists")
   harbor.catch_up(edit fleet, @last_swap)
   for index in harbor.members { @harbor_of[index] = none }

@@ -5,7 +5,7 @@ import ./clock { Minute }
 import ./fleet { Fleet }
 import ./harbor { Harbors }
 import ./report { BeachId, RunnerId }
-import ./runner { Runner }
+import ./runner { Runner, has_kept_up }
 import ./scenario { Node, Scenario }
 import ./shore { Message, Shore }
 import ./station { Delivery, Station }
@@ -23,6 +23,10 @@ pub type Network {
   has_news_ashore: Bool = false,
   next_minute: Int = 0,
 }
+  // This is what lets a runner leave out what he has copied before.
+  claim every runner in @runners {
+    every boat in @fleet.boats { has_kept_up(runner, boat) }
+  }
 
 // `small_memory` only changes how long it takes.
 pub fn Network.new(story: Scenario, small_memory: Size = swaps.usual_small_memory) -> Network {
@@ -124,15 +128,18 @@ fn Network.advance_runner(edit self, index: Size, now: Minute) {
   route = @runners[index].route
   if now == round.asks_at {
     for asked in 0..@fleet.boats.size {
-      if @story.crew(@fleet.boats[asked].id).beach_at(now) != route.beach { continue }
-      @harbors.catch_up(edit @fleet, asked)
-      @runners[index].ask(@fleet.boats[asked])
+      if @story.crew(@fleet.boats[asked].id).beach_at(now) == route.beach { @ask(index, asked) }
     }
   } else if now == round.back_at {
     (deliveries, visit) = @runners[index].come_back(now)
     for delivery in deliveries { @deliver(route.station, :report(delivery)) }
     @deliver(route.station, :visit(visit))
   }
+}
+
+fn Network.ask(edit self, runner: Size, boat: Size) {
+  @harbors.catch_up(edit @fleet, boat)
+  @runners[runner].ask(@fleet.boats[boat])
 }
 
 fn Network.swap_news(edit self, now: Minute) {
