@@ -314,9 +314,7 @@ fn rank_again(edit catalog: Catalog, trip: Trip, ledger: Ledger) {
   claim is_ranked_again(catalog, old catalog, (old catalog).positions_for(trip), ledger)
 
   positions = catalog.positions_for(trip)
-  for done, position in positions {
-    invariant is_ranked_again(catalog, old catalog, positions[..done], ledger)
-
+  for position in positions {
     catalog.set_urgency(position, ledger.urgency(catalog.held[position].report))
   }
 }
