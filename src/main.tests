@@ -11,6 +11,17 @@ test "the sample scenario prints its bulletins" with scenarios {
   })
 }
 
+const readme: [u8] = embed "../README.md"
+const late_boat: [u8] = embed "../scenarios/late-boat.txt"
+
+test "README.md's example runs as shown" with scenarios {
+  blocks = readme.utf8_lossy().split_text("```\n").map(block => "{block}")
+  [_, scenario, _, _, _, bulletin, ..] =
+    blocks else panic("it has a scenario, a command and a bulletin")
+  expect scenario == late_boat.utf8_lossy()
+  expect_prints(scenario, bulletin + "\n", command: "run")
+}
+
 test "an area is drawn, unless it fills the chart" with scenarios {
   with_tool(() => {
     printed = run_command("run one-day.txt").stdout
