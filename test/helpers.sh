@@ -1,7 +1,7 @@
 # What the scripts share. This file isn't a test, so it has no #! line.
 
 # expect_soon SECONDS TEXT
-# Runs the scenario on standard input, which has to print TEXT in that time. The file out has it all.
+# The scenario on standard input has to print TEXT in that time. What it prints is left in out.
 expect_soon() {
   timeout "$1" "$PROGRAM" run --rows > out
   grep -qF "$2" out
