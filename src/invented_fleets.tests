@@ -124,49 +124,87 @@ fn expect_true_reports(story: Scenario) {
 }
 
 // With room for everything, news floods. So the model keeps no reports, but only the latest minute
-// of each boat's log that could have reached each node. After the boats' minutes come those of each
-// beach's latest visit, which flood in the same way.
-type Flood { heard: Map<Node, List<Int>>, errands: List<Errand?> }
+// of each boat's log that could have reached each node. `answers` has how far the stations that a
+// boat has called had got, since she stops carrying what they know to be over.
+type Flood { heard: Map<Node, Heard>, answers: List<Heard>, errands: List<Errand?> }
 
-type Errand { left_at: Int, heard: List<Int> }
+// `notes` is the same as `logs`, but counts only those who still carried the boat's distress note.
+// `visits` has each beach's latest.
+type Heard { logs: List<Int>, notes: List<Int>, visits: List<Int> }
 
-fn nothing_heard(story: Scenario) -> List<Int> {
-  List.filled(story.crews.size + story.beaches.size, -1)
+type Errand { left_at: Int, heard: Heard }
+
+const nothing = -1
+
+fn Heard.new(story: Scenario) -> Heard {
+  logs = List.filled(story.crews.size, nothing)
+  Heard { logs, notes: logs, visits: List.filled(story.beaches.size, nothing) }
 }
 
-fn hear(edit known: List<Int>, told: [Int]) {
-  for index, edit minute in known { minute = max(minute, told[index]) }
+fn Heard.add(edit self, told: Heard) {
+  for id, edit minute in @logs { minute = max(minute, told.logs[id]) }
+  for id, edit minute in @notes { minute = max(minute, told.notes[id]) }
+  for id, edit minute in @visits { minute = max(minute, told.visits[id]) }
+}
+
+// She drops a note that a station knows to be called off, and a closed trip's check-ins. That
+// leaves her with the trip's all-clear, or else the landing before it.
+fn Heard.drop_what_is_over(edit self, story: Scenario, answer: Heard) {
+  for id, crew in story.crews {
+    (log, note) = (@logs[id], @notes[id])
+    for entry in crew.entries {
+      if entry.at > answer.logs[id] or entry.action is not :all_clear | :land(_) { continue }
+      if entry.at > note { @notes[id] = nothing }
+      if entry.at > log and entry.action is :land(_) {
+        kept = crew.entries.last_where(e => e.at <= log and e.action is :all_clear | :land(_))
+        @logs[id] = kept?.at else nothing
+      }
+    }
+  }
 }
 
 fn Flood.new(story: Scenario) -> Flood {
-  var heard = Map<Node, List<Int>>()
-  nothing = nothing_heard(story)
-  for id in 0..story.crews.size { heard[:boat(BoatId(id))] = nothing }
+  var heard = Map<Node, Heard>()
+  for id in 0..story.crews.size { heard[:boat(BoatId(id))] = Heard(story) }
   for id, beach in story.beaches {
-    if beach.has_station { heard[:station(BeachId(id))] = nothing }
+    if beach.has_station { heard[:station(BeachId(id))] = Heard(story) }
   }
 
-  Flood { heard, errands: List.filled(story.runners.size, none) }
+  answers = List.filled(story.crews.size, Heard(story))
+  Flood { heard, answers, errands: List.filled(story.runners.size, none) }
 }
 
 // Each minute has one hop by radio, and as many ashore as three stations can need.
 fn Flood.run_minute(edit self, story: Scenario, now: Minute) {
-  for id in 0..story.crews.size { @heard[:boat(BoatId(id))][id] = now }
+  for id in 0..story.crews.size { @write_and_call(story, id, now) }
   @ask_and_come_back(story, now)
   for is_ashore in [false, true, true] {
-    speakers = @heard.filter((node, _) => (node is :station(_)) == is_ashore)
-    for from, told in speakers {
-      for to, edit known in @heard {
-        if can_tell(story, from, to, now) { hear(edit known, told) }
+    peers = @heard.filter((node, _) => (node is :station(_)) == is_ashore)
+    for from, told in peers {
+      for to, _ in peers {
+        if from != to and can_tell(story, from, to, now) { @heard[to].add(told) }
       }
     }
   }
 
+  for id, answer in @answers { @heard[:boat(BoatId(id))].drop_what_is_over(story, answer) }
   for index, NamedRunner { route, .. } in story.runners {
     is_wanted = @list(story, route.station, now).any(row => row.beach == Int(route.beach))
     if is_wanted and @errands[index] is none {
-      @errands[index] = Errand { left_at: now, heard: nothing_heard(story) }
+      @errands[index] = Errand { left_at: now, heard: Heard(story) }
     }
+  }
+}
+
+fn Flood.write_and_call(edit self, story: Scenario, id: Int, now: Minute) {
+  boat = Node.boat(BoatId(id))
+  @heard[boat].logs[id] = now
+  @heard[boat].notes[id] = now
+  for node in @heard.keys() {
+    if node is :boat(_) or not can_tell(story, boat, node, now) { continue }
+    @heard[node].add(copy @heard[boat])
+    @answers[id].add(@heard[node])
+    @heard[boat].drop_what_is_over(story, @answers[id])
   }
 }
 
@@ -174,12 +212,12 @@ fn Flood.ask_and_come_back(edit self, story: Scenario, now: Minute) {
   for index, NamedRunner { route, .. } in story.runners {
     edit errand = @errands[index] else continue
     if now == errand.left_at + route.minutes {
-      errand.heard[story.crews.size + Int(route.beach)] = now
+      errand.heard.visits[Int(route.beach)] = now
       for id, crew in story.crews {
-        if crew.beach_at(now) == route.beach { hear(edit errand.heard, @heard[:boat(BoatId(id))]) }
+        if crew.beach_at(now) == route.beach { errand.heard.add(@heard[:boat(BoatId(id))]) }
       }
     } else if now == errand.left_at + 2 * route.minutes {
-      hear(edit @heard[:station(route.station)], errand.heard)
+      @heard[:station(route.station)].add(errand.heard)
       @errands[index] = none
     }
   }
@@ -213,9 +251,9 @@ fn Flood.list(self, story: Scenario, station: BeachId, now: Minute) -> List<List
   List.filled_by(story.crews.size, id => listing(story, id, heard, now)).filter_map(row => row)
 }
 
-fn listing(story: Scenario, id: Int, heard: [Int], now: Minute) -> Listing? {
+fn listing(story: Scenario, id: Int, heard: Heard, now: Minute) -> Listing? {
   var trips = 0, due = 0, beach = 0, is_out = false, is_in_distress = false
-  for entry in story.crews[id].entries.filter(entry => entry.at <= heard[id]) {
+  for entry in story.crews[id].entries.filter(entry => entry.at <= heard.logs[id]) {
     if entry.action is :leave(_, _) { trips += 1 }
     if entry.action is :leave(bound_for, planned) | :revise(bound_for, planned) {
       beach = Int(bound_for)
@@ -223,22 +261,22 @@ fn listing(story: Scenario, id: Int, heard: [Int], now: Minute) -> Listing? {
     }
 
     if entry.action is not :revise(_, _) | :slow(_) {
-      is_in_distress = entry.action is :distress(_)
+      is_in_distress = entry.action is :distress(_) and entry.at <= heard.notes[id]
     }
 
     is_out = entry.action is not :land(_)
   }
 
   if not (is_out and (is_in_distress or now > due)) { return none }
-  visit = heard[story.crews.size + beach]
+  visit = heard.visits[beach]
   Listing {
     boat: id,
     trip: trips,
     due,
     is_in_distress,
     beach,
-    asked_at: if visit > heard[id] { visit } else { none },
-    area_speed: area_speed(story, id, heard[id], now),
+    asked_at: if visit > heard.logs[id] { visit } else { none },
+    area_speed: area_speed(story, id, heard.logs[id], now),
   }
 }
 
@@ -279,6 +317,13 @@ test "with ample memory and crews that slow, the overdue lists match a model" (
 ) {
   set_time_limit(120s)
   expect_lists_of_model(with_slowing(with_runners(fleet(seed, boats, 100)), seed))
+}
+
+// Palmyra is cut off, and its runner asks Esha at Kalpa. She had Devi's revised plan, but Kalpa has
+// told her that the trip is closed.
+test "a runner doesn't bring a cut-off station the check-ins that a boat has dropped" {
+  seed = Int.min_value()
+  expect_lists_of_model(with_slowing(with_runners(fleet(seed, 7, 100)), seed))
 }
 
 fn expect_lists_of_model(story: Scenario) {
